@@ -1,0 +1,52 @@
+// The households that are waiting for one kind of home.
+
+import time { Date }
+import ./names { HouseholdId }
+import ./problem { Problem }
+
+// A household's place in one line.
+pub data Place {
+  household: HouseholdId,
+  // The day from which its seniority counts.
+  since: Date,
+}
+
+// The most senior household comes first. Ties on a day stay in the order they were reported.
+pub type Line { pub readonly places: List<Place> }
+  claim every i in 0..@places.size {
+    every j in 0..i {
+      @places[j].household != @places[i].household and @places[j].since <= @places[i].since
+    }
+  }
+
+pub fn Line.new() -> Line { Line { places: [] } }
+
+pub fn Line.has(self, household: HouseholdId) -> Bool {
+  @places.any(place => place.household == household)
+}
+
+// The places of everyone else, in the same order.
+pub spec fn Line.without(self, household: HouseholdId) -> [Place] {
+  @places.filter(place => place.household != household)
+}
+
+pub fn Line.join(edit self, household: HouseholdId, today: Date) fails Problem {
+  proved require not @has(household)
+  claim fails == (old @places).any(place => today < place.since)
+  claim @places
+    == if succeeds { old @places + [Place { household, since: today }] } else { old @places }
+
+  @check_date(today)
+  @places.push(Place { household, since: today })
+}
+
+pub fn Line.leave(edit self, household: HouseholdId) {
+  claim @places == (old self).without(household)
+
+  @places.retain(place => place.household != household)
+}
+
+// An earlier date would put a household behind one that it is senior to.
+fn Line.check_date(self, today: Date) fails Problem {
+  if @places.last() is some(last) and today < last.since { fail :date_out_of_order }
+}

@@ -1,0 +1,112 @@
+// A retirement village's waiting list, with separate seniority for each kind of home.
+
+must not panic
+
+import time { Date }
+import ./line { Line, Place }
+import ./names { Feature, HouseholdId, Kind }
+import ./problem { Problem }
+
+pub data Household { needs: List<Feature> }
+
+pub type Village {
+  // What a home can have and a household can need, such as "step-free".
+  features: List<Feature> = [],
+  households: Map<HouseholdId, Household> = Map(),
+  lines: Map<Kind, Line> = Map(),
+}
+  claim every _, line in @lines {
+    every place in line.places { @households.has(place.household) }
+  }
+  // A report that is rejected changes nothing.
+  claim every pub method {
+    if fails { identical(self, old self) }
+  }
+
+export fn Village.new() -> Village { Village {} }
+
+// Starts an empty line for a kind of home, unless it has one already.
+export fn Village.add_kind(edit self, kind: Kind) {
+  claim @lines.has(kind)
+  claim every other, line in old @lines { @lines.get(other) == line }
+
+  if not @lines.has(kind) { @lines[kind] = Line.new() }
+}
+
+// Declares a feature. Others are rejected, so that a misspelled need can't go unnoticed.
+export fn Village.add_feature(edit self, feature: Feature) {
+  claim identical(@lines, old @lines)
+
+  @features.push_unique(feature)
+}
+
+// Registers a household. It has no seniority until it adds a preference.
+export fn Village.register(edit self, household: HouseholdId, needs: [Feature]) fails Problem {
+  claim identical(@lines, old @lines)
+  claim if succeeds { @households.get(household)?.needs == needs }
+
+  if @households.has(household) { fail :household_exists }
+  @check_features(needs)
+  @households[household] = Household { needs }
+}
+
+// Replaces all of a household's stated needs.
+export fn Village.state_needs(edit self, household: HouseholdId, needs: [Feature]) fails Problem {
+  claim identical(@lines, old @lines)
+  claim if succeeds { @households.get(household)?.needs == needs }
+
+  @check_features(needs)
+  edit details = @households.get(household) else fail :unknown_household
+  details.needs = needs
+}
+
+// Puts a household at the back of the line for a kind of home. If it's already in that line, it
+// stays where it is.
+export fn Village.add_preference(edit self, household: HouseholdId, kind: Kind, today: Date)
+    fails Problem {
+  claim every other: Kind {
+    other == kind or @lines.get(other) == (old @lines).get(other)
+  }
+
+  claim if succeeds and (old @lines).get(kind) is some(before) {
+    @lines[kind].places
+      == if before.has(household) {
+        before.places
+      } else {
+        before.places + [Place { household, since: today }]
+      }
+  }
+
+  if not @households.has(household) { fail :unknown_household }
+  edit line = @lines.get(kind) else fail :unknown_kind
+  if not line.has(household) { line.join(household, today) }
+}
+
+// Takes a household out of one line. Its seniority there is gone for good.
+export fn Village.drop_preference(edit self, household: HouseholdId, kind: Kind) fails Problem {
+  claim every other: Kind {
+    other == kind or @lines.get(other) == (old @lines).get(other)
+  }
+
+  claim if succeeds and (old @lines).get(kind) is some(before) {
+    @lines[kind].places == before.without(household)
+  }
+
+  if not @households.has(household) { fail :unknown_household }
+  edit line = @lines.get(kind) else fail :unknown_kind
+  line.leave(household)
+}
+
+// Returns the line for a kind of home, most senior first.
+export fn Village.line(self, kind: Kind) -> List<Place> fails Problem {
+  line = @lines.get(kind) else fail :unknown_kind
+  line.places
+}
+
+export fn Village.household(self, household: HouseholdId) -> Household fails Problem {
+  @households.get(household) else fail :unknown_household
+}
+
+fn Village.check_features(self, features: [Feature]) fails Problem {
+  if not features.all(feature => @features.has(feature)) { fail :unknown_feature }
+}
