@@ -3,3 +3,4 @@
 pub type HouseholdId = Text
 pub type Kind = Text
 pub type Feature = Text
+pub type VacancyId = Text

@@ -3,5 +3,10 @@ pub type Problem =
   | unknown_household
   | unknown_kind
   | unknown_feature
+  | unknown_vacancy
   | household_exists
+  | vacancy_exists
+  // The household holds an offer of this kind of home, and has to answer it first.
+  | reply_needed
   | date_out_of_order
+  | date_out_of_range

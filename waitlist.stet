@@ -2,19 +2,41 @@
 
 must not panic
 
-import time { Date }
-import ./line { Line, Place }
-import ./names { Feature, HouseholdId, Kind }
-import ./problem { Problem }
+part offers
 
-pub data Household { needs: List<Feature> }
+import time { Date }
+import ./household { Availability, Household }
+import ./line { Line, Place }
+import ./names { Feature, HouseholdId, Kind, VacancyId }
+import ./policy { Policy }
+import ./problem { Problem }
+import ./vacancy { Offer, Skip, SkipReason, Vacancy }
 
 pub type Village {
+  policy: Policy,
   // What a home can have and a household can need, such as "step-free".
   features: List<Feature> = [],
   households: Map<HouseholdId, Household> = Map(),
   lines: Map<Kind, Line> = Map(),
+  // The oldest comes first.
+  vacancies: List<Vacancy> = [],
 }
+  // No household holds two offers at once.
+  claim every i in 0..@vacancies.size {
+    every j in 0..@vacancies.size {
+      if i != j and @vacancies[i].offer is some(offer) {
+        not @vacancies[j].is_offered_to(offer.household)
+      }
+    }
+  }
+  claim every i in 0..@vacancies.size {
+    every j in 0..i { @vacancies[i].id != @vacancies[j].id }
+  }
+  // An offer's holder is in the line for that kind of home.
+  claim every vacancy in @vacancies {
+    @lines.get(vacancy.kind) is some(line)
+      and if vacancy.offer is some(offer) { line.has(offer.household) }
+  }
   claim every _, line in @lines {
     every place in line.places { @households.has(place.household) }
   }
@@ -23,7 +45,14 @@ pub type Village {
     if fails { identical(self, old self) }
   }
 
-export fn Village.new() -> Village { Village {} }
+export fn Village.new(policy: Policy) -> Village { Village { policy } }
+
+// Changes the policy from now on. Offers that have been made keep their dates.
+export fn Village.set_policy(edit self, policy: Policy) {
+  claim identical(self, Village { ..old self, policy })
+
+  @policy = policy
+}
 
 // Starts an empty line for a kind of home, unless it has one already.
 export fn Village.add_kind(edit self, kind: Kind) {
@@ -60,6 +89,16 @@ export fn Village.state_needs(edit self, household: HouseholdId, needs: [Feature
   details.needs = needs
 }
 
+// Pauses or resumes a household in every line. It keeps its places, and any offer that it holds.
+export fn Village.set_availability(edit self, household: HouseholdId, availability: Availability)
+    fails Problem {
+  claim identical(@lines, old @lines) and @vacancies == old @vacancies
+  claim if succeeds { @households.get(household)?.availability == availability }
+
+  edit details = @households.get(household) else fail :unknown_household
+  details.availability = availability
+}
+
 // Puts a household at the back of the line for a kind of home. If it's already in that line, it
 // stays where it is.
 export fn Village.add_preference(edit self, household: HouseholdId, kind: Kind, today: Date)
@@ -93,6 +132,7 @@ export fn Village.drop_preference(edit self, household: HouseholdId, kind: Kind)
   }
 
   if not @households.has(household) { fail :unknown_household }
+  if @find_offer(household) is some(held) and @vacancies[held].kind == kind { fail :reply_needed }
   edit line = @lines.get(kind) else fail :unknown_kind
   line.leave(household)
 }

@@ -1,0 +1,79 @@
+// Opening vacancies, and offering each to the next household in its line.
+
+part of waitlist
+
+// Reports an empty home. It isn't offered until the next call of make_offers.
+export fn Village.open_vacancy(edit self, id: VacancyId, kind: Kind, features: [Feature])
+    fails Problem {
+  claim identical(@lines, old @lines)
+
+  if @vacancies.any(vacancy => vacancy.id == id) { fail :vacancy_exists }
+  if not @lines.has(kind) { fail :unknown_kind }
+  @check_features(features)
+  @vacancies.push(Vacancy { id, kind, features })
+}
+
+// Takes a home off the market. An offer of it ends, at no cost to the household.
+export fn Village.withdraw_vacancy(edit self, id: VacancyId) fails Problem {
+  claim identical(@lines, old @lines)
+
+  _ = @vacancies.remove(@find_vacancy(id))
+}
+
+// Returns every open vacancy, oldest first.
+export fn Village.open_vacancies(self) -> List<Vacancy> { @vacancies }
+
+// Offers each vacancy that isn't on offer to the most senior eligible household, oldest vacancy
+// first. Returns those vacancies, including any that nobody could be offered.
+export fn Village.make_offers(edit self, today: Date) -> List<Vacancy> fails Problem {
+  claim identical(self, Village { ..old self, vacancies: @vacancies })
+
+  reply_by = today.plus_days(@policy.reply_days) else fail :date_out_of_range
+  var considered = List<Vacancy>()
+  for at in 0..@vacancies.size {
+    if @vacancies[at].offer is not none { continue }
+    vacancy = @offered(@vacancies[at], today, reply_by)
+    considered.push(vacancy)
+    @vacancies[at] = vacancy
+  }
+
+  considered
+}
+
+// Goes down a vacancy's line, and returns the vacancy with the outcome filled in.
+fn Village.offered(self, vacancy: Vacancy, today: Date, reply_by: Date) -> Vacancy {
+  proved require @lines.has(vacancy.kind)
+
+  var skipped = List<Skip>()
+  for place in @lines[vacancy.kind].places {
+    reason = @skip_reason(vacancy, place, today) else {
+      unmet_needs = @households[place.household].unmet_needs(vacancy.features)
+      offer = Offer { household: place.household, made_on: today, reply_by, unmet_needs }
+      return Vacancy { ..vacancy, offer, skipped }
+    }
+
+    skipped.push(Skip { household: place.household, reason })
+  }
+
+  Vacancy { ..vacancy, offer: none, skipped }
+}
+
+fn Village.skip_reason(self, vacancy: Vacancy, place: Place, today: Date) -> SkipReason? {
+  proved require @households.has(place.household)
+
+  if vacancy.obstacle(@households[place.household], @policy, today) is some(reason) {
+    return reason
+  }
+
+  held = try @find_offer(place.household)
+  :holds_offer(@vacancies[held].id)
+}
+
+// Returns the position of the vacancy that's on offer to a household.
+fn Village.find_offer(self, household: HouseholdId) -> Int? {
+  @vacancies.find_where(vacancy => vacancy.is_offered_to(household))
+}
+
+fn Village.find_vacancy(self, id: VacancyId) -> Int fails Problem {
+  @vacancies.find_where(vacancy => vacancy.id == id) else fail :unknown_vacancy
+}
