@@ -2,6 +2,7 @@
 
 import time { Date }
 import ./names { HouseholdId }
+import ./policy { Outcome, Policy }
 import ./problem { Problem }
 
 // A household's place in one line.
@@ -9,6 +10,10 @@ pub data Place {
   household: HouseholdId,
   // The day from which its seniority counts.
   since: Date,
+  // The days of the refusals that have been counted in this line since its last penalty.
+  refusals: List<Date> = [],
+  // The day on which its latest suspension ends, or ended.
+  suspended_until: Date? = none,
 }
 
 // The most senior household comes first. Ties on a day stay in the order they were reported.
@@ -44,6 +49,36 @@ pub fn Line.leave(edit self, household: HouseholdId) {
   claim @places == (old self).without(household)
 
   @places.retain(place => place.household != household)
+}
+
+// Counts a refusal, and applies the penalty if that reaches the limit.
+pub fn Line.count_refusal(edit self, household: HouseholdId, policy: Policy, today: Date) -> Outcome
+    fails Problem {
+  proved require @has(household)
+
+  at = @places.find_where(place => place.household == household) else never
+  is_at_limit = @places[at].refusals.size + 1 >= policy.refusal_limit
+  match if is_at_limit { policy.penalty } else { :no_penalty } {
+    :no_penalty => {
+      @places[at].refusals.push(today)
+      :counted
+    }
+    :back_of_line => {
+      @check_date(today)
+      @leave(household)
+      @join(household, today)
+      :moved_to_back
+    }
+    :removal => {
+      @leave(household)
+      :removed_from_line
+    }
+    :suspension(days) => {
+      end = today.plus_days(days) else fail :date_out_of_range
+      @places[at] = Place { ..@places[at], refusals: [], suspended_until: end }
+      :suspended_until(end)
+    }
+  }
 }
 
 // An earlier date would put a household behind one that it is senior to.

@@ -13,6 +13,15 @@ export fn Village.open_vacancy(edit self, id: VacancyId, kind: Kind, features: [
   @vacancies.push(Vacancy { id, kind, features })
 }
 
+// Replaces a vacancy's features, as when a viewing finds a step that the listing left out.
+export fn Village.correct_features(edit self, id: VacancyId, features: [Feature]) fails Problem {
+  claim identical(@lines, old @lines)
+
+  @check_features(features)
+  at = @find_vacancy(id)
+  @vacancies[at].features = features
+}
+
 // Takes a home off the market. An offer of it ends, at no cost to the household.
 export fn Village.withdraw_vacancy(edit self, id: VacancyId) fails Problem {
   claim identical(@lines, old @lines)
@@ -61,7 +70,7 @@ fn Village.offered(self, vacancy: Vacancy, today: Date, reply_by: Date) -> Vacan
 fn Village.skip_reason(self, vacancy: Vacancy, place: Place, today: Date) -> SkipReason? {
   proved require @households.has(place.household)
 
-  if vacancy.obstacle(@households[place.household], @policy, today) is some(reason) {
+  if vacancy.obstacle(place, @households[place.household], @policy, today) is some(reason) {
     return reason
   }
 

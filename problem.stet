@@ -8,5 +8,7 @@ pub type Problem =
   | vacancy_exists
   // The household holds an offer of this kind of home, and has to answer it first.
   | reply_needed
+  | no_such_offer
+  | not_overdue
   | date_out_of_order
   | date_out_of_range

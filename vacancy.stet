@@ -2,6 +2,7 @@
 
 import time { Date }
 import ./household { Household }
+import ./line { Place }
 import ./names { Feature, HouseholdId, Kind, VacancyId }
 import ./policy { Policy }
 
@@ -9,6 +10,8 @@ pub data Vacancy {
   id: VacancyId,
   kind: Kind,
   features: List<Feature>,
+  // Those who declined this vacancy or let it lapse, and so won't be offered it again.
+  turned_down_by: List<HouseholdId> = [],
   offer: Offer? = none,
   // Everyone who was ahead of the offer's holder when it was made, most senior first. If nobody
   // could be offered the home, this is the whole line.
@@ -27,8 +30,10 @@ pub data Skip { household: HouseholdId, reason: SkipReason }
 
 // If several reasons apply, the first of them is given.
 pub type SkipReason =
+  | turned_down
   | paused
   | paused_until(Date)
+  | suspended_until(Date)
   | unmet_needs(List<Feature>)
   | holds_offer(VacancyId)
 
@@ -36,14 +41,27 @@ pub fn Vacancy.is_offered_to(self, household: HouseholdId) -> Bool {
   @offer is some(offer) and offer.household == household
 }
 
+pub fn Vacancy.end_offer(edit self) {
+  @offer = none
+  @skipped = []
+}
+
 // Returns why a household can't be offered this home, leaving aside any other offer that it holds.
-pub fn Vacancy.obstacle(self, household: Household, policy: Policy, today: Date) -> SkipReason? {
+pub fn Vacancy.obstacle(
+  self,
+  place: Place,
+  household: Household,
+  policy: Policy,
+  today: Date,
+) -> SkipReason? {
+  if @turned_down_by.has(place.household) { return :turned_down }
   match household.availability {
     :paused => return :paused
     :paused_until(end) => if today < end { return :paused_until(end) }
     :ready => {}
   }
 
+  if place.suspended_until is some(end) and today < end { return :suspended_until(end) }
   if policy.skips_unmet_needs {
     unmet = household.unmet_needs(@features)
     if not unmet.is_empty() { return :unmet_needs(unmet) }

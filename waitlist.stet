@@ -2,13 +2,13 @@
 
 must not panic
 
-part offers
+part offers, replies
 
 import time { Date }
 import ./household { Availability, Household }
 import ./line { Line, Place }
 import ./names { Feature, HouseholdId, Kind, VacancyId }
-import ./policy { Policy }
+import ./policy { Outcome, Policy }
 import ./problem { Problem }
 import ./vacancy { Offer, Skip, SkipReason, Vacancy }
 

@@ -1,8 +1,10 @@
+import ./policy { Penalty }
+
 fn day(number: Int) -> Date {
   Date { year: 2020, month: 1, day: 1 }.plus_days(number) else panic("a date")
 }
 
-const usual = Policy { reply_days: 14 }
+const usual = Policy { reply_days: 14, refusal_limit: 2, penalty: :back_of_line }
 
 // Ann, Bob and Cy wait for a cottage, in that order. Ann needs it to be step-free.
 fn sample() -> Village {
@@ -151,4 +153,109 @@ test "a bad vacancy or deadline is rejected" {
   expect village.withdraw_vacancy("f2") fails :unknown_vacancy
   village.set_policy(Policy { ..usual, reply_days: Int.max_value() })
   expect village.make_offers(day(10)) fails :date_out_of_range
+}
+
+// Offers Ann a cottage that suits her, has her turn it down, and takes it off the market.
+fn Village.ann_refuses(edit self, today: Date) -> Outcome {
+  expect @offer_cottage("refused", today).holder() == "ann"
+  outcome = @decline("refused", "ann", today)
+  @withdraw_vacancy("refused")
+  outcome
+}
+
+test "an offer passes down the line, and accepting it leaves every line" {
+  var village = sample()
+  village.add_preference("bob", "flat", day(5))
+  _ = village.offer_cottage("c1", day(10))
+  expect village.decline("c1", "ann", day(11)) == :counted
+  vacancy = village.make_offers(day(11))[0]
+  expect vacancy.holder() == "bob" and vacancy.reasons() == [("ann", :turned_down)]
+  expect village.decline("c1", "ann", day(11)) fails :no_such_offer
+  expect village.accept("c1", "cy") fails :no_such_offer
+  village.accept("c1", "bob")
+  expect village.order("cottage") == ["ann", "cy"] and village.order("flat").is_empty()
+  expect village.open_vacancies().is_empty()
+}
+
+test "a senior household that was busy is considered again when the home passes on" {
+  var village = sample()
+  _ = village.offer_cottage("c1", day(10))
+  _ = village.offer_cottage("c2", day(10))
+  _ = village.decline("c1", "ann", day(11))
+  _ = village.decline("c2", "bob", day(11))
+  expect village.make_offers(day(11)).map(vacancy => vacancy.holder() else "") == ["bob", "ann"]
+}
+
+test "the penalty comes at the limit, and only in that line" {
+  (penalty, outcome, order) = each(
+    (Penalty.no_penalty, Outcome.counted, "ann bob cy"),
+    (:back_of_line, :moved_to_back, "bob cy ann"),
+    (:removal, :removed_from_line, "bob cy"),
+    (:suspension(30), :suspended_until(day(41)), "ann bob cy"),
+  )
+  var village = sample()
+  village.set_policy(Policy { ..usual, penalty })
+  village.add_preference("ann", "flat", day(5))
+  expect village.ann_refuses(day(10)) == :counted
+  expect village.ann_refuses(day(11)) == outcome
+  expect village.order("cottage").join(" ") == order
+  expect village.line("flat") == [Place { household: "ann", since: day(5) }]
+}
+
+test "a suspension ends on its day, and the count starts again" {
+  var village = sample()
+  village.set_policy(Policy { ..usual, penalty: :suspension(30) })
+  for _ in 0..2 { _ = village.ann_refuses(day(10)) }
+  expect village.offer_cottage("c1", day(39)).reasons() == [("ann", :suspended_until(day(40)))]
+  expect village.ann_refuses(day(40)) == :counted
+}
+
+test "a home that lacks a need is never a refusal, whenever that comes to light" {
+  var village = sample()
+  village.set_policy(Policy { ..usual, refusal_limit: 1, silence_counts: true })
+  match each("known", "need dropped", "need added", "listing wrong") {
+    "known" => _ = village.offer_cottage("c1", day(10), [])
+    "need dropped" => {
+      _ = village.offer_cottage("c1", day(10), [])
+      village.state_needs("ann", [])
+    }
+    "need added" => {
+      _ = village.offer_cottage("c1", day(10))
+      village.state_needs("ann", ["step-free", "pets"])
+    }
+    else => {
+      _ = village.offer_cottage("c1", day(10))
+      village.correct_features("c1", [])
+    }
+  }
+
+  outcome = if each(false, true) {
+    village.lapse("c1", "ann", day(25))
+  } else {
+    village.decline("c1", "ann", day(25))
+  }
+
+  expect outcome == :excused_unmet_need
+  expect village.line("cottage") == sample().line("cottage")
+}
+
+test "an offer only lapses after its last day, and the policy says whether that counts" {
+  silence_counts = each(false, true)
+  var village = sample()
+  village.set_policy(Policy { ..usual, silence_counts })
+  _ = village.offer_cottage("c1", day(10))
+  expect village.decline("c1", "ann", day(9)) fails :date_out_of_order
+  expect village.lapse("c1", "ann", day(24)) fails :not_overdue
+  expect village.lapse("c1", "ann", day(25))
+    == if silence_counts { :counted } else { :excused_silence }
+  expect village.make_offers(day(25))[0].holder() == "bob"
+}
+
+test "a household that leaves frees its offer" {
+  var village = sample()
+  _ = village.offer_cottage("c1", day(10))
+  village.leave("ann")
+  expect village.leave("ann") fails :unknown_household
+  vacancy = village.make_offers(day(11))[0]
+  expect vacancy.holder() == "bob" and vacancy.skipped.is_empty()
 }

@@ -1,0 +1,97 @@
+// What happens when a household answers an offer, or doesn't.
+
+part of waitlist
+
+// Reports that a household has taken the home. The vacancy closes, and the household leaves the
+// list.
+export fn Village.accept(edit self, vacancy: VacancyId, household: HouseholdId) fails Problem {
+  claim succeeds == (old self).is_on_offer(vacancy, household)
+  claim if succeeds {
+    not @households.has(household) and every open in @vacancies { open.id != vacancy }
+  }
+
+  claim if succeeds {
+    every kind, before in old @lines { @lines.get(kind)?.places == before.without(household) }
+  }
+
+  (at, _) = @find_answered(vacancy, household)
+  _ = @vacancies.remove(at)
+  @remove_household(household)
+}
+
+// Reports that a household has turned a home down. The next call of make_offers passes it on.
+export fn Village.decline(
+  edit self,
+  vacancy: VacancyId,
+  household: HouseholdId,
+  today: Date,
+) -> Outcome fails Problem {
+  (at, offer) = @find_answered(vacancy, household)
+  if today < offer.made_on { fail :date_out_of_order }
+  @pass_on(at, offer, today, is_silent: false)
+}
+
+// Ends an offer that is past its last day for a reply. Until then, a late reply is still taken.
+export fn Village.lapse(
+  edit self,
+  vacancy: VacancyId,
+  household: HouseholdId,
+  today: Date,
+) -> Outcome fails Problem {
+  (at, offer) = @find_answered(vacancy, household)
+  if today <= offer.reply_by { fail :not_overdue }
+  @pass_on(at, offer, today, is_silent: true)
+}
+
+// Takes a household off the whole list. If it holds an offer, that home is free to be offered
+// again.
+export fn Village.leave(edit self, household: HouseholdId) fails Problem {
+  claim succeeds == (old @households).has(household)
+  claim not @households.has(household)
+  claim if succeeds {
+    every kind, before in old @lines { @lines.get(kind)?.places == before.without(household) }
+  }
+
+  if not @households.has(household) { fail :unknown_household }
+  if @find_offer(household) is some(held) { @vacancies[held].end_offer() }
+  @remove_household(household)
+}
+
+fn Village.pass_on(edit self, at: Int, offer: Offer, today: Date, is_silent: Bool) -> Outcome
+    fails Problem {
+  proved require 0 <= at < @vacancies.size and @vacancies[at].offer == offer
+
+  kind = @vacancies[at].kind
+  unmet_now = @households[offer.household].unmet_needs(@vacancies[at].features)
+  outcome: Outcome = if not offer.unmet_needs.is_empty() or not unmet_now.is_empty() {
+    :excused_unmet_need
+  } else if is_silent and not @policy.silence_counts {
+    :excused_silence
+  } else {
+    @lines[kind].count_refusal(offer.household, @policy, today)
+  }
+
+  @vacancies[at].turned_down_by.push(offer.household)
+  @vacancies[at].end_offer()
+  outcome
+}
+
+fn Village.remove_household(edit self, household: HouseholdId) {
+  proved require every vacancy in @vacancies { not vacancy.is_offered_to(household) }
+
+  for _, edit line in @lines { line.leave(household) }
+  _ = @households.swap_remove(household)
+}
+
+// A reply names its household, so one that's repeated or stale can't answer someone else's offer.
+fn Village.find_answered(self, vacancy: VacancyId, household: HouseholdId) -> (Int, Offer)
+    fails Problem {
+  at = @find_vacancy(vacancy)
+  offer = @vacancies[at].offer else fail :no_such_offer
+  if offer.household != household { fail :no_such_offer }
+  (at, offer)
+}
+
+spec fn Village.is_on_offer(self, id: VacancyId, household: HouseholdId) -> Bool {
+  any vacancy in @vacancies { vacancy.id == id and vacancy.is_offered_to(household) }
+}
