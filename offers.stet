@@ -36,6 +36,25 @@ export fn Village.open_vacancies(self) -> List<Vacancy> { @vacancies }
 // first. Returns those vacancies, including any that nobody could be offered.
 export fn Village.make_offers(edit self, today: Date) -> List<Vacancy> fails Problem {
   claim identical(self, Village { ..old self, vacancies: @vacancies })
+  claim fails == (today.plus_days(@policy.reply_days) is none)
+  claim @vacancies.size == old @vacancies.size
+  claim if succeeds {
+    every at, before in old @vacancies {
+      if before.offer is none {
+        is_same_home(@vacancies[at], before) and @is_fair(@vacancies[at], today)
+      } else {
+        @vacancies[at] == before
+      }
+    }
+  }
+
+  claim if succeeds {
+    every vacancy in result { @vacancies.has(vacancy) }
+  }
+
+  claim if succeeds {
+    result.size == (old @vacancies).count(vacancy => vacancy.offer is none)
+  }
 
   reply_by = today.plus_days(@policy.reply_days) else fail :date_out_of_range
   var considered = List<Vacancy>()
@@ -51,7 +70,11 @@ export fn Village.make_offers(edit self, today: Date) -> List<Vacancy> fails Pro
 
 // Goes down a vacancy's line, and returns the vacancy with the outcome filled in.
 fn Village.offered(self, vacancy: Vacancy, today: Date, reply_by: Date) -> Vacancy {
-  proved require @lines.has(vacancy.kind)
+  proved require @vacancies.has(vacancy) and vacancy.offer is none
+  claim is_same_home(result, vacancy) and @is_fair(result, today)
+  claim if result.offer is some(offer) {
+    every other in @vacancies { not other.is_offered_to(offer.household) }
+  }
 
   var skipped = List<Skip>()
   for place in @lines[vacancy.kind].places {

@@ -91,7 +91,3 @@ fn Village.find_answered(self, vacancy: VacancyId, household: HouseholdId) -> (I
   if offer.household != household { fail :no_such_offer }
   (at, offer)
 }
-
-spec fn Village.is_on_offer(self, id: VacancyId, household: HouseholdId) -> Bool {
-  any vacancy in @vacancies { vacancy.id == id and vacancy.is_offered_to(household) }
-}

@@ -2,7 +2,7 @@
 
 must not panic
 
-part offers, replies
+part fairness, offers, replies
 
 import time { Date }
 import ./household { Availability, Household }

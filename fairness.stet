@@ -1,0 +1,74 @@
+// What a fair offer is, for the claims. These say it in their own words, and
+// mustn't call the code that they judge.
+
+part of waitlist
+
+spec fn lacks_a_need(household: Household, vacancy: Vacancy) -> Bool {
+  any need in household.needs { not vacancy.features.has(need) }
+}
+
+// Whether a household may be offered a vacancy, as long as it holds no other offer.
+spec fn Village.is_eligible(self, vacancy: Vacancy, place: Place, today: Date) -> Bool {
+  household = @households.get(place.household) else return false
+  is_paused = household.availability is :paused
+    or (household.availability is :paused_until(end) and today < end)
+  is_suspended = place.suspended_until is some(until) and today < until
+  is_unsuitable = @policy.skips_unmet_needs and lacks_a_need(household, vacancy)
+  not (vacancy.turned_down_by.has(place.household) or is_paused or is_suspended or is_unsuitable)
+}
+
+spec fn Village.is_true_reason(
+  self,
+  reason: SkipReason,
+  vacancy: Vacancy,
+  place: Place,
+  today: Date,
+) -> Bool {
+  household = @households.get(place.household) else return false
+  match reason {
+    :turned_down => vacancy.turned_down_by.has(place.household)
+    :paused => household.availability is :paused
+    :paused_until(end) => household.availability == :paused_until(end) and today < end
+    :suspended_until(end) => place.suspended_until == end and today < end
+    :unmet_needs(needs) => @policy.skips_unmet_needs
+      and needs.size > 0
+      and every need in needs { household.needs.has(need) and not vacancy.features.has(need) }
+    :holds_offer(id) => id != vacancy.id and @is_on_offer(id, place.household)
+  }
+}
+
+// Whether the skipped households are the front of the line, each with a true reason, and the offer
+// is to the next one, who is eligible. There's only no offer if the whole line was skipped.
+spec fn Village.is_fair(self, vacancy: Vacancy, today: Date) -> Bool {
+  line = @lines.get(vacancy.kind) else return false
+  ahead = vacancy.skipped.size
+  if ahead > line.places.size { return false }
+  are_skips_true = every i in 0..ahead {
+    vacancy.skipped[i].household == line.places[i].household
+      and @is_true_reason(vacancy.skipped[i].reason, vacancy, line.places[i], today)
+  }
+
+  are_skips_true
+    and if vacancy.offer is some(offer) {
+      ahead < line.places.size
+        and offer.household == line.places[ahead].household
+        and @is_eligible(vacancy, line.places[ahead], today)
+        and (offer.unmet_needs.size > 0)
+          == (@households.get(offer.household) is some(household)
+            and lacks_a_need(household, vacancy))
+    } else {
+      ahead == line.places.size
+    }
+}
+
+spec fn Village.is_on_offer(self, id: VacancyId, household: HouseholdId) -> Bool {
+  any vacancy in @vacancies { vacancy.id == id and vacancy.offer?.household == household }
+}
+
+// Whether two vacancies differ only in their offers and skips.
+spec fn is_same_home(a: Vacancy, b: Vacancy) -> Bool {
+  a.id == b.id
+    and a.kind == b.kind
+    and a.features == b.features
+    and a.turned_down_by == b.turned_down_by
+}
