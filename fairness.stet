@@ -1,4 +1,4 @@
-// What a fair offer is, for the claims. These say it in their own words, and
+// What a fair offer and a fair refusal are, for the claims. These say it in their own words, and
 // mustn't call the code that they judge.
 
 part of waitlist
@@ -71,4 +71,26 @@ spec fn is_same_home(a: Vacancy, b: Vacancy) -> Bool {
     and a.kind == b.kind
     and a.features == b.features
     and a.turned_down_by == b.turned_down_by
+}
+
+// Whether a vacancy lacks a need that its offer's holder has stated, or had when it was offered.
+spec fn Village.is_excused(self, vacancy: Vacancy) -> Bool {
+  offer = vacancy.offer else return false
+  household = @households.get(offer.household) else return false
+  offer.unmet_needs.size > 0 or lacks_a_need(household, vacancy)
+}
+
+// Whether the lines that follow a household's turning a vacancy down are fair to everyone.
+spec fn Village.is_fair_refusal(
+  self,
+  vacancy: Vacancy,
+  household: HouseholdId,
+  lines: Map<Kind, Line>,
+) -> Bool {
+  if @is_excused(vacancy) { return identical(lines, @lines) }
+  before = @lines.get(vacancy.kind) else return false
+  after = lines.get(vacancy.kind) else return false
+  (every kind: Kind { kind == vacancy.kind or lines.get(kind) == @lines.get(kind) })
+    and after.without(household) == before.without(household)
+    and (before.is_last_chance(household, @policy) or after.has_standing_of(before))
 }

@@ -35,6 +35,22 @@ pub spec fn Line.without(self, household: HouseholdId) -> [Place] {
   @places.filter(place => place.household != household)
 }
 
+// Whether one more refusal would bring a household to the limit.
+pub spec fn Line.is_last_chance(self, household: HouseholdId, policy: Policy) -> Bool {
+  any place in @places {
+    place.household == household and place.refusals.size + 1 >= policy.refusal_limit
+  }
+}
+
+// Whether two lines differ only in their counts of refusals.
+pub spec fn Line.has_standing_of(self, other: Line) -> Bool {
+  @places.size == other.places.size and every i in 0..@places.size {
+    @places[i].household == other.places[i].household
+      and @places[i].since == other.places[i].since
+      and @places[i].suspended_until == other.places[i].suspended_until
+  }
+}
+
 pub fn Line.join(edit self, household: HouseholdId, today: Date) fails Problem {
   proved require not @has(household)
   claim fails == (old @places).any(place => today < place.since)
@@ -55,6 +71,9 @@ pub fn Line.leave(edit self, household: HouseholdId) {
 pub fn Line.count_refusal(edit self, household: HouseholdId, policy: Policy, today: Date) -> Outcome
     fails Problem {
   proved require @has(household)
+  claim @without(household) == (old self).without(household)
+  claim (old self).is_last_chance(household, policy) or @has_standing_of(old self)
+  claim if succeeds { result is not :excused_unmet_need }
 
   at = @places.find_where(place => place.household == household) else never
   is_at_limit = @places[at].refusals.size + 1 >= policy.refusal_limit

@@ -26,6 +26,26 @@ export fn Village.decline(
   household: HouseholdId,
   today: Date,
 ) -> Outcome fails Problem {
+  claim if succeeds {
+    every open in old @vacancies {
+      if open.id == vacancy {
+        (old self).is_fair_refusal(open, household, @lines)
+          and (result is :excused_unmet_need) == (old self).is_excused(open)
+      }
+    }
+  }
+
+  // A home that lacks a need can always be turned down.
+  claim every open in old @vacancies {
+    if open.id == vacancy
+        and open.offer is some(made)
+        and made.household == household
+        and made.made_on <= today
+        and (old self).is_excused(open) {
+      succeeds
+    }
+  }
+
   (at, offer) = @find_answered(vacancy, household)
   if today < offer.made_on { fail :date_out_of_order }
   @pass_on(at, offer, today, is_silent: false)
@@ -38,6 +58,15 @@ export fn Village.lapse(
   household: HouseholdId,
   today: Date,
 ) -> Outcome fails Problem {
+  claim if succeeds {
+    every open in old @vacancies {
+      if open.id == vacancy {
+        (old self).is_fair_refusal(open, household, @lines)
+          and (result is :excused_unmet_need) == (old self).is_excused(open)
+      }
+    }
+  }
+
   (at, offer) = @find_answered(vacancy, household)
   if today <= offer.reply_by { fail :not_overdue }
   @pass_on(at, offer, today, is_silent: true)
@@ -60,6 +89,12 @@ export fn Village.leave(edit self, household: HouseholdId) fails Problem {
 fn Village.pass_on(edit self, at: Int, offer: Offer, today: Date, is_silent: Bool) -> Outcome
     fails Problem {
   proved require 0 <= at < @vacancies.size and @vacancies[at].offer == offer
+  claim if succeeds {
+    (old self).is_fair_refusal((old @vacancies)[at], offer.household, @lines)
+  }
+
+  claim (succeeds and result is :excused_unmet_need) == (old self).is_excused((old @vacancies)[at])
+  claim if fails { identical(self, old self) }
 
   kind = @vacancies[at].kind
   unmet_now = @households[offer.household].unmet_needs(@vacancies[at].features)
