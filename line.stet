@@ -1,5 +1,6 @@
 // The households that are waiting for one kind of home.
 
+import json { Json }
 import time { Date }
 import ./names { HouseholdId }
 import ./policy { Outcome, Policy }
@@ -18,11 +19,14 @@ pub data Place {
 
 // The most senior household comes first. Ties on a day stay in the order they were reported.
 pub type Line { pub readonly places: List<Place> }
+  // allow(slow-guard): a line holds thousands at most, and is only tested when it's loaded.
   claim every i in 0..@places.size {
     every j in 0..i {
       @places[j].household != @places[i].household and @places[j].since <= @places[i].since
     }
   }
+
+pub Line is Json
 
 pub fn Line.new() -> Line { Line { places: [] } }
 

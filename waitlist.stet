@@ -2,8 +2,9 @@
 
 must not panic
 
-part fairness, offers, replies
+part fairness, offers, replies, saving
 
+import json { Json }
 import time { Date }
 import ./household { Availability, Household }
 import ./line { Line, Place }
@@ -22,6 +23,7 @@ pub type Village {
   vacancies: List<Vacancy> = [],
 }
   // No household holds two offers at once.
+  // allow(slow-guard): a village has few homes empty at once.
   claim every i in 0..@vacancies.size {
     every j in 0..@vacancies.size {
       if i != j and @vacancies[i].offer is some(offer) {
@@ -29,6 +31,7 @@ pub type Village {
       }
     }
   }
+  // allow(slow-guard): a village has few homes empty at once.
   claim every i in 0..@vacancies.size {
     every j in 0..i { @vacancies[i].id != @vacancies[j].id }
   }

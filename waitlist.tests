@@ -259,3 +259,34 @@ test "a household that leaves frees its offer" {
   vacancy = village.make_offers(day(11))[0]
   expect vacancy.holder() == "bob" and vacancy.skipped.is_empty()
 }
+
+test "a list that is saved and loaded carries on as before" {
+  var village = sample()
+  village.set_availability("bob", :paused_until(day(50)))
+  _ = village.ann_refuses(day(9))
+  _ = village.offer_cottage("c1", day(10))
+  _ = village.offer_cottage("c2", day(10))
+  var loaded = Village.load(village.save())
+  expect loaded == village
+  expect loaded.decline("c1", "ann", day(11)) == :moved_to_back
+}
+
+test "a saved list that is damaged or breaks a rule is rejected" {
+  var village = sample()
+  _ = village.offer_cottage("c1", day(10))
+  _ = village.offer_cottage("c2", day(10))
+  saved = village.save()
+  damaged = each(
+    "",
+    saved.first_bytes(saved.size - 1),
+    saved.replace(`"offer":{"household":"bob"`, `"offer":{"household":"ann"`),
+    saved.replace(`"offer":{"household":"bob"`, `"offer":{"household":"di"`),
+    saved.replace(`"household":"cy"`, `"household":"ann"`),
+    saved.replace(`"household":"cy"`, `"household":"di"`),
+    saved.replace(`"since":"2020-01-03"`, `"since":"2019-01-03"`),
+    saved.replace(`"refusal_limit":2`, `"refusal_limit":0`),
+    saved.replace(`"vacancies"`, `"vacancise"`),
+    saved.replace(`"refusals"`, `"refusasl"`),
+  )
+  expect Village.load(damaged) fails json.Error { .. }
+}

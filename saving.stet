@@ -1,0 +1,16 @@
+// The list as JSON, for the caller to store between runs.
+
+part of waitlist
+
+Village is Json { is_saved = true }
+
+export fn Village.save(self) -> Text {
+  claim json.try_decode<Village>(result) == self
+
+  json.encode(self)
+}
+
+// Reads what `save` wrote. A list that breaks one of Village's claims is rejected.
+export fn Village.load(saved: [u8]) -> Village fails json.Error {
+  json.decode_saved<Village>(saved)
+}
