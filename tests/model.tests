@@ -1,0 +1,260 @@
+// Runs years of generated reports through the library and through a plain model, which is written
+// from the rules and shares no logic with it. The model keeps one table of numbered tickets.
+
+import random
+import time { Date }
+import ../household { Availability }
+import ../policy { Outcome, Penalty, Policy }
+import ../vacancy { SkipReason }
+import ../waitlist { Village }
+
+const kinds: List<Text> = ["cottage", "flat"]
+const features: List<Text> = ["step-free", "pets"]
+
+data Ticket {
+  number: Int,
+  household: Text,
+  kind: Text,
+  since: Int,
+  refusals: Int = 0,
+  barred_until: Int = 0,
+}
+
+data Person { needs: List<Text>, paused_until: Int? = 0 }  // None is a pause with no end.
+data Home { id: Text, kind: Text, features: List<Text>, refusers: List<Text> = [] }
+data Letter { home: Text, last_day: Int, was_unsuitable: Bool }
+
+data Model {
+  rules: Policy,
+  today: Int = 0,
+  issued: Int = 0,
+  tickets: List<Ticket> = [],
+  people: Map<Text, Person> = Map(),
+  homes: List<Home> = [],
+  letters: Map<Text, Letter> = Map(),  // By household.
+}
+
+fn day(number: Int) -> Date {
+  Date { year: 2020, month: 1, day: 1 }.plus_days(number) else panic("a date")
+}
+
+fn Model.queue(self, kind: Str) -> List<Ticket> {
+  @tickets.filter(ticket => ticket.kind == kind).sorted_by(ticket => ticket.number)
+}
+
+fn Model.issue(edit self, household: Str, kind: Str) {
+  @issued += 1
+  @tickets.push(Ticket { number: @issued, household, kind, since: @today })
+}
+
+fn Model.forget(edit self, household: Str) {
+  @tickets.retain(ticket => ticket.household != household)
+  _ = @people.swap_remove(household)
+  _ = @letters.swap_remove(household)
+}
+
+fn Model.lacks(self, household: Str, home: Home) -> List<Text> {
+  @people[household].needs.filter(need => not home.features.has(need))
+}
+
+fn Model.why_not(self, ticket: Ticket, home: Home) -> SkipReason? {
+  if home.refusers.has(ticket.household) { return :turned_down }
+  end = @people[ticket.household].paused_until else return :paused
+  if end > @today { return :paused_until(day(end)) }
+  if ticket.barred_until > @today { return :suspended_until(day(ticket.barred_until)) }
+  lacks = @lacks(ticket.household, home)
+  if @rules.skips_unmet_needs and lacks.size > 0 { return :unmet_needs(lacks) }
+  :holds_offer((try @letters.get(ticket.household)).home)
+}
+
+// Returns each home that was free, who got it, and who was skipped.
+fn Model.make_offers(edit self) -> List<(Text, Text?, List<(Text, SkipReason)>)> {
+  var decisions = List<(Text, Text?, List<(Text, SkipReason)>)>()
+  for home in @homes.filter(home => not @letters.any((_, letter) => letter.home == home.id)) {
+    queue = @queue(home.kind)
+    next = queue.filter(ticket => @why_not(ticket, home) is none).min_by(ticket => ticket.number)
+    ahead = queue.filter(ticket => ticket.number < (next?.number else Int.max_value()))
+    reasons =
+      ahead.map(ticket => (copy ticket.household, @why_not(ticket, home) else panic("a reason")))
+    decisions.push((home.id, next?.household, reasons))
+    if next is some(ticket) {
+      was_unsuitable = @lacks(ticket.household, home).size > 0
+      @letters[ticket.household] = Letter {
+        home: home.id,
+        last_day: @today + @rules.reply_days,
+        was_unsuitable,
+      }
+    }
+  }
+
+  decisions
+}
+
+fn Model.refuse(edit self, household: Str, is_silent: Bool) -> Outcome {
+  letter = @letters.swap_remove(household) else panic("an offer")
+  home_at = @homes.find_where(home => home.id == letter.home) else panic("a home")
+  @homes[home_at].refusers.push(household)
+  home = @homes[home_at]
+  if letter.was_unsuitable or @lacks(household, home).size > 0 { return :excused_unmet_need }
+  if is_silent and not @rules.silence_counts { return :excused_silence }
+
+  at = @tickets.find_where(ticket => ticket.household == household and ticket.kind == home.kind)
+    else panic("a ticket")
+  @tickets[at].refusals += 1
+  if @tickets[at].refusals < @rules.refusal_limit { return :counted }
+  match @rules.penalty {
+    :no_penalty => :counted
+    :removal => {
+      _ = @tickets.remove(at)
+      :removed_from_line
+    }
+    :back_of_line => {
+      old_ticket = @tickets.remove(at)
+      @issue(household, old_ticket.kind)
+      :moved_to_back
+    }
+    :suspension(days) => {
+      @tickets[at].refusals = 0
+      @tickets[at].barred_until = @today + days
+      :suspended_until(day(@today + days))
+    }
+  }
+}
+
+fn draw_policy(edit rng: random.Rng) -> Policy {
+  penalties: List<Penalty> = [:no_penalty, :back_of_line, :removal, :suspension(rng.below(30))]
+  Policy {
+    reply_days: rng.below(4),
+    refusal_limit: 1 + rng.below(3),
+    penalty: penalties[rng.below(4)],
+    silence_counts: rng.below(2) == 0,
+    skips_unmet_needs: rng.below(2) == 0,
+  }
+}
+
+// Answers a household's offer in one of the three ways, if it has one.
+fn reply(edit village: Village, edit model: Model, household: Str, edit rng: random.Rng) {
+  today = day(model.today)
+  letter = model.letters.get(household) else {
+    for home in model.homes {
+      expect village.decline(home.id, household, today) fails :no_such_offer
+    }
+
+    return
+  }
+
+  match rng.below(10) {
+    0 => {
+      village.accept(letter.home, household)
+      model.homes.retain(home => home.id != letter.home)
+      model.forget(household)
+    }
+    1..=3 if model.today <= letter.last_day =>
+      expect village.lapse(letter.home, household, today) fails :not_overdue
+    1..=3 => expect village.lapse(letter.home, household, today) == model.refuse(household, true)
+    else => expect village.decline(letter.home, household, today) == model.refuse(household, false)
+  }
+}
+
+fn report(edit village: Village, edit model: Model, edit rng: random.Rng) {
+  household = "h{rng.below(5)}"
+  id = "v{rng.below(4)}"
+  kind = kinds[rng.below(2)]
+  var drawn = List<Text>()
+  for feature in features {
+    if rng.below(3) == 0 { drawn.push(feature) }
+  }
+
+  home_at = model.homes.find_where(home => home.id == id)
+  if not model.people.has(household) {
+    village.register(household, drawn)
+    model.people[household] = Person { needs: drawn }
+  }
+
+  match rng.below(24) {
+    0..=3 => {
+      village.add_preference(household, kind, day(model.today))
+      if not model.queue(kind).any(ticket => ticket.household == household) {
+        model.issue(household, kind)
+      }
+    }
+    4 => if model.homes.any(
+      home => home.kind == kind and model.letters.get(household)?.home == home.id
+    ) {
+      expect village.drop_preference(household, kind) fails :reply_needed
+    } else {
+      village.drop_preference(household, kind)
+      model.tickets.retain(ticket => ticket.household != household or ticket.kind != kind)
+    }
+    5 => {
+      village.state_needs(household, drawn)
+      model.people[household].needs = drawn
+    }
+    6 => {
+      end = model.today + rng.below(9)
+      choices: List<(Availability, Int?)> = [
+        (:ready, 0),
+        (:paused, none),
+        (:paused_until(day(end)), end),
+      ]
+      (availability, paused_until) = choices[rng.below(3)]
+      village.set_availability(household, availability)
+      model.people[household].paused_until = paused_until
+    }
+    7..=10 if home_at is none => {
+      present = features.filter(feature => not drawn.has(feature))
+      village.open_vacancy(id, kind, present)
+      model.homes.push(Home { id, kind, features: present })
+    }
+    7 | 8 => {
+      village.withdraw_vacancy(id)
+      model.homes.retain(home => home.id != id)
+      model.letters.retain((_, letter) => letter.home != id)
+    }
+    9 if home_at is some(at) => {
+      village.correct_features(id, drawn)
+      model.homes[at].features = drawn
+    }
+    10..=14 => {
+      decisions = village.make_offers(day(model.today)).map(
+        vacancy => (
+          copy vacancy.id,
+          copy vacancy.offer?.household,
+          vacancy.skipped.map(skip => (copy skip.household, copy skip.reason)),
+        )
+      )
+      expect decisions == model.make_offers()
+    }
+    15 if rng.below(4) == 0 => {
+      village.leave(household)
+      model.forget(household)
+    }
+    15 => {
+      model.rules = draw_policy(edit rng)
+      village.set_policy(model.rules)
+    }
+    16 if rng.below(4) == 0 => village = Village.load(village.save())
+    else => reply(edit village, edit model, household, edit rng)
+  }
+}
+
+test "the library agrees with a plain model" (seed: u32) {
+  var rng = random.new(seed)
+  var model = Model { rules: draw_policy(edit rng) }
+  var village = Village.new(model.rules)
+  for kind in kinds { village.add_kind(kind) }
+  for feature in features { village.add_feature(feature) }
+
+  for _ in 0..500 {
+    model.today += rng.below(3)
+    report(edit village, edit model, edit rng)
+    for kind in kinds {
+      expect village.line(kind)
+          .map(place => (copy place.household, place.since, Int(place.refusals.size)))
+        == model.queue(kind)
+          .map(ticket => (copy ticket.household, day(ticket.since), ticket.refusals))
+    }
+
+    expect village.open_vacancies().map(vacancy => vacancy.id) == model.homes.map(home => home.id)
+  }
+}
