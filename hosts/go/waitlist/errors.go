@@ -1,0 +1,42 @@
+package waitlist
+
+// #include "lib/waitlist.h"
+import "C"
+
+import "errors"
+
+// A call that returns one of these has changed nothing. Test for them with errors.Is.
+var (
+	ErrUnknownHousehold = errors.New("no such household")
+	ErrUnknownKind      = errors.New("no such kind of home")
+	ErrUnknownFeature   = errors.New("no such feature")
+	ErrUnknownVacancy   = errors.New("no such vacancy")
+	ErrHouseholdExists  = errors.New("the household is already registered")
+	ErrVacancyExists    = errors.New("the vacancy is already open")
+	ErrReplyNeeded      = errors.New("the household has to answer its offer first")
+	ErrNoSuchOffer      = errors.New("the vacancy isn't on offer to that household")
+	ErrNotOverdue       = errors.New("the household still has time to reply")
+	ErrDateOutOfOrder   = errors.New("the date is before the offer, or before the last place in the line")
+	ErrDateOutOfRange   = errors.New("the policy leads to a date after the year 9999")
+	ErrInvalidArgument  = errors.New("invalid argument")
+	ErrBadSave          = errors.New("not a valid saved list")
+	ErrClosed           = errors.New("the list is closed")
+)
+
+// ErrLost means that the library had to stop a call, as when memory runs out. The Village is then
+// closed, and has to be loaded again from its last save.
+var ErrLost = errors.New("the list in memory was lost")
+
+var problems = map[C.waitlist_Problem]error{
+	C.waitlist_Problem_unknown_household: ErrUnknownHousehold,
+	C.waitlist_Problem_unknown_kind:      ErrUnknownKind,
+	C.waitlist_Problem_unknown_feature:   ErrUnknownFeature,
+	C.waitlist_Problem_unknown_vacancy:   ErrUnknownVacancy,
+	C.waitlist_Problem_household_exists:  ErrHouseholdExists,
+	C.waitlist_Problem_vacancy_exists:    ErrVacancyExists,
+	C.waitlist_Problem_reply_needed:      ErrReplyNeeded,
+	C.waitlist_Problem_no_such_offer:     ErrNoSuchOffer,
+	C.waitlist_Problem_not_overdue:       ErrNotOverdue,
+	C.waitlist_Problem_date_out_of_order: ErrDateOutOfOrder,
+	C.waitlist_Problem_date_out_of_range: ErrDateOutOfRange,
+}

@@ -1,0 +1,2 @@
+#include "lib/waitlist_rt.c"
+#include "lib/waitlist_try.c"

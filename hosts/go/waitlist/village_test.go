@@ -1,0 +1,85 @@
+package waitlist
+
+import (
+	"errors"
+	"reflect"
+	"testing"
+)
+
+var usual = Policy{ReplyDays: 14, RefusalLimit: 2, Penalty: BackOfLine}
+
+func must[T any](value T, err error) T {
+	ok(err)
+	return value
+}
+
+func ok(err error) {
+	if err != nil {
+		panic(err)
+	}
+}
+
+func equal[T any](t *testing.T, got, want T) {
+	t.Helper()
+	if !reflect.DeepEqual(got, want) {
+		t.Fatalf("got  %+v\nwant %+v", got, want)
+	}
+}
+
+func fails(t *testing.T, got, want error) {
+	t.Helper()
+	if !errors.Is(got, want) {
+		t.Fatalf("got error %v, want %v", got, want)
+	}
+}
+
+func empty(t *testing.T) *Village {
+	v := must(New(usual))
+	t.Cleanup(v.Close)
+	ok(errors.Join(v.AddKind("cottage"), v.AddKind("flat"), v.AddFeature("step-free"), v.AddFeature("pets")))
+	return v
+}
+
+func TestSaveAndLoad(t *testing.T) {
+	saved := must(empty(t).Save())
+	loaded := must(Load(saved))
+	defer loaded.Close()
+	equal(t, must(loaded.Save()), saved)
+
+	for _, damaged := range [][]byte{nil, []byte("{}"), []byte("\xff"), saved[:len(saved)-1]} {
+		_, err := Load(damaged)
+		fails(t, err, ErrBadSave)
+	}
+}
+
+func TestABadArgumentDoesNotLoseTheList(t *testing.T) {
+	v := empty(t)
+	before := must(v.Save())
+	fails(t, v.AddKind("\xff"), ErrInvalidArgument)
+	for _, policy := range []Policy{
+		{},
+		{RefusalLimit: 1, ReplyDays: -1},
+		{RefusalLimit: 1, Penalty: -1},
+		{RefusalLimit: 1, Penalty: 4},
+		{RefusalLimit: 1, Penalty: Suspension, SuspensionDays: -1},
+		{RefusalLimit: 1, Penalty: Removal, SuspensionDays: 30},
+	} {
+		fails(t, v.SetPolicy(policy), ErrInvalidArgument)
+		_, err := New(policy)
+		fails(t, err, ErrInvalidArgument)
+	}
+	equal(t, must(v.Save()), before)
+}
+
+func TestAClosedListRefusesCalls(t *testing.T) {
+	v := empty(t)
+	v.Close()
+	fails(t, v.AddKind("villa"), ErrClosed)
+}
+
+func TestRunningOutOfMemoryClosesTheList(t *testing.T) {
+	v := empty(t)
+	v.heap.limit = 1 << 20
+	fails(t, v.AddKind(string(make([]byte, 2<<20))), ErrLost)
+	fails(t, v.AddKind("villa"), ErrClosed)
+}
