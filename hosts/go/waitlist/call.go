@@ -2,7 +2,7 @@ package waitlist
 
 // #cgo LDFLAGS: ${SRCDIR}/lib/libwaitlist.a
 // #include <stdlib.h>
-// #include "lib/waitlist.h"
+// #include "library.h"
 import "C"
 
 import (

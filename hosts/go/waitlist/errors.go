@@ -1,6 +1,6 @@
 package waitlist
 
-// #include "lib/waitlist.h"
+// #include "library.h"
 import "C"
 
 import "errors"

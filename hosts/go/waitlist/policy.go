@@ -1,6 +1,6 @@
 package waitlist
 
-// #include "lib/waitlist.h"
+// #include "library.h"
 import "C"
 
 // A Penalty is what reaching the refusal limit costs, in the line where it was reached.

@@ -3,7 +3,7 @@
 package waitlist
 
 // #include <stdlib.h>
-// #include "lib/waitlist.h"
+// #include "library.h"
 import "C"
 
 import (
