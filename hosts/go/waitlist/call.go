@@ -133,16 +133,21 @@ func (c *call) texts(list []string) C.waitlist_TextSlice {
 	return C.waitlist_TextSlice{data: data, size: C.size_t(len(list))}
 }
 
-func goText(text C.waitlist_Text) string {
+func goText(text *C.waitlist_Text) string {
+	if text.size == 0 {
+		return ""
+	}
 	return string(unsafe.Slice((*byte)(unsafe.Pointer(text.data)), text.size))
 }
 
-func goTexts(list C.waitlist_TextList) []string { return goList(list.data, list.size, goText) }
+func goTexts(list *C.waitlist_TextList) []string { return goList(&list.data, list.size, goText) }
 
-func goList[From, To any](data *From, size C.size_t, convert func(From) To) []To {
+// Results are converted where they lie. A copy on Go's stack could hold something other than a
+// pointer where Go expects one, as an absent optional may.
+func goList[From, To any](data **From, size C.size_t, convert func(*From) To) []To {
 	var list []To
-	for _, item := range unsafe.Slice(data, size) {
-		list = append(list, convert(item))
+	for i := range size {
+		list = append(list, convert(&unsafe.Slice(*data, size)[i]))
 	}
 	return list
 }

@@ -32,4 +32,4 @@ func (c *call) date(d Date) *C.waitlist_Date {
 	return date
 }
 
-func goDate(d C.waitlist_Date) Date { return Date{int(d.year), time.Month(d.month), int(d.day)} }
+func goDate(d *C.waitlist_Date) Date { return Date{int(d.year), time.Month(d.month), int(d.day)} }

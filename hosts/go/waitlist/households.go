@@ -86,10 +86,10 @@ func (v *Village) Household(id string) (household Household, err error) {
 		c.check(C.waitlist_try_Village_household(c.heap, c.village, c.text(id), result))
 		c.rejectIf(result.kind == C.waitlist_HouseholdOrProblem_failed, &result.anon0[0])
 		found := member[C.waitlist_Household](&result.anon0[0])
-		household.Needs = goTexts(found.needs)
+		household.Needs = goTexts(&found.needs)
 		household.Paused = found.availability.kind == C.waitlist_Availability_paused
 		if found.availability.kind == C.waitlist_Availability_paused_until {
-			household.PausedUntil = goDate(*member[C.waitlist_Date](&found.availability.anon0[0]))
+			household.PausedUntil = goDate(member[C.waitlist_Date](&found.availability.anon0[0]))
 		}
 		c.check(C.waitlist_try_drop_Household(c.heap, found))
 	})
@@ -103,20 +103,20 @@ func (v *Village) Line(kind string) (places []Place, err error) {
 		c.check(C.waitlist_try_Village_line(c.heap, c.village, c.text(kind), result))
 		c.rejectIf(result.kind == C.waitlist_PlaceListOrProblem_failed, &result.anon0[0])
 		list := member[C.waitlist_PlaceList](&result.anon0[0])
-		places = goList(list.data, list.size, goPlace)
+		places = goList(&list.data, list.size, goPlace)
 		c.check(C.waitlist_try_drop_PlaceList(c.heap, list))
 	})
 	return places, err
 }
 
-func goPlace(from C.waitlist_Place) Place {
+func goPlace(from *C.waitlist_Place) Place {
 	place := Place{
-		Household: goText(from.household),
-		Since:     goDate(from.since),
-		Refusals:  goList(from.refusals.data, from.refusals.size, goDate),
+		Household: goText(&from.household),
+		Since:     goDate(&from.since),
+		Refusals:  goList(&from.refusals.data, from.refusals.size, goDate),
 	}
 	if from.suspended_until.is_some {
-		place.SuspendedUntil = goDate(from.suspended_until.value)
+		place.SuspendedUntil = goDate(&from.suspended_until.value)
 	}
 	return place
 }

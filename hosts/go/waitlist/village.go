@@ -36,7 +36,7 @@ func Load(saved []byte) (*Village, error) {
 		if result.kind == C.waitlist_VillageOrError_failed {
 			why := alloc[C.waitlist_Text](c, 1)
 			c.check(C.waitlist_try_Error_text(c.heap, member[C.waitlist_Error](&result.anon0[0]), why))
-			c.abandon(fmt.Errorf("%w: %s", ErrBadSave, goText(*why)))
+			c.abandon(fmt.Errorf("%w: %s", ErrBadSave, goText(why)))
 		}
 		*c.village = *member[C.waitlist_Village](&result.anon0[0])
 	})
@@ -59,7 +59,7 @@ func (v *Village) Save() (saved []byte, err error) {
 	err = v.do(func(c *call) {
 		text := alloc[C.waitlist_Text](c, 1)
 		c.check(C.waitlist_try_Village_save(c.heap, c.village, text))
-		saved = []byte(goText(*text))
+		saved = []byte(goText(text))
 		c.check(C.waitlist_try_drop_Text(c.heap, text))
 	})
 	return saved, err

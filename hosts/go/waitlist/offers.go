@@ -1,0 +1,183 @@
+package waitlist
+
+// #include "library.h"
+import "C"
+
+// A Vacancy is an empty home.
+type Vacancy struct {
+	ID           string
+	Kind         string
+	Features     []string
+	TurnedDownBy []string
+	Offer        *Offer // This is nil if nobody holds an offer of it.
+
+	// Everyone who was ahead of the offer's holder when it was made, most senior first. If nobody
+	// could be offered the home, this is the whole line.
+	Skipped []Skip
+}
+
+// An Offer stands until it's accepted, declined or lapsed, or its home or household is taken away.
+type Offer struct {
+	Household  string
+	MadeOn     Date
+	ReplyBy    Date
+	UnmetNeeds []string // If there are any, turning the home down won't count.
+}
+
+// A Reason is why a household was skipped. If several apply, the first of these is given.
+type Reason int
+
+const (
+	TurnedDown  Reason = C.waitlist_SkipReason_turned_down
+	Paused      Reason = C.waitlist_SkipReason_paused
+	PausedUntil Reason = C.waitlist_SkipReason_paused_until
+	Suspended   Reason = C.waitlist_SkipReason_suspended_until
+	UnmetNeeds  Reason = C.waitlist_SkipReason_unmet_needs
+	HoldsOffer  Reason = C.waitlist_SkipReason_holds_offer
+)
+
+// A Skip is a household that was passed over.
+type Skip struct {
+	Household string
+	Reason    Reason
+	Until     Date     // For PausedUntil and Suspended.
+	Needs     []string // For UnmetNeeds.
+	Vacancy   string   // For HoldsOffer.
+}
+
+// A Cost is what came of turning a home down, or of letting its offer lapse.
+type Cost int
+
+const (
+	ExcusedUnmetNeed Cost = C.waitlist_Outcome_excused_unmet_need
+	ExcusedSilence   Cost = C.waitlist_Outcome_excused_silence
+	Counted          Cost = C.waitlist_Outcome_counted // It was a refusal, but brought no penalty.
+	MovedToBack      Cost = C.waitlist_Outcome_moved_to_back
+	RemovedFromLine  Cost = C.waitlist_Outcome_removed_from_line
+	SuspendedUntil   Cost = C.waitlist_Outcome_suspended_until
+)
+
+// An Outcome is the result of Decline or Lapse.
+type Outcome struct {
+	Cost  Cost
+	Until Date // For SuspendedUntil.
+}
+
+// OpenVacancy reports an empty home. It isn't offered until the next MakeOffers.
+func (v *Village) OpenVacancy(id, kind string, features ...string) error {
+	return v.report(func(c *call, result *C.waitlist_NothingOrProblem) C.waitlist_TryStatus {
+		return C.waitlist_try_Village_open_vacancy(c.heap, c.village, c.text(id), c.text(kind), c.texts(features), result)
+	})
+}
+
+// CorrectFeatures replaces a vacancy's features.
+func (v *Village) CorrectFeatures(id string, features ...string) error {
+	return v.report(func(c *call, result *C.waitlist_NothingOrProblem) C.waitlist_TryStatus {
+		return C.waitlist_try_Village_correct_features(c.heap, c.village, c.text(id), c.texts(features), result)
+	})
+}
+
+// WithdrawVacancy takes a home off the market. An offer of it ends, at no cost to the household.
+func (v *Village) WithdrawVacancy(id string) error {
+	return v.report(func(c *call, result *C.waitlist_NothingOrProblem) C.waitlist_TryStatus {
+		return C.waitlist_try_Village_withdraw_vacancy(c.heap, c.village, c.text(id), result)
+	})
+}
+
+// Vacancies returns every open vacancy, oldest first.
+func (v *Village) Vacancies() (vacancies []Vacancy, err error) {
+	err = v.do(func(c *call) {
+		list := alloc[C.waitlist_VacancyList](c, 1)
+		c.check(C.waitlist_try_Village_open_vacancies(c.heap, c.village, list))
+		vacancies = c.takeVacancies(list)
+	})
+	return vacancies, err
+}
+
+// MakeOffers offers each vacancy that isn't on offer to the most senior eligible household, oldest
+// vacancy first. It returns those vacancies, including any that nobody could be offered.
+func (v *Village) MakeOffers(today Date) (vacancies []Vacancy, err error) {
+	err = v.do(func(c *call) {
+		result := alloc[C.waitlist_VacancyListOrProblem](c, 1)
+		c.check(C.waitlist_try_Village_make_offers(c.heap, c.village, c.date(today), result))
+		c.rejectIf(result.kind == C.waitlist_VacancyListOrProblem_failed, &result.anon0[0])
+		vacancies = c.takeVacancies(member[C.waitlist_VacancyList](&result.anon0[0]))
+	})
+	return vacancies, err
+}
+
+// Accept reports that a household has taken the home. The vacancy closes, and the household leaves
+// the list.
+func (v *Village) Accept(vacancy, household string) error {
+	return v.report(func(c *call, result *C.waitlist_NothingOrProblem) C.waitlist_TryStatus {
+		return C.waitlist_try_Village_accept(c.heap, c.village, c.text(vacancy), c.text(household), result)
+	})
+}
+
+// Decline reports that a household has turned a home down. The next MakeOffers passes it on.
+func (v *Village) Decline(vacancy, household string, today Date) (Outcome, error) {
+	return v.passOn(func(c *call, result *C.waitlist_OutcomeOrProblem) C.waitlist_TryStatus {
+		return C.waitlist_try_Village_decline(c.heap, c.village, c.text(vacancy), c.text(household), c.date(today), result)
+	})
+}
+
+// Lapse ends an offer that is past its ReplyBy. Until it's called, a late reply is still taken.
+func (v *Village) Lapse(vacancy, household string, today Date) (Outcome, error) {
+	return v.passOn(func(c *call, result *C.waitlist_OutcomeOrProblem) C.waitlist_TryStatus {
+		return C.waitlist_try_Village_lapse(c.heap, c.village, c.text(vacancy), c.text(household), c.date(today), result)
+	})
+}
+
+func (v *Village) passOn(body func(*call, *C.waitlist_OutcomeOrProblem) C.waitlist_TryStatus) (outcome Outcome, err error) {
+	err = v.do(func(c *call) {
+		result := alloc[C.waitlist_OutcomeOrProblem](c, 1)
+		c.check(body(c, result))
+		c.rejectIf(result.kind == C.waitlist_OutcomeOrProblem_failed, &result.anon0[0])
+		from := member[C.waitlist_Outcome](&result.anon0[0])
+		outcome.Cost = Cost(from.kind)
+		if outcome.Cost == SuspendedUntil {
+			outcome.Until = goDate(member[C.waitlist_Date](&from.anon0[0]))
+		}
+	})
+	return outcome, err
+}
+
+// takeVacancies copies a list that the library made, and frees it.
+func (c *call) takeVacancies(list *C.waitlist_VacancyList) []Vacancy {
+	vacancies := goList(&list.data, list.size, goVacancy)
+	c.check(C.waitlist_try_drop_VacancyList(c.heap, list))
+	return vacancies
+}
+
+func goVacancy(from *C.waitlist_Vacancy) Vacancy {
+	vacancy := Vacancy{
+		ID:           goText(&from.id),
+		Kind:         goText(&from.kind),
+		Features:     goTexts(&from.features),
+		TurnedDownBy: goTexts(&from.turned_down_by),
+		Skipped:      goList(&from.skipped.data, from.skipped.size, goSkip),
+	}
+	if offer := &from.offer.value; from.offer.is_some {
+		vacancy.Offer = &Offer{
+			Household:  goText(&offer.household),
+			MadeOn:     goDate(&offer.made_on),
+			ReplyBy:    goDate(&offer.reply_by),
+			UnmetNeeds: goTexts(&offer.unmet_needs),
+		}
+	}
+	return vacancy
+}
+
+func goSkip(from *C.waitlist_Skip) Skip {
+	skip := Skip{Household: goText(&from.household), Reason: Reason(from.reason.kind)}
+	union := &from.reason.anon0[0]
+	switch skip.Reason {
+	case PausedUntil, Suspended:
+		skip.Until = goDate(member[C.waitlist_Date](union))
+	case UnmetNeeds:
+		skip.Needs = goTexts(member[C.waitlist_TextList](union))
+	case HoldsOffer:
+		skip.Vacancy = goText(member[C.waitlist_Text](union))
+	}
+	return skip
+}

@@ -1,0 +1,119 @@
+package waitlist
+
+import (
+	"errors"
+	"fmt"
+	"math"
+	"sync"
+	"sync/atomic"
+	"testing"
+)
+
+func TestEveryReasonForASkip(t *testing.T) {
+	v := sample(t)
+	ok(v.SetPolicy(Policy{ReplyDays: 7, RefusalLimit: 1, Penalty: Suspension, SuspensionDays: 30, SkipsUnmetNeeds: true}))
+	for _, household := range []string{"di", "ed", "flo", "gus"} {
+		ok(errors.Join(v.Register(household), v.AddPreference(household, "cottage", day(5))))
+	}
+	ok(errors.Join(v.Pause("bob"), v.PauseUntil("cy", day(20)), v.OpenVacancy("c1", "cottage"), v.OpenVacancy("c2", "cottage", "pets")))
+	must(v.MakeOffers(day(10)))
+	equal(t, must(v.Decline("c1", "di", day(11))), Outcome{SuspendedUntil, day(41)})
+	must(v.Decline("c2", "ed", day(12)))
+	equal(t, must(v.Line("cottage"))[3], Place{Household: "di", Since: day(5), SuspendedUntil: day(41)})
+
+	vacancies := must(v.MakeOffers(day(12)))
+	equal(t, vacancies[1], Vacancy{
+		ID: "c2", Kind: "cottage", Features: []string{"pets"}, TurnedDownBy: []string{"ed"},
+		Offer: &Offer{Household: "gus", MadeOn: day(12), ReplyBy: day(19)},
+		Skipped: []Skip{
+			{Household: "ann", Reason: UnmetNeeds, Needs: []string{"step-free"}},
+			{Household: "bob", Reason: Paused},
+			{Household: "cy", Reason: PausedUntil, Until: day(20)},
+			{Household: "di", Reason: Suspended, Until: day(41)},
+			{Household: "ed", Reason: TurnedDown},
+			{Household: "flo", Reason: HoldsOffer, Vacancy: "c1"},
+		},
+	})
+	equal(t, must(v.Vacancies()), vacancies)
+}
+
+func TestWhatSilenceCosts(t *testing.T) {
+	for cost, policy := range map[Cost]Policy{
+		ExcusedSilence:  {RefusalLimit: 1, Penalty: Removal},
+		Counted:         {RefusalLimit: 1, Penalty: NoPenalty, SilenceCounts: true},
+		MovedToBack:     {RefusalLimit: 1, Penalty: BackOfLine, SilenceCounts: true},
+		RemovedFromLine: {RefusalLimit: 1, Penalty: Removal, SilenceCounts: true},
+	} {
+		v := sample(t)
+		ok(errors.Join(v.SetPolicy(policy), v.OpenVacancy("c1", "cottage", "step-free")))
+		must(v.MakeOffers(day(10)))
+		equal(t, must(v.Lapse("c1", "ann", day(11))), Outcome{Cost: cost})
+	}
+}
+
+func TestAnOfferPassesDownTheLine(t *testing.T) {
+	v := sample(t)
+	ok(errors.Join(v.OpenVacancy("c1", "cottage", "step-free"), v.CorrectFeatures("c1")))
+	equal(t, must(v.MakeOffers(day(10)))[0].Offer.UnmetNeeds, []string{"step-free"})
+	equal(t, must(v.Decline("c1", "ann", day(11))).Cost, ExcusedUnmetNeed)
+	must(v.MakeOffers(day(11)))
+	equal(t, must(v.Decline("c1", "bob", day(12))).Cost, Counted)
+	must(v.MakeOffers(day(12)))
+	ok(v.Accept("c1", "cy"))
+	equal(t, must(v.Line("cottage")), []Place{
+		{Household: "ann", Since: day(0)},
+		{Household: "bob", Since: day(1), Refusals: []Date{day(12)}},
+	})
+	equal(t, must(v.Vacancies()), nil)
+}
+
+func TestRejectedReportsAboutOffers(t *testing.T) {
+	v := sample(t)
+	ok(errors.Join(v.OpenVacancy("c1", "cottage"), v.OpenVacancy("f1", "flat")))
+	equal(t, must(v.MakeOffers(day(10)))[1].Offer, nil)
+	fails(t, v.OpenVacancy("c1", "flat"), ErrVacancyExists)
+	fails(t, v.DropPreference("ann", "cottage"), ErrReplyNeeded)
+	fails(t, v.Accept("c1", "bob"), ErrNoSuchOffer)
+	_, err := v.Lapse("c1", "ann", day(24))
+	fails(t, err, ErrNotOverdue)
+	ok(v.WithdrawVacancy("c1"))
+	fails(t, v.Accept("c1", "ann"), ErrUnknownVacancy)
+	ok(v.SetPolicy(Policy{ReplyDays: math.MaxInt, RefusalLimit: 1}))
+	_, err = v.MakeOffers(day(10))
+	fails(t, err, ErrDateOutOfRange)
+}
+
+func TestClerksWorkingAtOnce(t *testing.T) {
+	v := sample(t)
+	var clerks sync.WaitGroup
+	var offers, replies atomic.Int64
+	atOnce := func(work func(clerk int)) {
+		for clerk := range 16 {
+			clerks.Add(1)
+			go func() { defer clerks.Done(); work(clerk) }()
+		}
+		clerks.Wait()
+	}
+
+	atOnce(func(clerk int) {
+		ok(v.OpenVacancy(fmt.Sprint(clerk), "cottage", "step-free"))
+		for _, vacancy := range must(v.MakeOffers(day(10))) {
+			if vacancy.Offer != nil {
+				offers.Add(1)
+			}
+		}
+		must(v.Save())
+	})
+	equal(t, offers.Load(), 3)
+
+	// They all enter the same letter from Ann, who holds the oldest vacancy.
+	oldest := must(v.Vacancies())[0].ID
+	atOnce(func(int) {
+		if _, err := v.Decline(oldest, "ann", day(11)); !errors.Is(err, ErrNoSuchOffer) {
+			ok(err)
+			replies.Add(1)
+		}
+	})
+	equal(t, replies.Load(), 1)
+	equal(t, must(v.Line("cottage"))[0].Refusals, []Date{day(11)})
+}
