@@ -5,12 +5,16 @@ part of waitlist
 Village is Json { is_saved = true }
 
 export fn Village.save(self) -> Text {
-  claim json.try_decode<Village>(result) == self
+  claim json.spells(result, self)
 
   json.encode(self)
 }
 
 // Reads what `save` wrote. A list that breaks one of Village's claims is rejected.
 export fn Village.load(saved: [u8]) -> Village fails json.Error {
+  claim every village: Village {
+    if json.spells(saved, village) { succeeds and result == village }
+  }
+
   json.decode_saved<Village>(saved)
 }

@@ -106,6 +106,10 @@ export fn Village.set_availability(edit self, household: HouseholdId, availabili
 // stays where it is.
 export fn Village.add_preference(edit self, household: HouseholdId, kind: Kind, today: Date)
     fails Problem {
+  claim succeeds
+    == (@households.has(household)
+      and (old @lines).get(kind) is some(waiting)
+      and (waiting.has(household) or every place in waiting.places { place.since <= today }))
   claim every other: Kind {
     other == kind or @lines.get(other) == (old @lines).get(other)
   }
