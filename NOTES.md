@@ -21,3 +21,22 @@
 5. Nobody loses their place unless they give it up, take a home or reach the refusal limit.
 6. A report that is rejected changes nothing.
 7. A list that is saved and loaded is the same list.
+
+## Other rules
+- Kinds of home and features are declared before they're used. All names are compared byte for byte.
+- Households that join a line on the same day stand in the order they were reported.
+- Nobody joins a line, or is moved to its back, with a date before that of its last place. So enter
+  an existing list oldest first. A preference dated far ahead by mistake is mended by dropping it.
+- Repeating a preference keeps its place. Dropping one forgets its seniority, refusals and suspension.
+- A pause covers every line. A pause or a suspension "until" a day is over on that day.
+- An offer stands if its holder pauses, and has to be answered before that preference is dropped.
+- An offer doesn't expire by itself. The office may lapse it from the day after its last day for a
+  reply, and until it does, a late reply is taken.
+- A need excuses a refusal if the home lacked it when it was offered, or lacks it at the reply. So a
+  household can state a need after a viewing, and it's for the office to judge whether it's real.
+- Whoever declines a vacancy or lets it lapse isn't offered it again, even if that was excused.
+  A home that's withdrawn and opened again is a new vacancy, and turning it down again counts again.
+- Each pass starts from the top of the line, so someone who was skipped earlier may get the home.
+- A penalty starts the count of refusals again. A lower limit only applies from the next refusal.
+- Accepting a home takes the household off every line for good, so report it once the sale is firm.
+- Withdrawing a vacancy costs its offer's holder nothing.
