@@ -31,6 +31,8 @@ pub Line is Json
 pub fn Line.new() -> Line { Line { places: [] } }
 
 pub fn Line.has(self, household: HouseholdId) -> Bool {
+  claim result == @places.map(place => place.household).has(household)
+
   @places.any(place => place.household == household)
 }
 

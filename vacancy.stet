@@ -38,6 +38,8 @@ pub type SkipReason =
   | holds_offer(VacancyId)
 
 pub fn Vacancy.is_offered_to(self, household: HouseholdId) -> Bool {
+  claim result == (@offer?.household == household)
+
   @offer is some(offer) and offer.household == household
 }
 
