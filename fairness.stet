@@ -3,6 +3,15 @@
 
 part of waitlist
 
+// Whether two tables agree on everything but one name.
+spec fn is_same_except<T: Equal + Owned>(a: Map<Text, T>, b: Map<Text, T>, name: Text) -> Bool {
+  every other: Text { other == name or a.get(other) == b.get(other) }
+}
+
+spec fn are_declared(features: [Feature], declared: [Feature]) -> Bool {
+  every feature in features { declared.has(feature) }
+}
+
 spec fn lacks_a_need(household: Household, vacancy: Vacancy) -> Bool {
   any need in household.needs { not vacancy.features.has(need) }
 }

@@ -48,7 +48,12 @@ pub type Village {
     if fails { identical(self, old self) }
   }
 
-export fn Village.new(policy: Policy) -> Village { Village { policy } }
+export fn Village.new(policy: Policy) -> Village {
+  claim result.policy == policy and result.features.is_empty() and result.households.is_empty()
+  claim result.lines.is_empty() and result.vacancies.is_empty()
+
+  Village { policy }
+}
 
 // Changes the policy from now on. Offers that have been made keep their dates.
 export fn Village.set_policy(edit self, policy: Policy) {
@@ -59,23 +64,31 @@ export fn Village.set_policy(edit self, policy: Policy) {
 
 // Starts an empty line for a kind of home, unless it has one already.
 export fn Village.add_kind(edit self, kind: Kind) {
-  claim @lines.has(kind)
-  claim every other, line in old @lines { @lines.get(other) == line }
+  claim identical(self, Village { ..old self, lines: @lines })
+  claim is_same_except(@lines, old @lines, kind)
+  claim @lines.get(kind) is some(line)
+    and if (old @lines).get(kind) is some(before) { line == before } else { line.places.is_empty() }
 
   if not @lines.has(kind) { @lines[kind] = Line.new() }
 }
 
 // Declares a feature. Others are rejected, so that a misspelled need can't go unnoticed.
 export fn Village.add_feature(edit self, feature: Feature) {
-  claim identical(@lines, old @lines)
+  claim identical(self, Village { ..old self, features: @features })
+  claim @features
+    == if (old @features).has(feature) { old @features } else { old @features + [feature] }
 
   @features.push_unique(feature)
 }
 
 // Registers a household. It has no seniority until it adds a preference.
 export fn Village.register(edit self, household: HouseholdId, needs: [Feature]) fails Problem {
-  claim identical(@lines, old @lines)
-  claim if succeeds { @households.get(household)?.needs == needs }
+  claim succeeds == (not (old @households).has(household) and are_declared(needs, @features))
+  claim identical(self, Village { ..old self, households: @households })
+  claim is_same_except(@households, old @households, household)
+  claim if succeeds {
+    @households.get(household) == Household { needs, availability: :ready }
+  }
 
   if @households.has(household) { fail :household_exists }
   @check_features(needs)
@@ -84,8 +97,12 @@ export fn Village.register(edit self, household: HouseholdId, needs: [Feature]) 
 
 // Replaces all of a household's stated needs.
 export fn Village.state_needs(edit self, household: HouseholdId, needs: [Feature]) fails Problem {
-  claim identical(@lines, old @lines)
-  claim if succeeds { @households.get(household)?.needs == needs }
+  claim succeeds == ((old @households).has(household) and are_declared(needs, @features))
+  claim identical(self, Village { ..old self, households: @households })
+  claim is_same_except(@households, old @households, household)
+  claim if succeeds {
+    @households.get(household) == Household { ..(old @households)[household], needs }
+  }
 
   @check_features(needs)
   edit details = @households.get(household) else fail :unknown_household
@@ -95,8 +112,12 @@ export fn Village.state_needs(edit self, household: HouseholdId, needs: [Feature
 // Pauses or resumes a household in every line. It keeps its places, and any offer that it holds.
 export fn Village.set_availability(edit self, household: HouseholdId, availability: Availability)
     fails Problem {
-  claim identical(@lines, old @lines) and @vacancies == old @vacancies
-  claim if succeeds { @households.get(household)?.availability == availability }
+  claim succeeds == (old @households).has(household)
+  claim identical(self, Village { ..old self, households: @households })
+  claim is_same_except(@households, old @households, household)
+  claim if succeeds {
+    @households.get(household) == Household { ..(old @households)[household], availability }
+  }
 
   edit details = @households.get(household) else fail :unknown_household
   details.availability = availability
@@ -110,10 +131,8 @@ export fn Village.add_preference(edit self, household: HouseholdId, kind: Kind, 
     == (@households.has(household)
       and (old @lines).get(kind) is some(waiting)
       and (waiting.has(household) or every place in waiting.places { place.since <= today }))
-  claim every other: Kind {
-    other == kind or @lines.get(other) == (old @lines).get(other)
-  }
-
+  claim identical(self, Village { ..old self, lines: @lines })
+  claim is_same_except(@lines, old @lines, kind)
   claim if succeeds and (old @lines).get(kind) is some(before) {
     @lines[kind].places
       == if before.has(household) {
@@ -130,10 +149,13 @@ export fn Village.add_preference(edit self, household: HouseholdId, kind: Kind, 
 
 // Takes a household out of one line. Its seniority there is gone for good.
 export fn Village.drop_preference(edit self, household: HouseholdId, kind: Kind) fails Problem {
-  claim every other: Kind {
-    other == kind or @lines.get(other) == (old @lines).get(other)
-  }
+  claim succeeds
+    == (@households.has(household) and (old @lines).has(kind) and every vacancy in @vacancies {
+      vacancy.kind != kind or vacancy.offer?.household != household
+    })
 
+  claim identical(self, Village { ..old self, lines: @lines })
+  claim is_same_except(@lines, old @lines, kind)
   claim if succeeds and (old @lines).get(kind) is some(before) {
     @lines[kind].places == before.without(household)
   }
@@ -146,11 +168,17 @@ export fn Village.drop_preference(edit self, household: HouseholdId, kind: Kind)
 
 // Returns the line for a kind of home, most senior first.
 export fn Village.line(self, kind: Kind) -> List<Place> fails Problem {
+  claim succeeds == @lines.has(kind)
+  claim if succeeds { result == @lines[kind].places }
+
   line = @lines.get(kind) else fail :unknown_kind
   line.places
 }
 
 export fn Village.household(self, household: HouseholdId) -> Household fails Problem {
+  claim succeeds == @households.has(household)
+  claim if succeeds { result == @households[household] }
+
   @households.get(household) else fail :unknown_household
 }
 

@@ -103,6 +103,16 @@ test "a vacancy goes to the most senior household, and only once" {
   expect village.open_vacancies() == [vacancy]
 }
 
+test "a kind or a feature that's declared late starts empty, and disturbs nothing" {
+  var village = sample()
+  vacancy = village.offer_cottage("c1", day(10))
+  village.add_kind("villa")
+  village.add_feature("garden")
+  expect village.line("villa").is_empty()
+  expect village.line("cottage") == sample().line("cottage")
+  expect village.open_vacancies() == [vacancy]
+}
+
 test "a household that holds an offer is skipped, even for another kind of home" {
   var village = sample()
   village.add_preference("ann", "flat", day(5))
