@@ -70,6 +70,10 @@ spec fn Village.is_fair(self, vacancy: Vacancy, today: Date) -> Bool {
     }
 }
 
+spec fn Village.is_open(self, id: VacancyId) -> Bool {
+  any vacancy in @vacancies { vacancy.id == id }
+}
+
 spec fn Village.is_on_offer(self, id: VacancyId, household: HouseholdId) -> Bool {
   any vacancy in @vacancies { vacancy.id == id and vacancy.offer?.household == household }
 }
@@ -80,6 +84,16 @@ spec fn is_same_home(a: Vacancy, b: Vacancy) -> Bool {
     and a.kind == b.kind
     and a.features == b.features
     and a.turned_down_by == b.turned_down_by
+}
+
+// Whether a household is gone from the whole list, and nothing else but the vacancies has changed.
+spec fn Village.has_only_lost(self, household: HouseholdId, before: Village) -> Bool {
+  @policy == before.policy
+    and @features == before.features
+    and not @households.has(household)
+    and is_same_except(@households, before.households, household)
+    and (every kind: Kind { @lines.has(kind) == before.lines.has(kind) })
+    and every kind, line in before.lines { @lines.get(kind)?.places == line.without(household) }
 }
 
 // Whether a vacancy lacks a need that its offer's holder has stated, or had when it was offered.

@@ -5,7 +5,14 @@ part of waitlist
 // Reports an empty home. It isn't offered until the next call of make_offers.
 export fn Village.open_vacancy(edit self, id: VacancyId, kind: Kind, features: [Feature])
     fails Problem {
-  claim identical(@lines, old @lines)
+  claim succeeds
+    == (not (old self).is_open(id) and @lines.has(kind) and are_declared(features, @features))
+  claim identical(self, Village { ..old self, vacancies: @vacancies })
+  claim if succeeds {
+    @vacancies
+      == old @vacancies
+        + [Vacancy { id, kind, features, turned_down_by: [], offer: none, skipped: [] }]
+  }
 
   if @vacancies.any(vacancy => vacancy.id == id) { fail :vacancy_exists }
   if not @lines.has(kind) { fail :unknown_kind }
@@ -15,7 +22,14 @@ export fn Village.open_vacancy(edit self, id: VacancyId, kind: Kind, features: [
 
 // Replaces a vacancy's features, as when a viewing finds a step that the listing left out.
 export fn Village.correct_features(edit self, id: VacancyId, features: [Feature]) fails Problem {
-  claim identical(@lines, old @lines)
+  claim succeeds == ((old self).is_open(id) and are_declared(features, @features))
+  claim identical(self, Village { ..old self, vacancies: @vacancies })
+  claim @vacancies.size == old @vacancies.size
+  claim if succeeds {
+    every at, before in old @vacancies {
+      @vacancies[at] == if before.id == id { Vacancy { ..before, features } } else { before }
+    }
+  }
 
   @check_features(features)
   at = @find_vacancy(id)
@@ -24,13 +38,21 @@ export fn Village.correct_features(edit self, id: VacancyId, features: [Feature]
 
 // Takes a home off the market. An offer of it ends, at no cost to the household.
 export fn Village.withdraw_vacancy(edit self, id: VacancyId) fails Problem {
-  claim identical(@lines, old @lines)
+  claim succeeds == (old self).is_open(id)
+  claim identical(self, Village { ..old self, vacancies: @vacancies })
+  claim every at, before in old @vacancies {
+    if before.id == id { @vacancies == (old @vacancies).without(at) }
+  }
 
   _ = @vacancies.remove(@find_vacancy(id))
 }
 
 // Returns every open vacancy, oldest first.
-export fn Village.open_vacancies(self) -> List<Vacancy> { @vacancies }
+export fn Village.open_vacancies(self) -> List<Vacancy> {
+  claim result == @vacancies
+
+  @vacancies
+}
 
 // Offers each vacancy that isn't on offer to the most senior eligible household, oldest vacancy
 // first. Returns those vacancies, including any that nobody could be offered.

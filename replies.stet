@@ -7,11 +7,13 @@ part of waitlist
 export fn Village.accept(edit self, vacancy: VacancyId, household: HouseholdId) fails Problem {
   claim succeeds == (old self).is_on_offer(vacancy, household)
   claim if succeeds {
-    not @households.has(household) and every open in @vacancies { open.id != vacancy }
+    @has_only_lost(household, old self) and not @is_open(vacancy)
   }
 
   claim if succeeds {
-    every kind, before in old @lines { @lines.get(kind)?.places == before.without(household) }
+    every at, before in old @vacancies {
+      if before.id == vacancy { @vacancies == (old @vacancies).without(at) }
+    }
   }
 
   (at, _) = @find_answered(vacancy, household)
@@ -77,8 +79,15 @@ export fn Village.lapse(
 export fn Village.leave(edit self, household: HouseholdId) fails Problem {
   claim succeeds == (old @households).has(household)
   claim not @households.has(household)
-  claim if succeeds {
-    every kind, before in old @lines { @lines.get(kind)?.places == before.without(household) }
+  claim if succeeds { @has_only_lost(household, old self) }
+  claim @vacancies.size == old @vacancies.size
+  claim every at, before in old @vacancies {
+    @vacancies[at]
+      == if before.offer?.household == household {
+        Vacancy { ..before, offer: none, skipped: [] }
+      } else {
+        before
+      }
   }
 
   if not @households.has(household) { fail :unknown_household }

@@ -161,6 +161,8 @@ test "a bad vacancy or deadline is rejected" {
   expect village.open_vacancy("v1", "villa", []) fails :unknown_kind
   expect village.open_vacancy("f2", "flat", ["moat"]) fails :unknown_feature
   expect village.withdraw_vacancy("f2") fails :unknown_vacancy
+  expect village.correct_features("f2", []) fails :unknown_vacancy
+  expect village.correct_features("f1", ["moat"]) fails :unknown_feature
   village.set_policy(Policy { ..usual, reply_days: Int.max_value() })
   expect village.make_offers(day(10)) fails :date_out_of_range
 }
