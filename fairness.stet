@@ -117,3 +117,42 @@ spec fn Village.is_fair_refusal(
     and after.without(household) == before.without(household)
     and (before.is_last_chance(household, @policy) or after.has_standing_of(before))
 }
+
+// Whether turning a vacancy down, or staying silent about it, counts as a refusal.
+spec fn Village.is_counted(self, vacancy: Vacancy, is_silent: Bool) -> Bool {
+  not @is_excused(vacancy) and (not is_silent or @policy.silence_counts)
+}
+
+// Whether the penalty for turning a vacancy down, if there is one, can be given on this day.
+spec fn Village.can_pass_on(self, vacancy: Vacancy, today: Date, is_silent: Bool) -> Bool {
+  offer = vacancy.offer else return false
+  line = @lines.get(vacancy.kind) else return false
+  not @is_counted(vacancy, is_silent)
+    or line.can_give(line.penalty_due(offer.household, @policy), today)
+}
+
+// Whether the outcome of turning a vacancy down, and the lines that follow, are what the policy
+// says.
+spec fn Village.is_due_cost(
+  self,
+  vacancy: Vacancy,
+  today: Date,
+  outcome: Outcome,
+  lines: Map<Kind, Line>,
+  is_silent: Bool,
+) -> Bool {
+  if @is_excused(vacancy) {
+    return outcome is :excused_unmet_need and identical(lines, @lines)
+  }
+
+  if not @is_counted(vacancy, is_silent) {
+    return outcome is :excused_silence and identical(lines, @lines)
+  }
+
+  offer = vacancy.offer else return false
+  before = @lines.get(vacancy.kind) else return false
+  after = lines.get(vacancy.kind) else return false
+  penalty = before.penalty_due(offer.household, @policy)
+  is_same_except(lines, @lines, vacancy.kind)
+    and after.follows_refusal(before, offer.household, penalty, today, outcome)
+}

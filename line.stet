@@ -3,7 +3,7 @@
 import json { Json }
 import time { Date }
 import ./names { HouseholdId }
-import ./policy { Outcome, Policy }
+import ./policy { Outcome, Penalty, Policy }
 import ./problem { Problem }
 
 // A household's place in one line.
@@ -57,6 +57,56 @@ pub spec fn Line.has_standing_of(self, other: Line) -> Bool {
   }
 }
 
+// The penalty that a household's next refusal brings.
+pub spec fn Line.penalty_due(self, household: HouseholdId, policy: Policy) -> Penalty {
+  if @is_last_chance(household, policy) { policy.penalty } else { :no_penalty }
+}
+
+// Whether a penalty can be given on this day: it keeps the line in order, and ends by the year
+// 9999.
+pub spec fn Line.can_give(self, penalty: Penalty, today: Date) -> Bool {
+  match penalty {
+    :no_penalty | :removal => true
+    :back_of_line => every place in @places { place.since <= today }
+    :suspension(days) => today.plus_days(days) is not none
+  }
+}
+
+// Whether this line and outcome are just what a counted refusal with that penalty leaves.
+pub spec fn Line.follows_refusal(
+  self,
+  before: Line,
+  household: HouseholdId,
+  penalty: Penalty,
+  today: Date,
+  outcome: Outcome,
+) -> Bool {
+  match penalty {
+    :no_penalty => outcome is :counted
+      and @has_standing_of(before)
+      and every at, place in before.places {
+        @places[at].refusals
+          == if place.household == household { place.refusals + [today] } else { place.refusals }
+      }
+    :back_of_line => outcome is :moved_to_back
+      and @places
+        == before.without(household)
+          + [Place { household, since: today, refusals: [], suspended_until: none }]
+    :removal => outcome is :removed_from_line and @places == before.without(household)
+    :suspension(days) => outcome is :suspended_until(end)
+      and today.plus_days(days) == end
+      and @places.size == before.places.size
+      and every at, place in before.places {
+        @places[at]
+          == if place.household == household {
+            Place { ..place, refusals: [], suspended_until: end }
+          } else {
+            place
+          }
+      }
+  }
+}
+
 pub fn Line.join(edit self, household: HouseholdId, today: Date) fails Problem {
   proved require not @has(household)
   claim fails == (old @places).any(place => today < place.since)
@@ -79,7 +129,13 @@ pub fn Line.count_refusal(edit self, household: HouseholdId, policy: Policy, tod
   proved require @has(household)
   claim @without(household) == (old self).without(household)
   claim (old self).is_last_chance(household, policy) or @has_standing_of(old self)
-  claim if succeeds { result is not :excused_unmet_need }
+  spec penalty = (old self).penalty_due(household, policy)
+  claim succeeds == (old self).can_give(penalty, today)
+  claim if succeeds {
+    @follows_refusal(old self, household, penalty, today, result)
+  } else {
+    self == old self
+  }
 
   at = @places.find_where(place => place.household == household) else never
   is_at_limit = @places[at].refusals.size + 1 >= policy.refusal_limit

@@ -28,11 +28,20 @@ export fn Village.decline(
   household: HouseholdId,
   today: Date,
 ) -> Outcome fails Problem {
+  claim succeeds == any open in old @vacancies {
+    open.id == vacancy
+      and open.offer is some(made)
+      and made.household == household
+      and made.made_on <= today
+      and (old self).can_pass_on(open, today, is_silent: false)
+  }
+
+  claim identical(self, Village { ..old self, lines: @lines, vacancies: @vacancies })
   claim if succeeds {
     every open in old @vacancies {
       if open.id == vacancy {
         (old self).is_fair_refusal(open, household, @lines)
-          and (result is :excused_unmet_need) == (old self).is_excused(open)
+          and (old self).is_due_cost(open, today, result, @lines, is_silent: false)
       }
     }
   }
@@ -60,11 +69,20 @@ export fn Village.lapse(
   household: HouseholdId,
   today: Date,
 ) -> Outcome fails Problem {
+  claim succeeds == any open in old @vacancies {
+    open.id == vacancy
+      and open.offer is some(made)
+      and made.household == household
+      and made.reply_by < today
+      and (old self).can_pass_on(open, today, is_silent: true)
+  }
+
+  claim identical(self, Village { ..old self, lines: @lines, vacancies: @vacancies })
   claim if succeeds {
     every open in old @vacancies {
       if open.id == vacancy {
         (old self).is_fair_refusal(open, household, @lines)
-          and (result is :excused_unmet_need) == (old self).is_excused(open)
+          and (old self).is_due_cost(open, today, result, @lines, is_silent: true)
       }
     }
   }
@@ -98,11 +116,14 @@ export fn Village.leave(edit self, household: HouseholdId) fails Problem {
 fn Village.pass_on(edit self, at: Int, offer: Offer, today: Date, is_silent: Bool) -> Outcome
     fails Problem {
   proved require 0 <= at < @vacancies.size and @vacancies[at].offer == offer
+  spec open = (old @vacancies)[at]
+  claim succeeds == (old self).can_pass_on(open, today, is_silent)
+  claim identical(self, Village { ..old self, lines: @lines, vacancies: @vacancies })
+  claim if succeeds { (old self).is_fair_refusal(open, offer.household, @lines) }
   claim if succeeds {
-    (old self).is_fair_refusal((old @vacancies)[at], offer.household, @lines)
+    (old self).is_due_cost(open, today, result, @lines, is_silent)
   }
 
-  claim (succeeds and result is :excused_unmet_need) == (old self).is_excused((old @vacancies)[at])
   claim if fails { identical(self, old self) }
 
   kind = @vacancies[at].kind

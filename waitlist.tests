@@ -222,6 +222,35 @@ test "a suspension ends on its day, and the count starts again" {
   expect village.ann_refuses(day(40)) == :counted
 }
 
+test "a refusal whose penalty can't be dated is rejected, and the offer stands" {
+  (penalty, problem) = each(
+    (Penalty.back_of_line, Problem.date_out_of_order),
+    (:suspension(Int.max_value()), :date_out_of_range),
+  )
+  var village = sample()
+  village.set_policy(Policy { ..usual, refusal_limit: 1, penalty })
+  _ = village.offer_cottage("c1", day(10))
+  village.register("di", [])
+  village.add_preference("di", "cottage", day(12))
+  before = copy village
+  _ = village.decline("c1", "ann", day(11)) catch e {
+    expect e == problem
+    Outcome.counted
+  }
+
+  expect village == before
+}
+
+test "a lower limit applies from the next refusal, even to a household that's past it" {
+  var village = sample()
+  village.set_policy(Policy { ..usual, refusal_limit: 5 })
+  for number in 10..13 { expect village.ann_refuses(day(number)) == :counted }
+  village.set_policy(usual)
+  expect village.line("cottage")[0].refusals == [day(10), day(11), day(12)]
+  expect village.ann_refuses(day(13)) == :moved_to_back
+  expect village.line("cottage")[2] == Place { household: "ann", since: day(13) }
+}
+
 test "a home that lacks a need is never a refusal, whenever that comes to light" {
   var village = sample()
   village.set_policy(Policy { ..usual, refusal_limit: 1, silence_counts: true })
