@@ -16,6 +16,11 @@ spec fn lacks_a_need(household: Household, vacancy: Vacancy) -> Bool {
   any need in household.needs { not vacancy.features.has(need) }
 }
 
+spec fn lists_unmet_needs(listed: [Feature], household: Household, vacancy: Vacancy) -> Bool {
+  (every need in listed { household.needs.has(need) and not vacancy.features.has(need) })
+    and every need in household.needs { vacancy.features.has(need) or listed.has(need) }
+}
+
 // Whether a household may be offered a vacancy, as long as it holds no other offer.
 spec fn Village.is_eligible(self, vacancy: Vacancy, place: Place, today: Date) -> Bool {
   household = @households.get(place.household) else return false
@@ -39,9 +44,8 @@ spec fn Village.is_true_reason(
     :paused => household.availability is :paused
     :paused_until(end) => household.availability == :paused_until(end) and today < end
     :suspended_until(end) => place.suspended_until == end and today < end
-    :unmet_needs(needs) => @policy.skips_unmet_needs
-      and needs.size > 0
-      and every need in needs { household.needs.has(need) and not vacancy.features.has(need) }
+    :unmet_needs(needs) =>
+      @policy.skips_unmet_needs and needs.size > 0 and lists_unmet_needs(needs, household, vacancy)
     :holds_offer(id) => id != vacancy.id and @is_on_offer(id, place.household)
   }
 }
@@ -68,6 +72,16 @@ spec fn Village.is_fair(self, vacancy: Vacancy, today: Date) -> Bool {
     } else {
       ahead == line.places.size
     }
+}
+
+// Whether a new offer is dated today, allows the policy's time to reply, and lists the needs that
+// the home lacks.
+spec fn Village.has_true_terms(self, vacancy: Vacancy, today: Date) -> Bool {
+  offer = vacancy.offer else return true
+  household = @households.get(offer.household) else return false
+  offer.made_on == today
+    and today.plus_days(@policy.reply_days) == offer.reply_by
+    and lists_unmet_needs(offer.unmet_needs, household, vacancy)
 }
 
 spec fn Village.is_open(self, id: VacancyId) -> Bool {

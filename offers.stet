@@ -63,15 +63,33 @@ export fn Village.make_offers(edit self, today: Date) -> List<Vacancy> fails Pro
   claim if succeeds {
     every at, before in old @vacancies {
       if before.offer is none {
-        is_same_home(@vacancies[at], before) and @is_fair(@vacancies[at], today)
+        is_same_home(@vacancies[at], before)
+          and @is_fair(@vacancies[at], today)
+          and @has_true_terms(@vacancies[at], today)
       } else {
         @vacancies[at] == before
       }
     }
   }
 
+  // The oldest is served first: nobody is skipped for an offer of a newer one from the same call.
+  claim if succeeds {
+    every at, before in old @vacancies {
+      every newer in at + 1..@vacancies.size {
+        if before.offer is none and (old @vacancies)[newer].offer is none {
+          every skip in @vacancies[at].skipped { skip.reason != :holds_offer(@vacancies[newer].id) }
+        }
+      }
+    }
+  }
+
   claim if succeeds {
     every vacancy in result { @vacancies.has(vacancy) }
+  }
+
+  claim if succeeds {
+    result.map(vacancy => vacancy.id)
+      == (old @vacancies).filter(vacancy => vacancy.offer is none).map(vacancy => vacancy.id)
   }
 
   claim if succeeds {
@@ -93,7 +111,8 @@ export fn Village.make_offers(edit self, today: Date) -> List<Vacancy> fails Pro
 // Goes down a vacancy's line, and returns the vacancy with the outcome filled in.
 fn Village.offered(self, vacancy: Vacancy, today: Date, reply_by: Date) -> Vacancy {
   proved require @vacancies.has(vacancy) and vacancy.offer is none
-  claim is_same_home(result, vacancy) and @is_fair(result, today)
+  proved require today.plus_days(@policy.reply_days) == reply_by
+  claim is_same_home(result, vacancy) and @is_fair(result, today) and @has_true_terms(result, today)
   claim if result.offer is some(offer) {
     every other in @vacancies { not other.is_offered_to(offer.household) }
   }
