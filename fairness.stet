@@ -129,6 +129,7 @@ spec fn Village.is_fair_refusal(
   after = lines.get(vacancy.kind) else return false
   (every kind: Kind { kind == vacancy.kind or lines.get(kind) == @lines.get(kind) })
     and after.without(household) == before.without(household)
+    and not after.has_moved_up(household, before)
     and (before.is_last_chance(household, @policy) or after.has_standing_of(before))
 }
 
@@ -169,4 +170,66 @@ spec fn Village.is_due_cost(
   penalty = before.penalty_due(offer.household, @policy)
   is_same_except(lines, @lines, vacancy.kind)
     and after.follows_refusal(before, offer.household, penalty, today, outcome)
+}
+
+// Whether one vacancy's offer has ended and it remembers who turned it down, while the others are
+// as they were.
+spec fn Village.has_passed_on(
+  self,
+  id: VacancyId,
+  household: HouseholdId,
+  before: Village,
+) -> Bool {
+  @vacancies.size == before.vacancies.size and every at, was in before.vacancies {
+    now = @vacancies[at]
+    if was.id == id {
+      now.id == id
+        and now.kind == was.kind
+        and now.features == was.features
+        and now.turned_down_by == was.turned_down_by + [household]
+        and now.offer is none
+        and now.skipped.is_empty()
+    } else {
+      now == was
+    }
+  }
+}
+
+// The rest are harms that no report may do, including one that's added later. Each compares the
+// list with what it was before the report.
+
+// Whether each vacancy that's still open remembers everyone who had turned it down.
+spec fn Village.remembers_refusers_of(self, before: Village) -> Bool {
+  every was in before.vacancies {
+    every now in @vacancies {
+      if now.id == was.id {
+        every household in was.turned_down_by { now.turned_down_by.has(household) }
+      }
+    }
+  }
+}
+
+// Whether everyone still has the same place in every line, so that any newcomer is behind them.
+spec fn Village.keeps_places_of(self, before: Village) -> Bool {
+  every kind, was in before.lines {
+    @lines.get(kind) is some(now) and was.places.is_prefix_of(now.places)
+  }
+}
+
+// Whether everyone in a line was in that same line before, with at least as much seniority.
+spec fn Village.adds_no_seniority_to(self, before: Village) -> Bool {
+  every kind, now in @lines {
+    every place in now.places {
+      before.lines.get(kind) is some(was) and any earlier in was.places {
+        earlier.household == place.household and earlier.since <= place.since
+      }
+    }
+  }
+}
+
+// Whether every offer still stands, on the same terms.
+spec fn Village.keeps_offers_of(self, before: Village) -> Bool {
+  every was in before.vacancies {
+    was.offer is none or any now in @vacancies { now.id == was.id and now.offer == was.offer }
+  }
 }

@@ -57,6 +57,14 @@ pub spec fn Line.has_standing_of(self, other: Line) -> Bool {
   }
 }
 
+// Whether a household is nearer the front of this line than it was before.
+pub spec fn Line.has_moved_up(self, household: HouseholdId, before: Line) -> Bool {
+  any was_at, was in before.places {
+    was.household == household
+      and any at, place in @places { place.household == household and at < was_at }
+  }
+}
+
 // The penalty that a household's next refusal brings.
 pub spec fn Line.penalty_due(self, household: HouseholdId, policy: Policy) -> Penalty {
   if @is_last_chance(household, policy) { policy.penalty } else { :no_penalty }
@@ -119,6 +127,7 @@ pub fn Line.join(edit self, household: HouseholdId, today: Date) fails Problem {
 
 pub fn Line.leave(edit self, household: HouseholdId) {
   claim @places == (old self).without(household)
+  claim @places.size >= old @places.size - 1
 
   @places.retain(place => place.household != household)
 }
@@ -129,6 +138,7 @@ pub fn Line.count_refusal(edit self, household: HouseholdId, policy: Policy, tod
   proved require @has(household)
   claim @without(household) == (old self).without(household)
   claim (old self).is_last_chance(household, policy) or @has_standing_of(old self)
+  claim not @has_moved_up(household, old self)
   spec penalty = (old self).penalty_due(household, policy)
   claim succeeds == (old self).can_give(penalty, today)
   claim if succeeds {

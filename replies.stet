@@ -46,6 +46,8 @@ export fn Village.decline(
     }
   }
 
+  claim if succeeds { @has_passed_on(vacancy, household, old self) }
+
   // A home that lacks a need can always be turned down.
   claim every open in old @vacancies {
     if open.id == vacancy
@@ -87,6 +89,8 @@ export fn Village.lapse(
     }
   }
 
+  claim if succeeds { @has_passed_on(vacancy, household, old self) }
+
   (at, offer) = @find_answered(vacancy, household)
   if today <= offer.reply_by { fail :not_overdue }
   @pass_on(at, offer, today, is_silent: true)
@@ -124,6 +128,7 @@ fn Village.pass_on(edit self, at: Int, offer: Offer, today: Date, is_silent: Boo
     (old self).is_due_cost(open, today, result, @lines, is_silent)
   }
 
+  claim if succeeds { @has_passed_on(open.id, offer.household, old self) }
   claim if fails { identical(self, old self) }
 
   kind = @vacancies[at].kind

@@ -47,6 +47,17 @@ pub type Village {
   claim every pub method {
     if fails { identical(self, old self) }
   }
+  // Whoever has turned a vacancy down is never forgotten.
+  claim every pub method { @remembers_refusers_of(old self) }
+  // Only a new preference puts anyone in a line, and nothing backdates a place.
+  claim every pub method except [add_preference] { @adds_no_seniority_to(old self) }
+  // Only these can cost anyone a place, or end an offer. Their own claims say whose.
+  claim every pub method except [drop_preference, leave, accept, decline, lapse] {
+    @keeps_places_of(old self)
+  }
+  claim every pub method except [withdraw_vacancy, leave, accept, decline, lapse] {
+    @keeps_offers_of(old self)
+  }
 
 export fn Village.new(policy: Policy) -> Village {
   claim result.policy == policy and result.features.is_empty() and result.households.is_empty()

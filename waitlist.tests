@@ -189,6 +189,24 @@ test "an offer passes down the line, and accepting it leaves every line" {
   expect village.open_vacancies().is_empty()
 }
 
+test "whoever turned a home down isn't offered it again, even after joining afresh" {
+  var village = sample()
+  for household in ["bob", "cy"] { village.leave(household) }
+  _ = village.offer_cottage("c1", day(10), [])
+  _ = if each(false, true) {
+    village.lapse("c1", "ann", day(25))
+  } else {
+    village.decline("c1", "ann", day(25))
+  }
+
+  village.correct_features("c1", ["step-free"])
+  village.leave("ann")
+  village.register("ann", [])
+  village.add_preference("ann", "cottage", day(26))
+  vacancy = village.make_offers(day(26))[0]
+  expect vacancy.offer is none and vacancy.reasons() == [("ann", :turned_down)]
+}
+
 test "a senior household that was busy is considered again when the home passes on" {
   var village = sample()
   _ = village.offer_cottage("c1", day(10))
