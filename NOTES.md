@@ -21,6 +21,9 @@
 5. Nobody loses their place unless they give it up, take a home or reach the refusal limit.
 6. A report that is rejected changes nothing.
 7. A list that is saved and loaded is the same list.
+8. Whoever declines a vacancy or lets it lapse isn't offered it again, even if that was excused.
+9. A refusal costs what the policy says and no more, and never gives a better place.
+10. A report changes only what it's about.
 
 ## Other rules
 - Kinds of home and features are declared before they're used. All names are compared byte for byte.
@@ -34,8 +37,7 @@
   reply, and until it does, a late reply is taken.
 - A need excuses a refusal if the home lacked it when it was offered, or lacks it at the reply. So a
   household can state a need after a viewing, and it's for the office to judge whether it's real.
-- Whoever declines a vacancy or lets it lapse isn't offered it again, even if that was excused.
-  A home that's withdrawn and opened again is a new vacancy, and turning it down again counts again.
+- A home that's withdrawn and opened again is a new vacancy, and turning it down again counts again.
 - Each pass starts from the top of the line, so someone who was skipped earlier may get the home.
 - A penalty starts the count of refusals again. A lower limit only applies from the next refusal.
 - Accepting a home takes the household off every line for good, so report it once the sale is firm.

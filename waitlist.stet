@@ -43,6 +43,25 @@ pub type Village {
   claim every _, line in @lines {
     every place in line.places { @households.has(place.household) }
   }
+  // Whoever has turned a vacancy down isn't offered it again.
+  claim every vacancy in @vacancies {
+    if vacancy.offer is some(offer) { not vacancy.turned_down_by.has(offer.household) }
+  }
+  claim every vacancy in @vacancies {
+    if vacancy.offer is some(offer) { offer.made_on <= offer.reply_by }
+  }
+  // No home could meet a need that isn't declared, so it would excuse every refusal.
+  // allow(slow-guard): a village declares few features.
+  claim every _, household in @households {
+    every need in household.needs { @features.has(need) }
+  }
+  // allow(slow-guard): a village declares few features.
+  claim every vacancy in @vacancies {
+    (every feature in vacancy.features { @features.has(feature) })
+      and if vacancy.offer is some(offer) {
+        every need in offer.unmet_needs { @features.has(need) }
+      }
+  }
   // A report that is rejected changes nothing.
   claim every pub method {
     if fails { identical(self, old self) }
