@@ -42,3 +42,7 @@
 - A penalty starts the count of refusals again. A lower limit only applies from the next refusal.
 - Accepting a home takes the household off every line for good, so report it once the sale is firm.
 - Withdrawing a vacancy costs its offer's holder nothing.
+- A refusal is rejected, and its offer stands, if its penalty can't be dated: a move to the back
+  before the date of the line's last place, or a suspension that would end after the year 9999.
+- A saved list has to have every field that `Save` wrote, and null isn't an empty list. Only a
+  vacancy's `offer` and a place's `suspended_until` may be absent, which means that there is none.

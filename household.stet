@@ -9,7 +9,7 @@ pub type Availability =
   // The household is ready again on this day.
   | paused_until(Date)
 
-pub data Household { needs: List<Feature>, availability: Availability = :ready }
+pub data Household { needs: List<Feature>, availability: Availability }
 
 // Returns the stated needs that a home with these features lacks.
 pub fn Household.unmet_needs(self, features: [Feature]) -> List<Feature> {

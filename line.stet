@@ -12,7 +12,7 @@ pub data Place {
   // The day from which its seniority counts.
   since: Date,
   // The days of the refusals that have been counted in this line since its last penalty.
-  refusals: List<Date> = [],
+  refusals: List<Date>,
   // The day on which its latest suspension ends, or ended.
   suspended_until: Date? = none,
 }
@@ -119,10 +119,14 @@ pub fn Line.join(edit self, household: HouseholdId, today: Date) fails Problem {
   proved require not @has(household)
   claim fails == (old @places).any(place => today < place.since)
   claim @places
-    == if succeeds { old @places + [Place { household, since: today }] } else { old @places }
+    == if succeeds {
+      old @places + [Place { household, since: today, refusals: [] }]
+    } else {
+      old @places
+    }
 
   @check_date(today)
-  @places.push(Place { household, since: today })
+  @places.push(Place { household, since: today, refusals: [] })
 }
 
 pub fn Line.leave(edit self, household: HouseholdId) {

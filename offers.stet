@@ -17,7 +17,7 @@ export fn Village.open_vacancy(edit self, id: VacancyId, kind: Kind, features: [
   if @vacancies.any(vacancy => vacancy.id == id) { fail :vacancy_exists }
   if not @lines.has(kind) { fail :unknown_kind }
   @check_features(features)
-  @vacancies.push(Vacancy { id, kind, features })
+  @vacancies.push(Vacancy { id, kind, features, turned_down_by: [], skipped: [] })
 }
 
 // Replaces a vacancy's features, as when a viewing finds a step that the listing left out.

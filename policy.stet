@@ -20,9 +20,9 @@ pub data Policy {
   refusal_limit: RefusalLimit,
   penalty: Penalty,
   // Whether letting an offer lapse is a refusal.
-  silence_counts: Bool = false,
+  silence_counts: Bool,
   // Whether to skip a household for a home that lacks one of its needs, or to offer it anyway.
-  skips_unmet_needs: Bool = false,
+  skips_unmet_needs: Bool,
 }
 
 // What it cost a household to turn a home down, or to let its offer lapse.

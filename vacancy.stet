@@ -11,11 +11,11 @@ pub data Vacancy {
   kind: Kind,
   features: List<Feature>,
   // Those who declined this vacancy or let it lapse, and so won't be offered it again.
-  turned_down_by: List<HouseholdId> = [],
+  turned_down_by: List<HouseholdId>,
   offer: Offer? = none,
   // Everyone who was ahead of the offer's holder when it was made, most senior first. If nobody
   // could be offered the home, this is the whole line.
-  skipped: List<Skip> = [],
+  skipped: List<Skip>,
 }
 
 pub data Offer {

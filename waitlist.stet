@@ -13,14 +13,16 @@ import ./policy { Outcome, Policy }
 import ./problem { Problem }
 import ./vacancy { Offer, Skip, SkipReason, Vacancy }
 
+// No field in a Village has a default, at any depth, unless it's optional. With one, a saved list
+// that had lost that field would still load.
 pub type Village {
   policy: Policy,
   // What a home can have and a household can need, such as "step-free".
-  features: List<Feature> = [],
-  households: Map<HouseholdId, Household> = Map(),
-  lines: Map<Kind, Line> = Map(),
+  features: List<Feature>,
+  households: Map<HouseholdId, Household>,
+  lines: Map<Kind, Line>,
   // The oldest comes first.
-  vacancies: List<Vacancy> = [],
+  vacancies: List<Vacancy>,
 }
   // No household holds two offers at once.
   // allow(slow-guard): a village has few homes empty at once.
@@ -82,7 +84,7 @@ export fn Village.new(policy: Policy) -> Village {
   claim result.policy == policy and result.features.is_empty() and result.households.is_empty()
   claim result.lines.is_empty() and result.vacancies.is_empty()
 
-  Village { policy }
+  Village { policy, features: [], households: Map(), lines: Map(), vacancies: [] }
 }
 
 // Changes the policy from now on. Offers that have been made keep their dates.
@@ -122,7 +124,7 @@ export fn Village.register(edit self, household: HouseholdId, needs: [Feature]) 
 
   if @households.has(household) { fail :household_exists }
   @check_features(needs)
-  @households[household] = Household { needs }
+  @households[household] = Household { needs, availability: :ready }
 }
 
 // Replaces all of a household's stated needs.
@@ -168,7 +170,7 @@ export fn Village.add_preference(edit self, household: HouseholdId, kind: Kind, 
       == if before.has(household) {
         before.places
       } else {
-        before.places + [Place { household, since: today }]
+        before.places + [Place { household, since: today, refusals: [] }]
       }
   }
 

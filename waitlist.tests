@@ -4,7 +4,13 @@ fn day(number: Int) -> Date {
   Date { year: 2020, month: 1, day: 1 }.plus_days(number) else panic("a date")
 }
 
-const usual = Policy { reply_days: 14, refusal_limit: 2, penalty: :back_of_line }
+const usual = Policy {
+  reply_days: 14,
+  refusal_limit: 2,
+  penalty: :back_of_line,
+  silence_counts: false,
+  skips_unmet_needs: false,
+}
 
 // Ann, Bob and Cy wait for a cottage, in that order. Ann needs it to be step-free.
 fn sample() -> Village {
@@ -229,7 +235,7 @@ test "the penalty comes at the limit, and only in that line" {
   expect village.ann_refuses(day(10)) == :counted
   expect village.ann_refuses(day(11)) == outcome
   expect village.order("cottage").join(" ") == order
-  expect village.line("flat") == [Place { household: "ann", since: day(5) }]
+  expect village.line("flat") == [Place { household: "ann", since: day(5), refusals: [] }]
 }
 
 test "a suspension ends on its day, and the count starts again" {
@@ -266,7 +272,7 @@ test "a lower limit applies from the next refusal, even to a household that's pa
   village.set_policy(usual)
   expect village.line("cottage")[0].refusals == [day(10), day(11), day(12)]
   expect village.ann_refuses(day(13)) == :moved_to_back
-  expect village.line("cottage")[2] == Place { household: "ann", since: day(13) }
+  expect village.line("cottage")[2] == Place { household: "ann", since: day(13), refusals: [] }
 }
 
 test "a home that lacks a need is never a refusal, whenever that comes to light" {
