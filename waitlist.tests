@@ -73,6 +73,7 @@ test "unknown and repeated names are rejected" {
   expect village.register("di", ["stepfree"]) fails :unknown_feature
   expect village.state_needs("ann", ["stepfree"]) fails :unknown_feature
   expect village.state_needs("di", []) fails :unknown_household
+  expect village.set_availability("di", :paused) fails :unknown_household
   expect village.add_preference("di", "flat", day(5)) fails :unknown_household
   expect village.add_preference("ann", "villa", day(5)) fails :unknown_kind
   expect village.drop_preference("di", "flat") fails :unknown_household

@@ -5,7 +5,7 @@ import random
 import time { Date }
 import ../household { Availability }
 import ../policy { Outcome, Penalty, Policy }
-import ../vacancy { SkipReason }
+import ../vacancy { Offer, SkipReason }
 import ../waitlist { Village }
 
 const kinds: List<Text> = ["cottage", "flat"]
@@ -16,13 +16,13 @@ data Ticket {
   household: Text,
   kind: Text,
   since: Int,
-  refusals: Int = 0,
+  refusals: List<Int> = [],
   barred_until: Int = 0,
 }
 
 data Person { needs: List<Text>, paused_until: Int? = 0 }  // None is a pause with no end.
 data Home { id: Text, kind: Text, features: List<Text>, refusers: List<Text> = [] }
-data Letter { home: Text, last_day: Int, was_unsuitable: Bool }
+data Letter { home: Text, sent: Int, last_day: Int, lacked: List<Text> }
 
 data Model {
   rules: Policy,
@@ -78,11 +78,12 @@ fn Model.make_offers(edit self) -> List<(Text, Text?, List<(Text, SkipReason)>)>
       ahead.map(ticket => (copy ticket.household, @why_not(ticket, home) else panic("a reason")))
     decisions.push((home.id, next?.household, reasons))
     if next is some(ticket) {
-      was_unsuitable = @lacks(ticket.household, home).size > 0
+      lacked = @lacks(ticket.household, home)
       @letters[ticket.household] = Letter {
         home: home.id,
+        sent: @today,
         last_day: @today + @rules.reply_days,
-        was_unsuitable,
+        lacked,
       }
     }
   }
@@ -95,13 +96,13 @@ fn Model.refuse(edit self, household: Str, is_silent: Bool) -> Outcome {
   home_at = @homes.find_where(home => home.id == letter.home) else panic("a home")
   @homes[home_at].refusers.push(household)
   home = @homes[home_at]
-  if letter.was_unsuitable or @lacks(household, home).size > 0 { return :excused_unmet_need }
+  if letter.lacked.size > 0 or @lacks(household, home).size > 0 { return :excused_unmet_need }
   if is_silent and not @rules.silence_counts { return :excused_silence }
 
   at = @tickets.find_where(ticket => ticket.household == household and ticket.kind == home.kind)
     else panic("a ticket")
-  @tickets[at].refusals += 1
-  if @tickets[at].refusals < @rules.refusal_limit { return :counted }
+  @tickets[at].refusals.push(@today)
+  if @tickets[at].refusals.size < @rules.refusal_limit { return :counted }
   match @rules.penalty {
     :no_penalty => :counted
     :removal => {
@@ -114,7 +115,7 @@ fn Model.refuse(edit self, household: Str, is_silent: Bool) -> Outcome {
       :moved_to_back
     }
     :suspension(days) => {
-      @tickets[at].refusals = 0
+      @tickets[at].refusals = []
       @tickets[at].barred_until = @today + days
       :suspended_until(day(@today + days))
     }
@@ -234,7 +235,53 @@ fn report(edit village: Village, edit model: Model, edit rng: random.Rng) {
       village.set_policy(model.rules)
     }
     16 if rng.below(4) == 0 => village = Village.load(village.save())
+    17 if rng.below(4) == 0 => {
+      late = "late {rng.below(3)}"
+      village.add_kind(late)
+      village.add_feature(late)
+      expect village.line(late).is_empty()
+    }
     else => reply(edit village, edit model, household, edit rng)
+  }
+}
+
+fn Model.offer_of(self, home: Home) -> Offer? {
+  for household, letter in @letters {
+    if letter.home == home.id {
+      return Offer {
+        household,
+        made_on: day(letter.sent),
+        reply_by: day(letter.last_day),
+        unmet_needs: letter.lacked,
+      }
+    }
+  }
+
+  none
+}
+
+fn compare(village: Village, model: Model) {
+  for kind in kinds {
+    places = village.line(kind)
+    expect places.size == model.queue(kind).size
+    for at, ticket in model.queue(kind) {
+      expect places[at].household == ticket.household and places[at].since == day(ticket.since)
+      expect places[at].refusals == ticket.refusals.map(number => day(number))
+      expect (places[at].suspended_until else day(0)) == day(ticket.barred_until)
+    }
+  }
+
+  vacancies = village.open_vacancies()
+  expect vacancies.size == model.homes.size
+  for at, home in model.homes {
+    expect vacancies[at].id == home.id and vacancies[at].kind == home.kind
+    expect vacancies[at].features == home.features
+    expect vacancies[at].turned_down_by == home.refusers
+    expect vacancies[at].offer == model.offer_of(home)
+  }
+
+  for household, person in model.people {
+    expect village.household(household).needs == person.needs
   }
 }
 
@@ -248,13 +295,6 @@ test "the library agrees with a plain model" (seed: u32) {
   for _ in 0..500 {
     model.today += rng.below(3)
     report(edit village, edit model, edit rng)
-    for kind in kinds {
-      expect village.line(kind)
-          .map(place => (copy place.household, place.since, Int(place.refusals.size)))
-        == model.queue(kind)
-          .map(ticket => (copy ticket.household, day(ticket.since), ticket.refusals))
-    }
-
-    expect village.open_vacancies().map(vacancy => vacancy.id) == model.homes.map(home => home.id)
+    compare(village, model)
   }
 }
