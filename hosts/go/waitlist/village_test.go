@@ -1,6 +1,7 @@
 package waitlist
 
 import (
+	"bytes"
 	"errors"
 	"reflect"
 	"testing"
@@ -48,6 +49,24 @@ func TestSaveAndLoad(t *testing.T) {
 
 	for _, damaged := range [][]byte{nil, []byte("{}"), []byte("\xff"), saved[:len(saved)-1]} {
 		_, err := Load(damaged)
+		fails(t, err, ErrBadSave)
+	}
+}
+
+func TestAnEditedSaveIsRejected(t *testing.T) {
+	v := sample(t)
+	ok(v.OpenVacancy("c1", "cottage", "step-free"))
+	must(v.MakeOffers(day(10)))
+	saved := must(v.Save())
+	for from, to := range map[string]string{
+		`"features":["step-free","pets"],`: ``,
+		`"needs":["step-free"]`:            `"needs":["moat"]`,
+		`"reply_by":"2020-01-25"`:          `"reply_by":"2020-01-10"`,
+		`"turned_down_by":[]`:              `"turned_down_by":["ann"]`,
+		`"skipped":[]`:                     `"skipped":null`, // As Go writes a nil slice.
+	} {
+		equal(t, bytes.Count(saved, []byte(from)), 1)
+		_, err := Load(bytes.Replace(saved, []byte(from), []byte(to), 1))
 		fails(t, err, ErrBadSave)
 	}
 }
