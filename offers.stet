@@ -101,6 +101,14 @@ export fn Village.make_offers(edit self, today: Date) -> List<Vacancy> fails Pro
   for at in 0..@vacancies.size {
     if @vacancies[at].offer is not none { continue }
     vacancy = @offered(@vacancies[at], today, reply_by)
+
+    // Newer free vacancies have no offer yet, so they can't be why anyone was skipped.
+    prove every newer in at + 1..@vacancies.size {
+      if @vacancies[newer].offer is none {
+        every skip in vacancy.skipped { skip.reason != :holds_offer(@vacancies[newer].id) }
+      }
+    }
+
     considered.push(vacancy)
     @vacancies[at] = vacancy
   }
