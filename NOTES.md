@@ -11,6 +11,9 @@
 3. **Does seniority keep growing during a pause?** It does here, and pauses have no limit.
 4. **Should a second vacancy wait for a senior household that is considering the first?** It
    doesn't here. That household is skipped, and is considered again if the home is turned down.
+5. **Should a mistyped date be caught?** The library has no clock, so it isn't. A preference dated
+   in the future can be offered a home today. An offer dated in the future can't be declined or
+   lapsed before then, and is mended by withdrawing the vacancy and opening it again.
 
 ## Rules that must always hold
 1. A vacancy goes to the most senior eligible household, and everyone ahead of it is listed with

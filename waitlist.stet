@@ -13,8 +13,8 @@ import ./policy { Outcome, Policy }
 import ./problem { Problem }
 import ./vacancy { Offer, Skip, SkipReason, Vacancy }
 
-// No field in a Village has a default, at any depth, unless it's optional. With one, a saved list
-// that had lost that field would still load.
+// Only give a default to an optional field, or to one that older saves lack, here or at any depth.
+// A saved list that has lost a field with a default still loads.
 pub type Village {
   policy: Policy,
   // What a home can have and a household can need, such as "step-free".
