@@ -305,6 +305,16 @@ test "a home that lacks a need is never a refusal, whenever that comes to light"
   expect village.line("cottage") == sample().line("cottage")
 }
 
+test "a refusal is given back if the home then turns out to lack a need" {
+  penalty = each(Penalty.no_penalty, :back_of_line, :removal, :suspension(30))
+  var village = sample()
+  village.set_policy(Policy { ..usual, refusal_limit: each(1, 2), penalty })
+  _ = village.offer_cottage("c1", day(2000))
+  expect village.decline("c1", "ann", day(2001)) != :excused_unmet_need
+  village.correct_features("c1", [])
+  expect village.line("cottage") == sample().line("cottage")
+}
+
 test "an offer only lapses after its last day, and the policy says whether that counts" {
   silence_counts = each(false, true)
   var village = sample()
