@@ -100,7 +100,8 @@ spec fn is_same_home(a: Vacancy, b: Vacancy) -> Bool {
     and a.turned_down_by == b.turned_down_by
 }
 
-// Whether a household is gone from the whole list, and nothing else but the vacancies has changed.
+// Whether a household is gone from the whole list, and nothing else has changed but the vacancies
+// and their refusals.
 spec fn Village.has_only_lost(self, household: HouseholdId, before: Village) -> Bool {
   @policy == before.policy
     and @features == before.features
@@ -170,6 +171,44 @@ spec fn Village.is_due_cost(
   penalty = before.penalty_due(offer.household, @policy)
   is_same_except(lines, @lines, vacancy.kind)
     and after.follows_refusal(before, offer.household, penalty, today, outcome)
+}
+
+// Whether the open refusals that follow turning a vacancy down have gained it, just if it counts.
+spec fn Village.is_true_record(
+  self,
+  vacancy: Vacancy,
+  today: Date,
+  refusals: [OpenRefusal],
+  is_silent: Bool,
+) -> Bool {
+  if not @is_counted(vacancy, is_silent) { return refusals == @open_refusals }
+  offer = vacancy.offer else return false
+  household = @households.get(offer.household) else return false
+  refusals
+    == @open_refusals + [
+      OpenRefusal {
+        vacancy: vacancy.id,
+        kind: vacancy.kind,
+        household: offer.household,
+        refused_on: today,
+        needs: household.needs,
+      },
+    ]
+}
+
+spec fn OpenRefusal.is_excused_by(self, id: VacancyId, features: [Feature]) -> Bool {
+  @vacancy == id and any need in @needs { not features.has(need) }
+}
+
+// The places of the households that made none of these refusals, in the same order.
+spec fn bystanders(refusals: [OpenRefusal], places: [Place]) -> [Place] {
+  places.filter(place => not refusals.any(refusal => refusal.household == place.household))
+}
+
+// Whether a line has only changed for those who made these refusals, and has lost nobody.
+spec fn only_gives_back(refusals: [OpenRefusal], before: Line, after: Line) -> Bool {
+  bystanders(refusals, after.places) == bystanders(refusals, before.places)
+    and every place in before.places { after.has(place.household) }
 }
 
 // Whether one vacancy's offer has ended and it remembers who turned it down, while the others are

@@ -17,16 +17,28 @@ pub data Place {
   suspended_until: Date? = none,
 }
 
-// The most senior household comes first. Ties on a day stay in the order they were reported.
-pub type Line { pub readonly places: List<Place> }
+// A place as it was before a penalty, with all the refusals that brought the penalty.
+data FormerPlace {
+  place: Place,
+  // How many of the line's present places would be ahead of it.
+  ahead: Int,
+}
+
+pub type Line {
+  // The most senior household comes first. Ties on a day stay in the order they were reported.
+  pub readonly places: List<Place>,
+  // These let a penalty be undone. They're in the order that they would stand in.
+  former: List<FormerPlace> = [],
+}
   // allow(slow-guard): a line holds thousands at most, and is only tested when it's loaded.
   claim every i in 0..@places.size {
     every j in 0..i {
       @places[j].household != @places[i].household and @places[j].since <= @places[i].since
     }
   }
+  claim every former in @former { 0 <= former.ahead <= @places.size }
 
-pub Line is Json
+pub Line is Json { omits_defaults = true }
 
 pub fn Line.new() -> Line { Line { places: [] } }
 
@@ -129,11 +141,12 @@ pub fn Line.join(edit self, household: HouseholdId, today: Date) fails Problem {
   @places.push(Place { household, since: today, refusals: [] })
 }
 
+// Takes a household out for good, so that undoing a penalty can't bring it back.
 pub fn Line.leave(edit self, household: HouseholdId) {
   claim @places == (old self).without(household)
-  claim @places.size >= old @places.size - 1
 
-  @places.retain(place => place.household != household)
+  @step_out(household)
+  @former.retain(former => former.place.household != household)
 }
 
 // Counts a refusal, and applies the penalty if that reaches the limit.
@@ -160,19 +173,94 @@ pub fn Line.count_refusal(edit self, household: HouseholdId, policy: Policy, tod
     }
     :back_of_line => {
       @check_date(today)
-      @leave(household)
+      @remember(at, today)
+      @step_out(household)
       @join(household, today)
       :moved_to_back
     }
     :removal => {
-      @leave(household)
+      @remember(at, today)
+      @step_out(household)
       :removed_from_line
     }
     :suspension(days) => {
       end = today.plus_days(days) else fail :date_out_of_range
+      @remember(at, today)
       @places[at] = Place { ..@places[at], refusals: [], suspended_until: end }
       :suspended_until(end)
     }
+  }
+}
+
+// Takes the refusal of one day off a household's count. If it helped to bring a penalty, the
+// household returns to the place that it had before that, and its other refusals since count again.
+pub fn Line.give_back(edit self, household: HouseholdId, refused_on: Date) {
+  claim @without(household) == (old self).without(household)
+  claim if (old self).has(household) { @has(household) }
+
+  present = @places.find_where(place => place.household == household)
+  if present is some(at) and @places[at].refusals.has(refused_on) {
+    return strike(edit @places[at].refusals, refused_on)
+  }
+
+  undone = @former.find_last_where(
+    former => former.place.household == household and former.place.refusals.has(refused_on)
+  ) else return  // Only a save that was edited has no such refusal.
+  var refusals = @former[undone].place.refusals
+  strike(edit refusals, refused_on)
+  newer = @former.split_off(undone + 1)
+  for former in newer {
+    if former.place.household == household { refusals += former.place.refusals }
+  }
+
+  if present is some(at) { refusals += @places[at].refusals }
+  @former[undone].place.refusals = refusals
+  @former += newer.filter(former => former.place.household != household)
+  @step_out(household)
+  @restore(undone)
+}
+
+fn strike(edit refusals: List<Date>, refused_on: Date) {
+  proved require refusals.has(refused_on)
+
+  refusals.remove(refusals.find(refused_on) else never)
+}
+
+// Keeps a copy of a place whose refusal today brings a penalty.
+fn Line.remember(edit self, at: Int, today: Date) {
+  proved require 0 <= at < @places.size
+  claim @places == old @places
+
+  place = Place { ..@places[at], refusals: @places[at].refusals + [today] }
+  @former.insert(@former.count(former => former.ahead <= at), FormerPlace { place, ahead: at })
+}
+
+fn Line.step_out(edit self, household: HouseholdId) {
+  claim @places == (old self).without(household)
+  claim @places.size >= old @places.size - 1
+
+  at = @places.find_where(place => place.household == household) else return
+  @places.retain(place => place.household != household)
+  for edit former in @former {
+    if former.ahead > at { former.ahead -= 1 }
+  }
+}
+
+fn Line.restore(edit self, which: Int) {
+  proved require 0 <= which < @former.size and not @has(@former[which].place.household)
+  spec household = (old @former)[which].place.household
+  claim @without(household) == old @places and @has(household)
+
+  FormerPlace { place, ahead } = @former.remove(which)
+
+  // Its date decides, and `ahead` settles a tie.
+  at = ahead.clamp(
+    @places.partition_point(other => other.since < place.since),
+    @places.partition_point(other => other.since <= place.since),
+  )
+  @places.insert(at, place)
+  for position, edit former in @former {
+    if former.ahead > at or (former.ahead == at and position >= which) { former.ahead += 1 }
   }
 }
 

@@ -20,10 +20,17 @@ export fn Village.open_vacancy(edit self, id: VacancyId, kind: Kind, features: [
   @vacancies.push(Vacancy { id, kind, features, turned_down_by: [], skipped: [] })
 }
 
-// Replaces a vacancy's features, as when a viewing finds a step that the listing left out.
+// Replaces a vacancy's features, as when a viewing finds a step that the listing left out. A
+// refusal of it is given back if the home now lacks a need that the household had stated by then.
 export fn Village.correct_features(edit self, id: VacancyId, features: [Feature]) fails Problem {
   claim succeeds == ((old self).is_open(id) and are_declared(features, @features))
-  claim identical(self, Village { ..old self, vacancies: @vacancies })
+  claim identical(self, Village {
+    ..old self,
+    lines: @lines,
+    vacancies: @vacancies,
+    open_refusals: @open_refusals,
+  })
+
   claim @vacancies.size == old @vacancies.size
   claim if succeeds {
     every at, before in old @vacancies {
@@ -31,20 +38,82 @@ export fn Village.correct_features(edit self, id: VacancyId, features: [Feature]
     }
   }
 
+  spec excused = (old @open_refusals).filter(refusal => refusal.is_excused_by(id, features))
+  claim if succeeds {
+    @open_refusals
+      == (old @open_refusals).filter(refusal => not refusal.is_excused_by(id, features))
+  }
+
+  claim if succeeds {
+    every vacancy in old @vacancies {
+      if vacancy.id == id {
+        is_same_except(@lines, old @lines, vacancy.kind)
+          and only_gives_back(excused, (old @lines)[vacancy.kind], @lines[vacancy.kind])
+      }
+    }
+  }
+
   @check_features(features)
   at = @find_vacancy(id)
+  owed = @open_refusals.filter(refusal => refusal.is_owed(id, features))
+  give_back(owed, edit @lines[@vacancies[at].kind])
+  @open_refusals.retain(refusal => not refusal.is_owed(id, features))
   @vacancies[at].features = features
+}
+
+fn OpenRefusal.is_owed(self, id: VacancyId, features: [Feature]) -> Bool {
+  @vacancy == id and not @needs.all(need => features.has(need))
+}
+
+fn give_back(refusals: [OpenRefusal], edit line: Line) {
+  claim only_gives_back(refusals, old line, line)
+
+  for refusal in refusals {
+    invariant only_gives_back(refusals, old line, line)
+
+    spec before = line
+    line.give_back(refusal.household, refusal.refused_on)
+    proof same_bystanders(refusals, refusal, before.places)
+    proof same_bystanders(refusals, refusal, line.places)
+  }
+}
+
+// Leaving out a household that made one of the refusals doesn't change who the bystanders are.
+proof fn same_bystanders(refusals: [OpenRefusal], refusal: OpenRefusal, places: [Place]) {
+  require refusals.has(refusal)
+  claim bystanders(refusals, places.filter(place => place.household != refusal.household))
+    == bystanders(refusals, places)
+
+  if places.size > 0 {
+    same_bystanders(refusals, refusal, places[..places.size - 1])
+  }
 }
 
 // Takes a home off the market. An offer of it ends, at no cost to the household.
 export fn Village.withdraw_vacancy(edit self, id: VacancyId) fails Problem {
   claim succeeds == (old self).is_open(id)
-  claim identical(self, Village { ..old self, vacancies: @vacancies })
+  claim identical(self, Village {
+    ..old self,
+    vacancies: @vacancies,
+    open_refusals: @open_refusals,
+  })
+
   claim every at, before in old @vacancies {
     if before.id == id { @vacancies == (old @vacancies).without(at) }
   }
 
-  _ = @vacancies.remove(@find_vacancy(id))
+  claim if succeeds {
+    @open_refusals == (old @open_refusals).filter(refusal => refusal.vacancy != id)
+  }
+
+  @close_vacancy(@find_vacancy(id))
+}
+
+fn Village.close_vacancy(edit self, at: Int) {
+  proved require 0 <= at < @vacancies.size
+
+  closed = @vacancies.remove(at)
+  @open_refusals.retain(refusal => refusal.vacancy != closed.id)
 }
 
 // Returns every open vacancy, oldest first.

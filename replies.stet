@@ -16,8 +16,14 @@ export fn Village.accept(edit self, vacancy: VacancyId, household: HouseholdId) 
     }
   }
 
+  claim if succeeds {
+    @open_refusals == (old @open_refusals)
+      .filter(refusal => refusal.vacancy != vacancy)
+      .filter(refusal => refusal.household != household)
+  }
+
   (at, _) = @find_answered(vacancy, household)
-  _ = @vacancies.remove(at)
+  @close_vacancy(at)
   @remove_household(household)
 }
 
@@ -36,12 +42,19 @@ export fn Village.decline(
       and (old self).can_pass_on(open, today, is_silent: false)
   }
 
-  claim identical(self, Village { ..old self, lines: @lines, vacancies: @vacancies })
+  claim identical(self, Village {
+    ..old self,
+    lines: @lines,
+    vacancies: @vacancies,
+    open_refusals: @open_refusals,
+  })
+
   claim if succeeds {
     every open in old @vacancies {
       if open.id == vacancy {
         (old self).is_fair_refusal(open, household, @lines)
           and (old self).is_due_cost(open, today, result, @lines, is_silent: false)
+          and (old self).is_true_record(open, today, @open_refusals, is_silent: false)
       }
     }
   }
@@ -79,12 +92,19 @@ export fn Village.lapse(
       and (old self).can_pass_on(open, today, is_silent: true)
   }
 
-  claim identical(self, Village { ..old self, lines: @lines, vacancies: @vacancies })
+  claim identical(self, Village {
+    ..old self,
+    lines: @lines,
+    vacancies: @vacancies,
+    open_refusals: @open_refusals,
+  })
+
   claim if succeeds {
     every open in old @vacancies {
       if open.id == vacancy {
         (old self).is_fair_refusal(open, household, @lines)
           and (old self).is_due_cost(open, today, result, @lines, is_silent: true)
+          and (old self).is_true_record(open, today, @open_refusals, is_silent: true)
       }
     }
   }
@@ -102,6 +122,7 @@ export fn Village.leave(edit self, household: HouseholdId) fails Problem {
   claim succeeds == (old @households).has(household)
   claim not @households.has(household)
   claim if succeeds { @has_only_lost(household, old self) }
+  claim @open_refusals == (old @open_refusals).filter(refusal => refusal.household != household)
   claim @vacancies.size == old @vacancies.size
   claim every at, before in old @vacancies {
     @vacancies[at]
@@ -122,10 +143,20 @@ fn Village.pass_on(edit self, at: Int, offer: Offer, today: Date, is_silent: Boo
   proved require 0 <= at < @vacancies.size and @vacancies[at].offer == offer
   spec open = (old @vacancies)[at]
   claim succeeds == (old self).can_pass_on(open, today, is_silent)
-  claim identical(self, Village { ..old self, lines: @lines, vacancies: @vacancies })
+  claim identical(self, Village {
+    ..old self,
+    lines: @lines,
+    vacancies: @vacancies,
+    open_refusals: @open_refusals,
+  })
+
   claim if succeeds { (old self).is_fair_refusal(open, offer.household, @lines) }
   claim if succeeds {
     (old self).is_due_cost(open, today, result, @lines, is_silent)
+  }
+
+  claim if succeeds {
+    (old self).is_true_record(open, today, @open_refusals, is_silent)
   }
 
   claim if succeeds { @has_passed_on(open.id, offer.household, old self) }
@@ -138,7 +169,16 @@ fn Village.pass_on(edit self, at: Int, offer: Offer, today: Date, is_silent: Boo
   } else if is_silent and not @policy.silence_counts {
     :excused_silence
   } else {
-    @lines[kind].count_refusal(offer.household, @policy, today)
+    cost = @lines[kind].count_refusal(offer.household, @policy, today)
+    @open_refusals.push(OpenRefusal {
+      vacancy: @vacancies[at].id,
+      kind,
+      household: offer.household,
+      refused_on: today,
+      needs: @households[offer.household].needs,
+    })
+
+    cost
   }
 
   @vacancies[at].turned_down_by.push(offer.household)
@@ -150,6 +190,7 @@ fn Village.remove_household(edit self, household: HouseholdId) {
   proved require every vacancy in @vacancies { not vacancy.is_offered_to(household) }
 
   for _, edit line in @lines { line.leave(household) }
+  @open_refusals.retain(refusal => refusal.household != household)
   _ = @households.swap_remove(household)
 }
 

@@ -2,7 +2,10 @@
 
 part of waitlist
 
-Village is Json { is_saved = true }
+Village is Json {
+  is_saved = true
+  omits_defaults = true
+}
 
 export fn Village.save(self) -> Text {
   claim json.spells(result, self)

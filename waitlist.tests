@@ -315,6 +315,40 @@ test "a refusal is given back if the home then turns out to lack a need" {
   expect village.line("cottage") == sample().line("cottage")
 }
 
+test "giving a refusal back undoes every penalty since, and the other refusals still count" {
+  later = each(1, 2, 3)
+  var village = sample()
+  for household in ["bob", "cy"] { village.set_availability(household, :paused) }
+  _ = village.offer_cottage("c1", day(10))
+  expect village.decline("c1", "ann", day(10)) == :counted
+  expect village.ann_refuses(day(11)) == :moved_to_back
+  village.set_policy(Policy { ..usual, penalty: each(Penalty.removal, :suspension(30)) })
+  for number in 1..later { _ = village.ann_refuses(day(11 + number)) }
+
+  village.correct_features("c1", [])
+  refusals = List.filled_by(later, number => day(11 + number))
+  expect village.line("cottage")[0] == Place { household: "ann", since: day(0), refusals }
+  expect village.ann_refuses(day(14)) != :counted
+}
+
+test "a penalty is undone in order of date, and an offer that was made meanwhile stands" {
+  var village = sample()
+  village.set_policy(Policy { ..usual, refusal_limit: 1, penalty: :removal })
+  for household in ["ann", "bob"] { village.set_availability(household, :paused) }
+  village.state_needs("cy", ["step-free"])
+  _ = village.offer_cottage("c1", day(10))
+  expect village.decline("c1", "cy", day(10)) == :removed_from_line
+  for (household, since) in [("di", day(1)), ("ed", day(2))] {
+    village.register(household, [])
+    village.add_preference(household, "cottage", since)
+  }
+
+  offer = village.make_offers(day(11))[0].offer
+  village.correct_features("c1", [])
+  expect village.order("cottage") == ["ann", "bob", "di", "cy", "ed"]
+  expect offer?.household == "di" and village.open_vacancies()[0].offer == offer
+}
+
 test "an offer only lapses after its last day, and the policy says whether that counts" {
   silence_counts = each(false, true)
   var village = sample()

@@ -21,7 +21,16 @@ data Ticket {
 }
 
 data Person { needs: List<Text>, paused_until: Int? = 0 }  // None is a pause with no end.
-data Home { id: Text, kind: Text, features: List<Text>, refusers: List<Text> = [] }
+data Charge { household: Text, day: Int, needs: List<Text> }
+
+data Home {
+  id: Text,
+  kind: Text,
+  features: List<Text>,
+  refusers: List<Text> = [],
+  charges: List<Charge> = [],
+}
+
 data Letter { home: Text, sent: Int, last_day: Int, lacked: List<Text> }
 
 data Model {
@@ -29,6 +38,7 @@ data Model {
   today: Int = 0,
   issued: Int = 0,
   tickets: List<Ticket> = [],
+  forfeited: List<Ticket> = [],  // As they were at each penalty, oldest penalty first.
   people: Map<Text, Person> = Map(),
   homes: List<Home> = [],
   letters: Map<Text, Letter> = Map(),  // By household.
@@ -47,8 +57,20 @@ fn Model.issue(edit self, household: Str, kind: Str) {
   @tickets.push(Ticket { number: @issued, household, kind, since: @today })
 }
 
+fn Ticket.is_of(self, household: Str, kind: Str) -> Bool {
+  @household == household and @kind == kind
+}
+
+fn Model.give_up(edit self, household: Str, kind: Str) {
+  @tickets.retain(ticket => not ticket.is_of(household, kind))
+  @forfeited.retain(ticket => not ticket.is_of(household, kind))
+  for edit home in @homes {
+    if home.kind == kind { home.charges.retain(charge => charge.household != household) }
+  }
+}
+
 fn Model.forget(edit self, household: Str) {
-  @tickets.retain(ticket => ticket.household != household)
+  for kind in kinds { @give_up(household, kind) }
   _ = @people.swap_remove(household)
   _ = @letters.swap_remove(household)
 }
@@ -102,7 +124,10 @@ fn Model.refuse(edit self, household: Str, is_silent: Bool) -> Outcome {
   at = @tickets.find_where(ticket => ticket.household == household and ticket.kind == home.kind)
     else panic("a ticket")
   @tickets[at].refusals.push(@today)
+  charge = Charge { household, day: @today, needs: @people[household].needs }
+  @homes[home_at].charges.push(charge)
   if @tickets[at].refusals.size < @rules.refusal_limit { return :counted }
+  if @rules.penalty is not :no_penalty { @forfeited.push(@tickets[at]) }
   match @rules.penalty {
     :no_penalty => :counted
     :removal => {
@@ -118,6 +143,29 @@ fn Model.refuse(edit self, household: Str, is_silent: Bool) -> Outcome {
       @tickets[at].refusals = []
       @tickets[at].barred_until = @today + days
       :suspended_until(day(@today + days))
+    }
+  }
+}
+
+// Lays a household's tickets out in order, and goes back to the one that was charged.
+fn Model.refund(edit self, charge: Charge, kind: Str) {
+  var chain = @forfeited.filter(ticket => ticket.is_of(charge.household, kind))
+  chain += @tickets.filter(ticket => ticket.is_of(charge.household, kind))
+  at = chain.find_last_where(ticket => ticket.refusals.has(charge.day)) else panic("a charge")
+  chain[at].refusals.remove(chain[at].refusals.find(charge.day) else panic("its day"))
+  refunded = Ticket { ..chain[at], refusals: chain[at..].flat_map(ticket => ticket.refusals) }
+  @forfeited = @forfeited.filter(ticket => not ticket.is_of(charge.household, kind)) + chain[..at]
+  @tickets = @tickets.filter(ticket => not ticket.is_of(charge.household, kind)) + [refunded]
+}
+
+fn Model.correct(edit self, at: Int, present: List<Text>) {
+  was = copy @homes[at]
+  @homes[at] = Home { ..was, features: present, charges: [] }
+  for charge in was.charges {
+    if Set.of(present).has_all(Set.of(charge.needs)) {
+      @homes[at].charges.push(charge)
+    } else {
+      @refund(charge, was.kind)
     }
   }
 }
@@ -185,7 +233,7 @@ fn report(edit village: Village, edit model: Model, edit rng: random.Rng) {
       expect village.drop_preference(household, kind) fails :reply_needed
     } else {
       village.drop_preference(household, kind)
-      model.tickets.retain(ticket => ticket.household != household or ticket.kind != kind)
+      model.give_up(household, kind)
     }
     5 => {
       village.state_needs(household, drawn)
@@ -214,7 +262,7 @@ fn report(edit village: Village, edit model: Model, edit rng: random.Rng) {
     }
     9 if home_at is some(at) => {
       village.correct_features(id, drawn)
-      model.homes[at].features = drawn
+      model.correct(at, drawn)
     }
     10..=14 => {
       decisions = village.make_offers(day(model.today)).map(

@@ -70,7 +70,9 @@ func (v *Village) OpenVacancy(id, kind string, features ...string) error {
 	})
 }
 
-// CorrectFeatures replaces a vacancy's features.
+// CorrectFeatures replaces a vacancy's features. Anyone who turned the home down while they had a
+// need that it now lacks gets that refusal back, and any penalty since then is undone.
+// Line shows the result. Call it before the vacancy is accepted or withdrawn.
 func (v *Village) CorrectFeatures(id string, features ...string) error {
 	return v.report(func(c *call, result *C.waitlist_NothingOrProblem) C.waitlist_TryStatus {
 		return C.waitlist_try_Village_correct_features(c.heap, c.village, c.text(id), c.texts(features), result)

@@ -67,6 +67,19 @@ func TestAnOfferPassesDownTheLine(t *testing.T) {
 	equal(t, must(v.Vacancies()), nil)
 }
 
+func TestALateCorrectionUndoesAPenalty(t *testing.T) {
+	v := sample(t)
+	before := must(v.Line("cottage"))
+	ok(errors.Join(v.SetPolicy(Policy{RefusalLimit: 1, Penalty: Removal}), v.OpenVacancy("c1", "cottage", "step-free")))
+	must(v.MakeOffers(day(10)))
+	equal(t, must(v.Decline("c1", "ann", day(10))).Cost, RemovedFromLine)
+
+	loaded := must(Load(must(v.Save())))
+	defer loaded.Close()
+	ok(loaded.CorrectFeatures("c1"))
+	equal(t, must(loaded.Line("cottage")), before)
+}
+
 func TestRejectedReportsAboutOffers(t *testing.T) {
 	v := sample(t)
 	ok(errors.Join(v.OpenVacancy("c1", "cottage"), v.OpenVacancy("f1", "flat")))
