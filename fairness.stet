@@ -266,6 +266,13 @@ spec fn Village.adds_no_seniority_to(self, before: Village) -> Bool {
   }
 }
 
+// Whether each line only has seniority that was earned in it, counting what penalties took.
+spec fn Village.borrows_nothing(self, before: Village) -> Bool {
+  every kind, now in @lines {
+    if before.lines.get(kind) is some(was) { now.borrows_nothing(was) } else { now.is_new() }
+  }
+}
+
 // Whether every offer still stands, on the same terms.
 spec fn Village.keeps_offers_of(self, before: Village) -> Bool {
   every was in before.vacancies {

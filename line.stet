@@ -53,6 +53,24 @@ pub spec fn Line.without(self, household: HouseholdId) -> [Place] {
   @places.filter(place => place.household != household)
 }
 
+pub spec fn Line.is_new(self) -> Bool { @places.is_empty() and @former.is_empty() }
+
+// Whether each place here, present or former, is one that its household held in the line before,
+// with at least as much seniority.
+pub spec fn Line.borrows_nothing(self, before: Line) -> Bool {
+  (every place in @places { before.has_held(place) })
+    and every former in @former { before.has_held(former.place) }
+}
+
+spec fn Line.has_held(self, place: Place) -> Bool {
+  (any held in @places {
+    held.household == place.household and held.since <= place.since
+  })
+    or any former in @former {
+      former.place.household == place.household and former.place.since <= place.since
+    }
+}
+
 // Whether one more refusal would bring a household to the limit.
 pub spec fn Line.is_last_chance(self, household: HouseholdId, policy: Policy) -> Bool {
   any place in @places {
@@ -144,6 +162,7 @@ pub fn Line.join(edit self, household: HouseholdId, today: Date) fails Problem {
 // Takes a household out for good, so that undoing a penalty can't bring it back.
 pub fn Line.leave(edit self, household: HouseholdId) {
   claim @places == (old self).without(household)
+  claim @borrows_nothing(old self)
 
   @step_out(household)
   @former.retain(former => former.place.household != household)
@@ -156,6 +175,7 @@ pub fn Line.count_refusal(edit self, household: HouseholdId, policy: Policy, tod
   claim @without(household) == (old self).without(household)
   claim (old self).is_last_chance(household, policy) or @has_standing_of(old self)
   claim not @has_moved_up(household, old self)
+  claim @borrows_nothing(old self)
   spec penalty = (old self).penalty_due(household, policy)
   claim succeeds == (old self).can_give(penalty, today)
   claim if succeeds {
@@ -197,6 +217,7 @@ pub fn Line.count_refusal(edit self, household: HouseholdId, policy: Policy, tod
 pub fn Line.give_back(edit self, household: HouseholdId, refused_on: Date) {
   claim @without(household) == (old self).without(household)
   claim if (old self).has(household) { @has(household) }
+  claim @borrows_nothing(old self)
 
   present = @places.find_where(place => place.household == household)
   if present is some(at) and @places[at].refusals.has(refused_on) {

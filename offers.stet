@@ -66,10 +66,10 @@ fn OpenRefusal.is_owed(self, id: VacancyId, features: [Feature]) -> Bool {
 }
 
 fn give_back(refusals: [OpenRefusal], edit line: Line) {
-  claim only_gives_back(refusals, old line, line)
+  claim only_gives_back(refusals, old line, line) and line.borrows_nothing(old line)
 
   for refusal in refusals {
-    invariant only_gives_back(refusals, old line, line)
+    invariant only_gives_back(refusals, old line, line) and line.borrows_nothing(old line)
 
     spec before = line
     line.give_back(refusal.household, refusal.refused_on)

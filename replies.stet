@@ -161,6 +161,7 @@ fn Village.pass_on(edit self, at: Int, offer: Offer, today: Date, is_silent: Boo
 
   claim if succeeds { @has_passed_on(open.id, offer.household, old self) }
   claim if fails { identical(self, old self) }
+  claim @borrows_nothing(old self)
 
   kind = @vacancies[at].kind
   unmet_now = @households[offer.household].unmet_needs(@vacancies[at].features)
@@ -188,6 +189,7 @@ fn Village.pass_on(edit self, at: Int, offer: Offer, today: Date, is_silent: Boo
 
 fn Village.remove_household(edit self, household: HouseholdId) {
   proved require every vacancy in @vacancies { not vacancy.is_offered_to(household) }
+  claim @borrows_nothing(old self)
 
   for _, edit line in @lines { line.leave(household) }
   @open_refusals.retain(refusal => refusal.household != household)

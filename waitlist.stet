@@ -94,6 +94,8 @@ pub type Village {
   claim every pub method except [add_preference, correct_features] {
     @adds_no_seniority_to(old self)
   }
+  // Undoing a penalty only returns seniority that the household had in that same line.
+  claim every pub method except [add_preference] { @borrows_nothing(old self) }
   // Only these can change anyone's place, or end an offer. Their own claims say whose.
   claim every pub method except [drop_preference, leave, accept, decline, lapse, correct_features] {
     @keeps_places_of(old self)
