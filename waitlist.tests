@@ -331,6 +331,17 @@ test "giving a refusal back undoes every penalty since, and the other refusals s
   expect village.ann_refuses(day(14)) != :counted
 }
 
+test "an earlier penalty stands, even one from the same day" {
+  var village = sample()
+  village.set_policy(Policy { ..usual, refusal_limit: 1 })
+  for household in ["bob", "cy"] { village.set_availability(household, :paused) }
+  expect village.ann_refuses(day(10)) == :moved_to_back
+  _ = village.offer_cottage("c1", day(10))
+  expect village.decline("c1", "ann", day(10)) == :moved_to_back
+  village.correct_features("c1", [])
+  expect village.line("cottage")[2] == Place { household: "ann", since: day(10), refusals: [] }
+}
+
 test "a penalty is undone in order of date, and an offer that was made meanwhile stands" {
   var village = sample()
   village.set_policy(Policy { ..usual, refusal_limit: 1, penalty: :removal })

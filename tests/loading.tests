@@ -1,5 +1,5 @@
-// Loads a list that the first release saved, whole and with one thing wrong. Never write that file
-// again from newer code, since villages have lists like it.
+// Loads saved lists, whole and with one thing wrong. Never write those files again from newer code,
+// since villages have lists like them.
 
 import json
 import ../policy { Policy }
@@ -65,4 +65,36 @@ test "an empty list that has lost a field, or has null for it, is rejected" {
   expect Village.load(tree.json()) succeeds
   if each(false, true) { _ = tree.remove(field) } else { _ = tree.put(field, :null) }
   expect Village.load(tree.json()) fails json.Error { .. }
+}
+
+// Ann has been removed from the line for turning down c1, which is still open.
+const penalty_file: [u8] = embed "with-a-penalty.json"
+
+fn with_a_penalty() -> Text { penalty_file.utf8_lossy().trim() }
+
+test "a saved penalty is undone by a later correction" {
+  var village = Village.load(with_a_penalty())
+  expect village.save() == with_a_penalty()
+  village.correct_features("c1", [])
+  expect village.line("flat").map(place => place.household) == ["ann"]
+}
+
+test "a household that gives up its place leaves no refusal or penalty in the save" {
+  var village = Village.load(with_a_penalty())
+  if each(false, true) { village.leave("ann") } else { village.drop_preference("ann", "flat") }
+  expect not village.save().contains("former") and not village.save().contains("open_refusals")
+}
+
+test "a saved record of a refusal or a penalty is rejected if it breaks a rule" {
+  (from, to) = each(
+    (`"vacancy":"c1"`, `"vacancy":"c2"`),
+    (`"kind":"flat","household"`, `"kind":"villa","household"`),
+    (`"household":"ann","refused_on"`, `"household":"di","refused_on"`),
+    (`"flat","features":["step-free"]`, `"flat","features":[]`),
+    (`"refused_on":"2020-01-10",`, ""),
+    (`"ahead":0`, `"ahead":1`),
+    (`"ahead":0`, `"ahead":-1`),
+  )
+  expect with_a_penalty().count(from) == 1
+  expect Village.load(with_a_penalty().replace(from, to)) fails json.Error { .. }
 }
