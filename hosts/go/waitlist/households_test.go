@@ -59,6 +59,11 @@ func TestRejectedReportsAboutHouseholds(t *testing.T) {
 	equal(t, must(v.Save()), before)
 }
 
+func TestADateIsTheDayInItsOwnTimeZone(t *testing.T) {
+	morning := time.Date(2020, 1, 1, 9, 0, 0, 0, time.FixedZone("Auckland", 13*60*60))
+	equal(t, DateOf(morning), Date{2020, 1, 1})
+}
+
 func TestTheEndsOfTheCalendarAreSaved(t *testing.T) {
 	v := sample(t)
 	ok(v.AddPreference("ann", "flat", Date{0, 2, 29}))

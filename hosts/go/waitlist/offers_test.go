@@ -67,6 +67,12 @@ func TestAnOfferPassesDownTheLine(t *testing.T) {
 	equal(t, must(v.Vacancies()), nil)
 }
 
+func TestACorrectionReplacesTheFeatures(t *testing.T) {
+	v := sample(t)
+	ok(errors.Join(v.OpenVacancy("c1", "cottage", "step-free"), v.CorrectFeatures("c1", "pets")))
+	equal(t, must(v.Vacancies())[0].Features, []string{"pets"})
+}
+
 func TestALateCorrectionUndoesAPenalty(t *testing.T) {
 	v := sample(t)
 	before := must(v.Line("cottage"))

@@ -2,6 +2,7 @@ package waitlist
 
 import (
 	"bytes"
+	"encoding/json"
 	"errors"
 	"reflect"
 	"testing"
@@ -50,6 +51,19 @@ func TestSaveAndLoad(t *testing.T) {
 	for _, damaged := range [][]byte{nil, []byte("{}"), []byte("\xff"), saved[:len(saved)-1]} {
 		_, err := Load(damaged)
 		fails(t, err, ErrBadSave)
+	}
+}
+
+func TestAPolicyReachesTheLibraryUnchanged(t *testing.T) {
+	for policy, want := range map[Policy]string{
+		{ReplyDays: 9, RefusalLimit: 5, Penalty: Removal, SilenceCounts: true}:             `{"reply_days":9,"refusal_limit":5,"penalty":"removal","silence_counts":true,"skips_unmet_needs":false}`,
+		{RefusalLimit: 1, Penalty: Suspension, SuspensionDays: 400, SkipsUnmetNeeds: true}: `{"reply_days":0,"refusal_limit":1,"penalty":{"suspension":400},"silence_counts":false,"skips_unmet_needs":true}`,
+	} {
+		v := empty(t)
+		ok(v.SetPolicy(policy))
+		var saved struct{ Policy json.RawMessage }
+		ok(json.Unmarshal(must(v.Save()), &saved))
+		equal(t, string(saved.Policy), want)
 	}
 }
 
