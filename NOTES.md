@@ -3,24 +3,43 @@
 ## Open questions for the owner
 1. **Should a home that lacks a stated need be offered at all?** SPEC.md has households turning
    such homes down, so by default they are offered, with the missing needs listed. But while a
-   household holds that offer, it is skipped for a home that would suit it. A village that would
-   rather pass it over sets `skips_unmet_needs` in its policy.
+   household holds that offer, it is skipped for a home that would suit it, even one that's offered
+   on the same day, and a junior household may take that home. A village that would rather pass it
+   over sets `skips_unmet_needs` in its policy.
 2. **What is the village's policy on repeated refusals?** SPEC.md doesn't say, so the caller gives
    it: the number of refusals, what they cost, and whether silence counts. Refusals are counted
    for each kind of home separately, like seniority, and don't expire.
 3. **Does seniority keep growing during a pause?** It does here, and pauses have no limit.
 4. **Should a second vacancy wait for a senior household that is considering the first?** It
    doesn't here. That household is skipped, and is considered again if the home is turned down.
-5. **Should a mistyped date be caught?** The library has no clock, so it isn't. A preference dated
-   in the future can be offered a home today. An offer dated in the future can't be declined or
-   lapsed before then, and is mended by withdrawing the vacancy and opening it again.
+5. **Should a mistyped date be caught, or be mendable?** The library has no clock, and takes each
+   date as given. It could reject one before the latest that it has seen, but then a single date in
+   the future would stop the whole list. The sales program could check dates against its own clock.
+   - A preference dated in the future can be offered a home today. Until it's dropped, nobody can
+     join that line, and a refusal that would move someone to its back is rejected.
+   - An offer dated in the future can't be declined or lapsed before then. Withdrawing the vacancy
+     and opening it again mends that, but those who had turned it down are offered it again, and a
+     second refusal counts.
+   - Offers dated in the past skip households whose pause or suspension has since ended, and may be
+     overdue at once.
+   - A refusal dated in the future dates its penalty from then. Only dropping the preference ends it.
+6. **When a refusal is given back, should later refusals bring their own penalty at once?** They
+   don't here, so that a correction never punishes. Every penalty since that refusal is undone and
+   the others count again, so a household may be at or over the limit until it next refuses.
+7. **Should the office be able to give a refusal back by hand?** It can't here. So a refusal stays
+   counted if the missing feature only comes to light once the vacancy is accepted or withdrawn, or
+   if the list has no record of which home it was of, as in saves from before `open_refusals`.
+8. **Should a save be protected against edits?** It isn't here. Deleting an `offer` frees that home
+   to be offered again, and deleting a `suspended_until` ends the suspension. A checksum would
+   notice that, but would also stop the office from mending a save by hand.
 
 ## Rules that must always hold
 1. A vacancy goes to the most senior eligible household, and everyone ahead of it is listed with
    a true reason for being skipped.
 2. No household holds two offers at once.
 3. Adding a preference never borrows seniority from another. It starts at the back of that line.
-4. Turning down a home that lacks a stated need never counts as a refusal.
+4. Turning down a home that lacks a stated need never counts as a refusal. If a correction of the
+   vacancy shows that afterward, the refusal is given back.
 5. Nobody loses their place unless they give it up, take a home or reach the refusal limit.
 6. A report that is rejected changes nothing.
 7. A list that is saved and loaded is the same list.
@@ -40,6 +59,12 @@
   reply, and until it does, a late reply is taken.
 - A need excuses a refusal if the home lacked it when it was offered, or lacks it at the reply. So a
   household can state a need after a viewing, and it's for the office to judge whether it's real.
+- A correction only gives a refusal back for a need that was stated by the time of that refusal, and
+  not if the household has since left or dropped that preference. It returns to its old place, even
+  among those who joined on the same day. Offers made meanwhile stand, it isn't offered that vacancy
+  again, and a second correction doesn't count the refusal again. Of several refusals on one day in
+  one line, it's the last that is given back.
+- A vacancy remembers who turned it down by their id, so don't give an old id to another household.
 - A home that's withdrawn and opened again is a new vacancy, and turning it down again counts again.
 - Each pass starts from the top of the line, so someone who was skipped earlier may get the home.
 - A penalty starts the count of refusals again. A lower limit only applies from the next refusal.
@@ -47,5 +72,6 @@
 - Withdrawing a vacancy costs its offer's holder nothing.
 - A refusal is rejected, and its offer stands, if its penalty can't be dated: a move to the back
   before the date of the line's last place, or a suspension that would end after the year 9999.
-- A saved list has to have every field that `Save` wrote, and null isn't an empty list. Only a
-  vacancy's `offer` and a place's `suspended_until` may be absent, which means that there is none.
+- A saved list has to have every field that `Save` wrote, and null isn't an empty list. Only
+  `offer`, `suspended_until`, `open_refusals` and `former` may be absent, which means that
+  there is none. A release from before the last two rejects a save that has them.

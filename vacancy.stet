@@ -13,8 +13,9 @@ pub data Vacancy {
   // Those who declined this vacancy or let it lapse, and so won't be offered it again.
   turned_down_by: List<HouseholdId>,
   offer: Offer? = none,
-  // Everyone who was ahead of the offer's holder when it was made, most senior first. If nobody
-  // could be offered the home, this is the whole line.
+  // Everyone who was ahead of the offer's holder when it was made, most senior first. If the last
+  // make_offers found nobody, this is the whole line as it was then. It's emptied when an offer
+  // ends.
   skipped: List<Skip>,
 }
 

@@ -11,8 +11,8 @@ type Vacancy struct {
 	TurnedDownBy []string
 	Offer        *Offer // This is nil if nobody holds an offer of it.
 
-	// Everyone who was ahead of the offer's holder when it was made, most senior first. If nobody
-	// could be offered the home, this is the whole line.
+	// Everyone who was ahead of the offer's holder when it was made, most senior first. If the last
+	// MakeOffers found nobody, this is the whole line as it was then. It's emptied when an offer ends.
 	Skipped []Skip
 }
 
