@@ -153,6 +153,22 @@ test "the policy says whether a home that lacks a need is offered" {
   expect vacancy.reasons() == [("ann", :unmet_needs(["step-free"]))]
 }
 
+fn march(number: Int) -> Date { Date { year: 2027, month: 3, day: number } }
+
+// Opens cottages in this order. They're listed as step-free, unless they're named for their stairs.
+fn Village.open_cottages(edit self, ids: Str) {
+  for id in ids.words() {
+    features: List<Feature> = if id.starts_with("stairs") { [] } else { ["step-free"] }
+    @open_vacancy(id, "cottage", features)
+  }
+}
+
+test "a home that suits a household doesn't go to a junior while it holds one that doesn't" {
+  var village = sample()
+  village.open_cottages("stairs level")
+  expect village.make_offers(march(1)).map(vacancy => vacancy.holder() else "") == ["ann", ""]
+}
+
 test "an offer has to be answered before its preference is dropped" {
   var village = sample()
   village.add_preference("ann", "flat", day(5))
