@@ -74,6 +74,26 @@ spec fn Village.is_fair(self, vacancy: Vacancy, today: Date) -> Bool {
     }
 }
 
+// Whether a household holds an offer of a home that doesn't suit it, and could otherwise have this
+// one, which does.
+spec fn Village.is_held_back(self, vacancy: Vacancy, place: Place, today: Date) -> Bool {
+  household = @households.get(place.household) else return false
+  @is_eligible(vacancy, place, today)
+    and not lacks_a_need(household, vacancy)
+    and any held in @vacancies {
+      held.offer?.household == place.household and lacks_a_need(household, held)
+    }
+}
+
+// Whether a vacancy is on offer to someone junior to a household that's held back from it.
+spec fn Village.goes_to_a_junior(self, vacancy: Vacancy, today: Date) -> Bool {
+  line = @lines.get(vacancy.kind) else return false
+  any junior in 0..line.places.size {
+    vacancy.offer?.household == line.places[junior].household
+      and any senior in 0..junior { @is_held_back(vacancy, line.places[senior], today) }
+  }
+}
+
 // Whether a new offer is dated today, allows the policy's time to reply, and lists the needs that
 // the home lacks.
 spec fn Village.has_true_terms(self, vacancy: Vacancy, today: Date) -> Bool {

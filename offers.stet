@@ -141,6 +141,13 @@ export fn Village.make_offers(edit self, today: Date) -> List<Vacancy> fails Pro
     }
   }
 
+  // An offer that doesn't suit a household never sends a home that does to someone junior.
+  claim if succeeds {
+    every at, before in old @vacancies {
+      if before.offer is none { not @goes_to_a_junior(@vacancies[at], today) }
+    }
+  }
+
   // The oldest is served first: nobody is skipped for an offer of a newer one from the same call.
   claim if succeeds {
     every at, before in old @vacancies {
