@@ -1,11 +1,6 @@
 # Notes
 
 ## Open questions for the owner
-1. **Should a home that lacks a stated need be offered at all?** SPEC.md has households turning
-   such homes down, so by default they are offered, with the missing needs listed. But while a
-   household holds that offer, it is skipped for a home that would suit it, even one that's offered
-   on the same day, and a junior household may take that home. A village that would rather pass it
-   over sets `skips_unmet_needs` in its policy.
 2. **What is the village's policy on repeated refusals?** SPEC.md doesn't say, so the caller gives
    it: the number of refusals, what they cost, and whether silence counts. Refusals are counted
    for each kind of home separately, like seniority, and don't expire.
@@ -34,8 +29,8 @@
    notice that, but would also stop the office from mending a save by hand.
 
 ## Rules that must always hold
-1. A vacancy goes to the most senior eligible household, and everyone ahead of it is listed with
-   a true reason for being skipped.
+1. A vacancy goes to the most senior eligible household, or waits for it, and everyone ahead of it
+   is listed with a true reason for being skipped.
 2. No household holds two offers at once.
 3. Adding a preference never borrows seniority from another. It starts at the back of that line.
 4. Turning down a home that lacks a stated need never counts as a refusal. If a correction of the
@@ -46,6 +41,9 @@
 8. Whoever declines a vacancy or lets it lapse isn't offered it again, even if that was excused.
 9. A refusal costs what the policy says and no more, and never gives a better place.
 10. A report changes only what it's about.
+11. While a household holds an offer that doesn't suit it, that offer never causes a home that does
+    suit it to go to someone junior. A home suits a household if it now has every need that the
+    household now states.
 
 ## Other rules
 - Kinds of home and features are declared before they're used. All names are compared byte for byte.
@@ -67,11 +65,16 @@
 - A vacancy remembers who turned it down by their id, so don't give an old id to another household.
 - A home that's withdrawn and opened again is a new vacancy, and turning it down again counts again.
 - Each pass starts from the top of the line, so someone who was skipped earlier may get the home.
+- Under every policy, a vacancy waits when it reaches a household that it suits, and whose only
+  reason to be skipped is an offer that doesn't. That offer may be of any kind of home, or from the
+  same pass, and stands as it was. Several vacancies may wait for one household.
+- Whom a vacancy waits for, like whom it skipped, is what the last pass found. It stays until the
+  next pass, even if that household has since replied, paused or left.
 - A penalty starts the count of refusals again. A lower limit only applies from the next refusal.
 - Accepting a home takes the household off every line for good, so report it once the sale is firm.
 - Withdrawing a vacancy costs its offer's holder nothing.
 - A refusal is rejected, and its offer stands, if its penalty can't be dated: a move to the back
   before the date of the line's last place, or a suspension that would end after the year 9999.
 - A saved list has to have every field that `Save` wrote, and null isn't an empty list. Only
-  `offer`, `suspended_until`, `open_refusals` and `former` may be absent, which means that
-  there is none. A release from before the last two rejects a save that has them.
+  `offer`, `waiting_for`, `suspended_until`, `open_refusals` and `former` may be absent, which
+  means that there is none. A release rejects a save that has a field which is newer than it.

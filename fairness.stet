@@ -46,12 +46,17 @@ spec fn Village.is_true_reason(
     :suspended_until(end) => place.suspended_until == end and today < end
     :unmet_needs(needs) =>
       @policy.skips_unmet_needs and needs.size > 0 and lists_unmet_needs(needs, household, vacancy)
-    :holds_offer(id) => id != vacancy.id and @is_on_offer(id, place.household)
+    :holds_offer(id) => id != vacancy.id and any held in @vacancies {
+      held.id == id
+        and held.offer?.household == place.household
+        and (lacks_a_need(household, vacancy) or not lacks_a_need(household, held))
+    }
   }
 }
 
 // Whether the skipped households are the front of the line, each with a true reason, and the offer
-// is to the next one, who is eligible. There's only no offer if the whole line was skipped.
+// is to the next one, who is eligible. There's only no offer if the home waits for that one, who is
+// held back from it, or if the whole line was skipped.
 spec fn Village.is_fair(self, vacancy: Vacancy, today: Date) -> Bool {
   line = @lines.get(vacancy.kind) else return false
   ahead = vacancy.skipped.size
@@ -65,10 +70,15 @@ spec fn Village.is_fair(self, vacancy: Vacancy, today: Date) -> Bool {
     and if vacancy.offer is some(offer) {
       ahead < line.places.size
         and offer.household == line.places[ahead].household
+        and vacancy.waiting_for is none
         and @is_eligible(vacancy, line.places[ahead], today)
         and (offer.unmet_needs.size > 0)
           == (@households.get(offer.household) is some(household)
             and lacks_a_need(household, vacancy))
+    } else if vacancy.waiting_for is some(awaited) {
+      ahead < line.places.size
+        and awaited == line.places[ahead].household
+        and @is_held_back(vacancy, line.places[ahead], today)
     } else {
       ahead == line.places.size
     }
@@ -112,7 +122,7 @@ spec fn Village.is_on_offer(self, id: VacancyId, household: HouseholdId) -> Bool
   any vacancy in @vacancies { vacancy.id == id and vacancy.offer?.household == household }
 }
 
-// Whether two vacancies differ only in their offers and skips.
+// Whether two vacancies differ only in their offers, their skips and whom they wait for.
 spec fn is_same_home(a: Vacancy, b: Vacancy) -> Bool {
   a.id == b.id
     and a.kind == b.kind

@@ -124,7 +124,8 @@ export fn Village.open_vacancies(self) -> List<Vacancy> {
 }
 
 // Offers each vacancy that isn't on offer to the most senior eligible household, oldest vacancy
-// first. Returns those vacancies, including any that nobody could be offered.
+// first. A home waits instead if it suits a household whose only obstacle is an offer that doesn't.
+// Returns those vacancies, including any that wait or that nobody could be offered.
 export fn Village.make_offers(edit self, today: Date) -> List<Vacancy> fails Problem {
   claim identical(self, Village { ..old self, vacancies: @vacancies })
   claim fails == (today.plus_days(@policy.reply_days) is none)
@@ -148,12 +149,18 @@ export fn Village.make_offers(edit self, today: Date) -> List<Vacancy> fails Pro
     }
   }
 
-  // The oldest is served first: nobody is skipped for an offer of a newer one from the same call.
+  // The oldest is served first: nobody is skipped or waited for because of an offer of a newer one
+  // from the same call.
   claim if succeeds {
     every at, before in old @vacancies {
       every newer in at + 1..@vacancies.size {
         if before.offer is none and (old @vacancies)[newer].offer is none {
-          every skip in @vacancies[at].skipped { skip.reason != :holds_offer(@vacancies[newer].id) }
+          (every skip in @vacancies[at].skipped {
+            skip.reason != :holds_offer(@vacancies[newer].id)
+          })
+            and if @vacancies[at].waiting_for is some(awaited) {
+              not @vacancies[newer].is_offered_to(awaited)
+            }
         }
       }
     }
@@ -189,7 +196,19 @@ export fn Village.make_offers(edit self, today: Date) -> List<Vacancy> fails Pro
     @vacancies[at] = vacancy
   }
 
+  prove every vacancy in @vacancies {
+    if @is_fair(vacancy, today) { not @goes_to_a_junior(vacancy, today) }
+  } by {
+    fair_offer_spares_seniors(self, vacancy, today)
+  }
+
   considered
+}
+
+// Everyone ahead of a fair offer has a true reason to be skipped, and one that's held back has
+// none.
+proof fn fair_offer_spares_seniors(village: Village, vacancy: Vacancy, today: Date) {
+  claim if village.is_fair(vacancy, today) { not village.goes_to_a_junior(vacancy, today) }
 }
 
 // Goes down a vacancy's line, and returns the vacancy with the outcome filled in.
@@ -198,32 +217,35 @@ fn Village.offered(self, vacancy: Vacancy, today: Date, reply_by: Date) -> Vacan
   proved require today.plus_days(@policy.reply_days) == reply_by
   claim is_same_home(result, vacancy) and @is_fair(result, today) and @has_true_terms(result, today)
   claim if result.offer is some(offer) {
-    every other in @vacancies { not other.is_offered_to(offer.household) }
+    result.waiting_for is none
+      and every other in @vacancies { not other.is_offered_to(offer.household) }
+  }
+
+  claim if result.waiting_for is some(awaited) {
+    any other in @vacancies { other.is_offered_to(awaited) }
   }
 
   var skipped = List<Skip>()
   for place in @lines[vacancy.kind].places {
-    reason = @skip_reason(vacancy, place, today) else {
-      unmet_needs = @households[place.household].unmet_needs(vacancy.features)
-      offer = Offer { household: place.household, made_on: today, reply_by, unmet_needs }
-      return Vacancy { ..vacancy, offer, skipped }
+    household = @households[place.household]
+    reason: SkipReason = vacancy.obstacle(place, household, @policy, today) else {
+      held = @find_offer(place.household) else {
+        unmet_needs = household.unmet_needs(vacancy.features)
+        offer = Offer { household: place.household, made_on: today, reply_by, unmet_needs }
+        return Vacancy { ..vacancy, offer, waiting_for: none, skipped }
+      }
+
+      if vacancy.suits(household) and not @vacancies[held].suits(household) {
+        return Vacancy { ..vacancy, waiting_for: place.household, skipped }
+      }
+
+      :holds_offer(@vacancies[held].id)
     }
 
     skipped.push(Skip { household: place.household, reason })
   }
 
-  Vacancy { ..vacancy, offer: none, skipped }
-}
-
-fn Village.skip_reason(self, vacancy: Vacancy, place: Place, today: Date) -> SkipReason? {
-  proved require @households.has(place.household)
-
-  if vacancy.obstacle(place, @households[place.household], @policy, today) is some(reason) {
-    return reason
-  }
-
-  held = try @find_offer(place.household)
-  :holds_offer(@vacancies[held].id)
+  Vacancy { ..vacancy, waiting_for: none, skipped }
 }
 
 // Returns the position of the vacancy that's on offer to a household.

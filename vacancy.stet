@@ -13,9 +13,12 @@ pub data Vacancy {
   // Those who declined this vacancy or let it lapse, and so won't be offered it again.
   turned_down_by: List<HouseholdId>,
   offer: Offer? = none,
-  // Everyone who was ahead of the offer's holder when it was made, most senior first. If the last
-  // make_offers found nobody, this is the whole line as it was then. It's emptied when an offer
-  // ends.
+  // The household that the last make_offers kept this home for, because it suits them and the one
+  // that they had been offered didn't.
+  waiting_for: HouseholdId? = none,
+  // Everyone who was ahead of the offer's holder when it was made, or of the household that's
+  // waited for, most senior first. If the last make_offers found nobody, this is the whole line as
+  // it was then. It's emptied when an offer ends.
   skipped: List<Skip>,
 }
 
@@ -42,6 +45,12 @@ pub fn Vacancy.is_offered_to(self, household: HouseholdId) -> Bool {
   claim result == (@offer?.household == household)
 
   @offer is some(offer) and offer.household == household
+}
+
+pub fn Vacancy.suits(self, household: Household) -> Bool {
+  claim result == every need in household.needs { @features.has(need) }
+
+  household.needs.all(need => @features.has(need))
 }
 
 pub fn Vacancy.end_offer(edit self) {

@@ -63,6 +63,7 @@ pub type Village {
   claim every vacancy in @vacancies {
     if vacancy.offer is some(offer) { offer.made_on <= offer.reply_by }
   }
+  claim every vacancy in @vacancies { vacancy.offer is none or vacancy.waiting_for is none }
   // No home could meet a need that isn't declared, so it would excuse every refusal.
   // allow(slow-guard): a village declares few features.
   claim every _, household in @households {

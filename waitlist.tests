@@ -163,10 +163,92 @@ fn Village.open_cottages(edit self, ids: Str) {
   }
 }
 
+// Makes the day's offers, and says what became of each vacancy.
+fn Village.decide(edit self, today: Date) -> Text {
+  @make_offers(today)
+    .map(vacancy => if vacancy.waiting_for is some(awaited) {
+      "{vacancy.id} waits for {awaited}"
+    } else {
+      "{vacancy.id} to {vacancy.holder() else "nobody"}"
+    })
+    .join(", ")
+}
+
 test "a home that suits a household doesn't go to a junior while it holds one that doesn't" {
   var village = sample()
   village.open_cottages("stairs level")
-  expect village.make_offers(march(1)).map(vacancy => vacancy.holder() else "") == ["ann", ""]
+  vacancies = village.make_offers(march(1))
+  expect vacancies.map(vacancy => vacancy.holder() else "") == ["ann", ""]
+  expect vacancies[1].waiting_for == "ann" and vacancies[1].skipped.is_empty()
+
+  village = Village.load(village.save())
+  expect village.open_vacancies() == vacancies
+  expect village.decline("stairs", "ann", march(3)) == :excused_unmet_need
+  expect village.decide(march(3)) == "stairs to bob, level to ann"
+  for vacancy in village.open_vacancies() {
+    expect vacancy.offer?.reply_by == march(17) and vacancy.waiting_for is none
+  }
+}
+
+test "a home stops waiting for a household that takes the other one, or pauses" {
+  var village = sample()
+  village.open_cottages("stairs level")
+  stairs = village.make_offers(march(1))[0]
+
+  var accepted = copy village
+  accepted.accept("stairs", "ann")
+  expect accepted.decide(march(2)) == "level to bob"
+
+  village.set_availability("ann", :paused)
+  expect village.decide(march(2)) == "level to bob"
+  expect village.open_vacancies()[0] == stairs
+  expect village.open_vacancies()[1].reasons() == [("ann", :paused)]
+}
+
+test "several homes wait for one household, and the oldest goes to it" {
+  var village = sample()
+  village.open_cottages("stairs level elm")
+  expect village.decide(march(1)) == "stairs to ann, level waits for ann, elm waits for ann"
+  _ = village.decline("stairs", "ann", march(3))
+  expect village.decide(march(3)) == "stairs to bob, level to ann, elm to cy"
+  expect village.open_vacancies()[2].reasons()
+    == [("ann", :holds_offer("level")), ("bob", :holds_offer("stairs"))]
+}
+
+test "a home doesn't wait for a household that it doesn't suit either" {
+  var village = sample()
+  village.open_cottages("stairs1 stairs2")
+  expect village.decide(march(1)) == "stairs1 to ann, stairs2 to bob"
+}
+
+test "a home waits behind an offer of another kind, even if the policy skips unsuitable homes" {
+  var village = sample()
+  village.set_policy(Policy { ..usual, skips_unmet_needs: true })
+  village.add_preference("ann", "flat", day(5))
+  village.open_vacancy("f1", "flat", ["step-free"])
+  expect village.decide(march(1)) == "f1 to ann"
+  village.correct_features("f1", [])
+  village.open_cottages("level")
+  expect village.decide(march(2)) == "level waits for ann"
+  village.withdraw_vacancy("f1")
+  expect village.decide(march(3)) == "level to ann"
+}
+
+test "a home waits by today's needs and features, and not by those that the offer lists" {
+  var village = sample()
+  village.open_cottages("stairs level")
+  expect village.decide(march(1)) == "stairs to ann, level waits for ann"
+  if each(false, true) {
+    village.state_needs("ann", [])
+  } else {
+    village.correct_features("stairs", ["step-free"])
+  }
+
+  expect village.decide(march(2)) == "level to bob"
+  village.state_needs("bob", ["pets"])
+  village.open_vacancy("kennel", "cottage", ["pets"])
+  expect village.decide(march(3)) == "kennel waits for bob"
+  expect village.open_vacancies()[2].reasons() == [("ann", :holds_offer("stairs"))]
 }
 
 test "an offer has to be answered before its preference is dropped" {

@@ -26,6 +26,7 @@ test "an edit that breaks a rule is rejected, and one beside it that doesn't is 
     (`"reply_by":"2020-01-26"`, `"reply_by":"2020-01-12"`, `"reply_by":"2020-01-11"`),
     (`"turned_down_by":[]`, `"turned_down_by":["bob"]`, `"turned_down_by":["bob","cy"]`),
     (`"id":"c2"`, `"id":"c3"`, `"id":"c1"`),
+    (`"id":"c2"`, `"id":"c2","waiting_for":null`, `"id":"c2","waiting_for":"bob"`),
     (`"c1","kind":"cottage"`, `"c1","kind":"flat"`, `"c1","kind":"villa"`),
   )
   expect Village.load(edited(from, good)) succeeds

@@ -29,6 +29,7 @@ data Home {
   features: List<Text>,
   refusers: List<Text> = [],
   charges: List<Charge> = [],
+  kept_for: Text? = none,
 }
 
 data Letter { home: Text, sent: Int, last_day: Int, lacked: List<Text> }
@@ -89,16 +90,30 @@ fn Model.why_not(self, ticket: Ticket, home: Home) -> SkipReason? {
   :holds_offer((try @letters.get(ticket.household)).home)
 }
 
-// Returns each home that was free, who got it, and who was skipped.
-fn Model.make_offers(edit self) -> List<(Text, Text?, List<(Text, SkipReason)>)> {
-  var decisions = List<(Text, Text?, List<(Text, SkipReason)>)>()
+// Whether a home would be this household's, and suit it, but for an offer that doesn't.
+fn Model.is_kept_for(self, ticket: Ticket, home: Home) -> Bool {
+  @why_not(ticket, home) is some(:holds_offer(id))
+    and @lacks(ticket.household, home).is_empty()
+    and @homes.any(held => held.id == id and @lacks(ticket.household, held).size > 0)
+}
+
+// Returns each home that was free, who got it, whom it waits for, and who was skipped.
+fn Model.make_offers(edit self) -> List<(Text, Text?, Text?, List<(Text, SkipReason)>)> {
+  var decisions = List<(Text, Text?, Text?, List<(Text, SkipReason)>)>()
   for home in @homes.filter(home => not @letters.any((_, letter) => letter.home == home.id)) {
     queue = @queue(home.kind)
-    next = queue.filter(ticket => @why_not(ticket, home) is none).min_by(ticket => ticket.number)
-    ahead = queue.filter(ticket => ticket.number < (next?.number else Int.max_value()))
+    stop = queue.find_where(ticket => @why_not(ticket, home) is none or @is_kept_for(ticket, home))
+      else queue.size
+    ahead = queue[..stop]
+    next = queue[stop..].first_items(1).first_where(ticket => @why_not(ticket, home) is none)
+    kept_for = if next is none { copy queue.get(stop)?.household } else { none }
     reasons =
       ahead.map(ticket => (copy ticket.household, @why_not(ticket, home) else panic("a reason")))
-    decisions.push((home.id, next?.household, reasons))
+    decisions.push((home.id, next?.household, kept_for, reasons))
+    for edit same in @homes {
+      if same.id == home.id { same.kept_for = kept_for }
+    }
+
     if next is some(ticket) {
       lacked = @lacks(ticket.household, home)
       @letters[ticket.household] = Letter {
@@ -269,6 +284,7 @@ fn report(edit village: Village, edit model: Model, edit rng: random.Rng) {
         vacancy => (
           copy vacancy.id,
           copy vacancy.offer?.household,
+          copy vacancy.waiting_for,
           vacancy.skipped.map(skip => (copy skip.household, copy skip.reason)),
         )
       )
@@ -326,6 +342,7 @@ fn compare(village: Village, model: Model) {
     expect vacancies[at].features == home.features
     expect vacancies[at].turned_down_by == home.refusers
     expect vacancies[at].offer == model.offer_of(home)
+    expect vacancies[at].waiting_for == home.kept_for
   }
 
   for household, person in model.people {

@@ -49,11 +49,10 @@ func main() {
 
 	desk := office{list}
 	check(list.OpenVacancy("3 Elm Walk", "cottage"))
+	check(list.OpenVacancy("8 Oak Row", "cottage", "step-free"))
 	desk.sendOffers(on("2025-04-01"))
 	desk.decline("3 Elm Walk", "h1", on("2025-04-03"))
 	desk.decline("3 Elm Walk", "h3", on("2025-04-10"))
-	check(list.OpenVacancy("8 Oak Row", "cottage", "step-free"))
-	desk.sendOffers(on("2025-04-14"))
 	desk.decline("3 Elm Walk", "h4", on("2025-04-16"))
 	desk.accept("8 Oak Row", "h1")
 	desk.sendOffers(on("2026-01-01"))
@@ -68,7 +67,9 @@ func (o office) sendOffers(today waitlist.Date) {
 	vacancies, err := o.list.MakeOffers(today)
 	check(err)
 	for _, vacancy := range vacancies {
-		if offer := vacancy.Offer; offer == nil {
+		if vacancy.WaitingFor != nil {
+			fmt.Printf("%v: %s is waiting for %s.\n", today, vacancy.ID, contacts[*vacancy.WaitingFor])
+		} else if offer := vacancy.Offer; offer == nil {
 			fmt.Printf("%v: nobody can be offered %s yet.\n", today, vacancy.ID)
 		} else {
 			fmt.Printf("%v: Dear %s, %s is yours if you reply by %v.\n", today, contacts[offer.Household], vacancy.ID, offer.ReplyBy)

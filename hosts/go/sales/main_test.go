@@ -5,16 +5,17 @@ func Example() {
 	// Output:
 	// 2025-04-01: Dear Mrs Abbott, 3 Elm Walk is yours if you reply by 2025-04-15.
 	//   It isn't step-free, so you may say no freely.
+	// 2025-04-01: 8 Oak Row is waiting for Mrs Abbott.
 	// 2025-04-03: Dear Mrs Abbott, you turned down 3 Elm Walk. That doesn't count as a refusal.
 	// 2025-04-03: Dear Dr Chen, 3 Elm Walk is yours if you reply by 2025-04-17.
 	//   (Skipped Mrs Abbott: turned this home down.)
 	//   (Skipped Mr and Mrs Baker: paused until 2026-01-01.)
+	// 2025-04-03: Dear Mrs Abbott, 8 Oak Row is yours if you reply by 2025-04-17.
 	// 2025-04-10: Dear Dr Chen, you turned down 3 Elm Walk. That counts as a refusal, but you keep your place.
 	// 2025-04-10: Dear Ms Diaz, 3 Elm Walk is yours if you reply by 2025-04-24.
 	//   (Skipped Mrs Abbott: turned this home down.)
 	//   (Skipped Mr and Mrs Baker: paused until 2026-01-01.)
 	//   (Skipped Dr Chen: turned this home down.)
-	// 2025-04-14: Dear Mrs Abbott, 8 Oak Row is yours if you reply by 2025-04-28.
 	// 2025-04-16: Dear Ms Diaz, you turned down 3 Elm Walk. That counts as a refusal, but you keep your place.
 	// 2025-04-16: nobody can be offered 3 Elm Walk yet.
 	//   (Skipped Mrs Abbott: turned this home down.)

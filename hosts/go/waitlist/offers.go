@@ -11,8 +11,13 @@ type Vacancy struct {
 	TurnedDownBy []string
 	Offer        *Offer // This is nil if nobody holds an offer of it.
 
-	// Everyone who was ahead of the offer's holder when it was made, most senior first. If the last
-	// MakeOffers found nobody, this is the whole line as it was then. It's emptied when an offer ends.
+	// The household that the last MakeOffers kept this home for, because it suits them and the one
+	// that they had been offered didn't. It's nil if the home isn't waiting, and is no promise.
+	WaitingFor *string
+
+	// Everyone who was ahead of the offer's holder when it was made, or of the household that's waited
+	// for, most senior first. If the last MakeOffers found nobody, this is the whole line as it was
+	// then. It's emptied when an offer ends.
 	Skipped []Skip
 }
 
@@ -97,7 +102,8 @@ func (v *Village) Vacancies() (vacancies []Vacancy, err error) {
 }
 
 // MakeOffers offers each vacancy that isn't on offer to the most senior eligible household, oldest
-// vacancy first. It returns those vacancies, including any that nobody could be offered.
+// vacancy first. A home waits instead if it suits a household whose only obstacle is an offer that
+// doesn't. It returns those vacancies, including any that wait or that nobody could be offered.
 func (v *Village) MakeOffers(today Date) (vacancies []Vacancy, err error) {
 	err = v.do(func(c *call) {
 		result := alloc[C.waitlist_VacancyListOrProblem](c, 1)
@@ -166,6 +172,10 @@ func goVacancy(from *C.waitlist_Vacancy) Vacancy {
 			ReplyBy:    goDate(&offer.reply_by),
 			UnmetNeeds: goTexts(&offer.unmet_needs),
 		}
+	}
+	if from.waiting_for.is_some {
+		household := goText(&from.waiting_for.value)
+		vacancy.WaitingFor = &household
 	}
 	return vacancy
 }

@@ -37,6 +37,29 @@ func TestEveryReasonForASkip(t *testing.T) {
 	equal(t, must(v.Vacancies()), vacancies)
 }
 
+func TestASuitableHomeWaits(t *testing.T) {
+	v := empty(t)
+	senior := "" // Even this is a name.
+	for _, household := range []string{"di", senior, "bob"} {
+		ok(errors.Join(v.Register(household), v.AddPreference(household, "cottage", day(0))))
+	}
+	ok(errors.Join(v.Pause("di"), v.StateNeeds(senior, "step-free")))
+	ok(errors.Join(v.OpenVacancy("stairs", "cottage"), v.OpenVacancy("level", "cottage", "step-free")))
+	vacancies := must(v.MakeOffers(day(10)))
+	equal(t, vacancies[1], Vacancy{
+		ID: "level", Kind: "cottage", Features: []string{"step-free"},
+		WaitingFor: &senior, Skipped: []Skip{{Household: "di", Reason: Paused}},
+	})
+
+	loaded := must(Load(must(v.Save())))
+	defer loaded.Close()
+	equal(t, must(loaded.Vacancies()), vacancies)
+	must(loaded.Decline("stairs", senior, day(12)))
+	level := must(loaded.MakeOffers(day(12)))[1]
+	equal(t, level.Offer.Household, senior)
+	equal(t, level.WaitingFor, nil)
+}
+
 func TestWhatSilenceCosts(t *testing.T) {
 	for cost, policy := range map[Cost]Policy{
 		ExcusedSilence:  {RefusalLimit: 1, Penalty: Removal},
