@@ -12,3 +12,4 @@ pub type Problem =
   | not_overdue
   | date_out_of_order
   | date_out_of_range
+  | no_such_refusal

@@ -116,6 +116,17 @@ export fn Village.lapse(
   @pass_on(at, offer, today, is_silent: true)
 }
 
+// Gives back the last refusal that a household made on a day in one line, as a correction would,
+// whether or not that vacancy is still open.
+export fn Village.give_back_refusal(
+  edit self,
+  _household: HouseholdId,
+  _kind: Kind,
+  _refused_on: Date,
+) fails Problem {
+  fail :no_such_refusal
+}
+
 // Takes a household off the whole list. If it holds an offer, that home is free to be offered
 // again.
 export fn Village.leave(edit self, household: HouseholdId) fails Problem {

@@ -458,6 +458,32 @@ test "a penalty is undone in order of date, and an offer that was made meanwhile
   expect offer?.household == "di" and village.open_vacancies()[0].offer == offer
 }
 
+fn april(number: Int) -> Date { Date { year: 2027, month: 4, day: number } }
+
+// Offers Ann a cottage called Elm on 1 March, which she turns down the next day.
+fn Village.ann_declines_elm(edit self) -> Outcome {
+  expect @offer_cottage("elm", march(1)).holder() == "ann"
+  @decline("elm", "ann", march(2))
+}
+
+test "a refusal is given back by hand after its home has gone" {
+  var village = sample()
+  expect village.ann_declines_elm() == :counted
+  expect village.decide(march(2)) == "elm to bob"
+  village.accept("elm", "bob")
+  expect village.offer_cottage("oak", april(1)).holder() == "ann"
+  expect village.decline("oak", "ann", april(2)) == :moved_to_back
+  expect village.order("cottage") == ["cy", "ann"]
+  expect village.correct_features("elm", []) fails :unknown_vacancy
+
+  expect village.give_back_refusal("ann", "cottage", march(3)) fails :no_such_refusal
+  expect village.give_back_refusal("ann", "cottage", march(2)) succeeds
+  expect village.order("cottage") == ["ann", "cy"]
+  expect village.line("cottage")[0]
+    == Place { household: "ann", since: day(0), refusals: [april(2)] }
+  expect village.give_back_refusal("ann", "cottage", march(2)) fails :no_such_refusal
+}
+
 test "an offer only lapses after its last day, and the policy says whether that counts" {
   silence_counts = each(false, true)
   var village = sample()
