@@ -71,6 +71,16 @@ spec fn Line.has_held(self, place: Place) -> Bool {
     }
 }
 
+// Whether a household has a counted refusal of this day, even one that a penalty has used up.
+pub spec fn Line.is_on_record(self, household: HouseholdId, refused_on: Date) -> Bool {
+  (any place in @places {
+    place.household == household and place.refusals.has(refused_on)
+  })
+    or any former in @former {
+      former.place.household == household and former.place.refusals.has(refused_on)
+    }
+}
+
 // Whether one more refusal would bring a household to the limit.
 pub spec fn Line.is_last_chance(self, household: HouseholdId, policy: Policy) -> Bool {
   any place in @places {

@@ -118,12 +118,18 @@ export fn Village.lapse(
 
 // Gives back the last refusal that a household made on a day in one line, as a correction would,
 // whether or not that vacancy is still open.
-export fn Village.give_back_refusal(
-  edit self,
-  _household: HouseholdId,
-  _kind: Kind,
-  _refused_on: Date,
-) fails Problem {
+export fn Village.give_back_refusal(edit self, household: HouseholdId, kind: Kind, refused_on: Date)
+    fails Problem {
+  claim succeeds
+    == (@households.has(household)
+      and (old @lines).get(kind) is some(line)
+      and line.is_on_record(household, refused_on))
+  claim identical(self, Village { ..old self, lines: @lines, open_refusals: @open_refusals })
+  claim is_same_except(@lines, old @lines, kind)
+  claim if succeeds and (old @lines).get(kind) is some(before) {
+    @lines[kind].has(household) and @lines[kind].without(household) == before.without(household)
+  }
+
   fail :no_such_refusal
 }
 

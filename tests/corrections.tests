@@ -22,15 +22,18 @@ fn draw_features(edit rng: random.Rng) -> List<Text> {
   drawn
 }
 
-// Offers the one open vacancy to the next household, which turns it down or lets it lapse.
-fn pass_on(edit village: Village, today: Int, edit rng: random.Rng) {
+// Offers the one open vacancy to the next household, which turns it down or lets it lapse. Returns
+// that household if the home lacks one of its needs.
+fn pass_on(edit village: Village, today: Int, edit rng: random.Rng) -> Text? {
   [vacancy] = village.make_offers(day(today)) else panic("one vacancy")
-  offer = vacancy.offer else return
-  _ = if rng.below(2) == 0 {
+  offer = try vacancy.offer
+  outcome = if rng.below(2) == 0 {
     village.decline(vacancy.id, offer.household, day(today + 1))
   } else {
     village.lapse(vacancy.id, offer.household, day(today + 1))
   }
+
+  if outcome is :excused_unmet_need { offer.household } else { none }
 }
 
 // Six households, many of which joined on the same day, and some of which have refused homes.
@@ -53,16 +56,17 @@ fn draw_village(edit rng: random.Rng) -> Village {
 
   for today in 1..=rng.below(3) {
     village.open_vacancy("home", "cottage", features)
-    for _ in 0..rng.below(6) { pass_on(edit village, today, edit rng) }
+    for _ in 0..rng.below(6) { _ = pass_on(edit village, today, edit rng) }
     village.withdraw_vacancy("home")
   }
 
   village
 }
 
-// Passes the home down its line, while households come and go and change their minds.
-fn carry_on(edit village: Village, seed: u32) {
-  var today = 3
+// Passes the home down its line, while households come and go and change their minds. Returns
+// who turned it down for lacking a need, and when.
+fn carry_on(edit village: Village, seed: u32) -> List<(Text, Date)> {
+  var today = 3, excused = List<(Text, Date)>()
   for step in 0..12 {
     var rng = random.new(Int(seed) * 12 + step)
     household = "h{rng.below(6)}"
@@ -76,11 +80,16 @@ fn carry_on(edit village: Village, seed: u32) {
       }
       5 => village = Village.load(village.save())
       else => {
-        pass_on(edit village, today, edit rng)
+        if pass_on(edit village, today, edit rng) is some(refuser) {
+          excused.push((refuser, day(today + 1)))
+        }
+
         today += 1
       }
     }
   }
+
+  excused
 }
 
 test "a late correction leaves the lines as a true listing would have" (seed: u32) {
@@ -90,12 +99,36 @@ test "a late correction leaves the lines as a true listing would have" (seed: u3
   truth = draw_features(edit rng)
 
   listed_rightly.open_vacancy("home", "cottage", truth)
-  carry_on(edit listed_rightly, seed)
+  _ = carry_on(edit listed_rightly, seed)
 
   corrected.open_vacancy("home", "cottage", features)
-  carry_on(edit corrected, seed)
+  _ = carry_on(edit corrected, seed)
   for _ in 0..2 {
     corrected.correct_features("home", truth)
     for kind in kinds { expect corrected.line(kind) == listed_rightly.line(kind) }
   }
+}
+
+test "giving refusals back by hand, in any order, leaves the lines as a true listing would have" (
+  seed: u32,
+) {
+  var rng = random.new(seed)
+  var listed_rightly = draw_village(edit rng)
+  var mended = copy listed_rightly
+
+  listed_rightly.open_vacancy("home", "cottage", draw_features(edit rng))
+  var excused = carry_on(edit listed_rightly, seed)
+  rng.shuffle(edit excused)
+
+  mended.open_vacancy("home", "cottage", features)
+  _ = carry_on(edit mended, seed)
+  mended.withdraw_vacancy("home")
+  mended = Village.load(mended.save())
+  for (household, refused_on) in excused {
+    // It isn't on record if it was a silence that didn't count, or the place has been given up.
+    mended.give_back_refusal(household, "cottage", refused_on) catch :no_such_refusal {}
+    expect mended.give_back_refusal(household, "cottage", refused_on) fails :no_such_refusal
+  }
+
+  for kind in kinds { expect mended.line(kind) == listed_rightly.line(kind) }
 }

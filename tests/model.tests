@@ -21,14 +21,14 @@ data Ticket {
 }
 
 data Person { needs: List<Text>, paused_until: Int? = 0 }  // None is a pause with no end.
-data Charge { household: Text, day: Int, needs: List<Text> }
+data Charge { household: Text, kind: Text, opening: Int, day: Int, needs: List<Text> }
 
 data Home {
   id: Text,
+  opening: Int,  // An id may be used again, but this isn't.
   kind: Text,
   features: List<Text>,
   refusers: List<Text> = [],
-  charges: List<Charge> = [],
   kept_for: Text? = none,
 }
 
@@ -40,6 +40,8 @@ data Model {
   issued: Int = 0,
   tickets: List<Ticket> = [],
   forfeited: List<Ticket> = [],  // As they were at each penalty, oldest penalty first.
+  charges: List<Charge> = [],    // In the order that they were made.
+  openings: Int = 0,
   people: Map<Text, Person> = Map(),
   homes: List<Home> = [],
   letters: Map<Text, Letter> = Map(),  // By household.
@@ -65,9 +67,7 @@ fn Ticket.is_of(self, household: Str, kind: Str) -> Bool {
 fn Model.give_up(edit self, household: Str, kind: Str) {
   @tickets.retain(ticket => not ticket.is_of(household, kind))
   @forfeited.retain(ticket => not ticket.is_of(household, kind))
-  for edit home in @homes {
-    if home.kind == kind { home.charges.retain(charge => charge.household != household) }
-  }
+  @charges.retain(charge => charge.household != household or charge.kind != kind)
 }
 
 fn Model.forget(edit self, household: Str) {
@@ -139,8 +139,8 @@ fn Model.refuse(edit self, household: Str, is_silent: Bool) -> Outcome {
   at = @tickets.find_where(ticket => ticket.household == household and ticket.kind == home.kind)
     else panic("a ticket")
   @tickets[at].refusals.push(@today)
-  charge = Charge { household, day: @today, needs: @people[household].needs }
-  @homes[home_at].charges.push(charge)
+  needs = @people[household].needs
+  @charges.push(Charge { household, kind: home.kind, opening: home.opening, day: @today, needs })
   if @tickets[at].refusals.size < @rules.refusal_limit { return :counted }
   if @rules.penalty is not :no_penalty { @forfeited.push(@tickets[at]) }
   match @rules.penalty {
@@ -163,7 +163,9 @@ fn Model.refuse(edit self, household: Str, is_silent: Bool) -> Outcome {
 }
 
 // Lays a household's tickets out in order, and goes back to the one that was charged.
-fn Model.refund(edit self, charge: Charge, kind: Str) {
+fn Model.refund(edit self, charge: Charge) {
+  kind = charge.kind
+  @charges.retain(other => other != charge)
   var chain = @forfeited.filter(ticket => ticket.is_of(charge.household, kind))
   chain += @tickets.filter(ticket => ticket.is_of(charge.household, kind))
   at = chain.find_last_where(ticket => ticket.refusals.has(charge.day)) else panic("a charge")
@@ -174,15 +176,12 @@ fn Model.refund(edit self, charge: Charge, kind: Str) {
 }
 
 fn Model.correct(edit self, at: Int, present: List<Text>) {
-  was = copy @homes[at]
-  @homes[at] = Home { ..was, features: present, charges: [] }
-  for charge in was.charges {
-    if Set.of(present).has_all(Set.of(charge.needs)) {
-      @homes[at].charges.push(charge)
-    } else {
-      @refund(charge, was.kind)
-    }
-  }
+  @homes[at].features = present
+  owed = @charges.filter(
+    charge => charge.opening == @homes[at].opening
+      and not Set.of(present).has_all(Set.of(charge.needs))
+  )
+  for charge in owed { @refund(charge) }
 }
 
 fn draw_policy(edit rng: random.Rng) -> Policy {
@@ -220,6 +219,28 @@ fn reply(edit village: Village, edit model: Model, household: Str, edit rng: ran
   }
 }
 
+// Names the day of one of a household's charges, in either line, or else a recent day.
+fn give_back(
+  edit village: Village,
+  edit model: Model,
+  household: Str,
+  kind: Str,
+  edit rng: random.Rng,
+) {
+  charged = model.charges.filter(charge => charge.household == household).map(charge => charge.day)
+  days = charged + [model.today - rng.below(9)]
+  named = days[rng.below(days.size)]
+  last = copy model.charges.last_where(
+    charge => charge.household == household and charge.kind == kind and charge.day == named
+  )
+  if last is some(charge) {
+    village.give_back_refusal(household, kind, day(named))
+    model.refund(charge)
+  } else {
+    expect village.give_back_refusal(household, kind, day(named)) fails :no_such_refusal
+  }
+}
+
 fn report(edit village: Village, edit model: Model, edit rng: random.Rng) {
   household = "h{rng.below(5)}"
   id = "v{rng.below(4)}"
@@ -235,7 +256,7 @@ fn report(edit village: Village, edit model: Model, edit rng: random.Rng) {
     model.people[household] = Person { needs: drawn }
   }
 
-  match rng.below(24) {
+  match rng.below(25) {
     0..=3 => {
       village.add_preference(household, kind, day(model.today))
       if not model.queue(kind).any(ticket => ticket.household == household) {
@@ -268,7 +289,8 @@ fn report(edit village: Village, edit model: Model, edit rng: random.Rng) {
     7..=10 if home_at is none => {
       present = features.filter(feature => not drawn.has(feature))
       village.open_vacancy(id, kind, present)
-      model.homes.push(Home { id, kind, features: present })
+      model.openings += 1
+      model.homes.push(Home { id, opening: model.openings, kind, features: present })
     }
     7 | 8 => {
       village.withdraw_vacancy(id)
@@ -305,6 +327,7 @@ fn report(edit village: Village, edit model: Model, edit rng: random.Rng) {
       village.add_feature(late)
       expect village.line(late).is_empty()
     }
+    24 => give_back(edit village, edit model, household, kind, edit rng)
     else => reply(edit village, edit model, household, edit rng)
   }
 }
@@ -357,8 +380,10 @@ test "the library agrees with a plain model" (seed: u32) {
   for kind in kinds { village.add_kind(kind) }
   for feature in features { village.add_feature(feature) }
 
+  // In a busy village, a household often turns down several homes on one day.
+  is_busy = rng.below(2) == 0
   for _ in 0..500 {
-    model.today += rng.below(3)
+    if not is_busy or rng.below(50) == 0 { model.today += rng.below(3) }
     report(edit village, edit model, edit rng)
     compare(village, model)
   }
