@@ -21,9 +21,6 @@
 6. **When a refusal is given back, should later refusals bring their own penalty at once?** They
    don't here, so that a correction never punishes. Every penalty since that refusal is undone and
    the others count again, so a household may be at or over the limit until it next refuses.
-7. **Should the office be able to give a refusal back by hand?** It can't here. So a refusal stays
-   counted if the missing feature only comes to light once the vacancy is accepted or withdrawn, or
-   if the list has no record of which home it was of, as in saves from before `open_refusals`.
 8. **Should a save be protected against edits?** It isn't here. Deleting an `offer` frees that home
    to be offered again, and deleting a `suspended_until` ends the suspension. A checksum would
    notice that, but would also stop the office from mending a save by hand.
@@ -34,7 +31,7 @@
 2. No household holds two offers at once.
 3. Adding a preference never borrows seniority from another. It starts at the back of that line.
 4. Turning down a home that lacks a stated need never counts as a refusal. If a correction of the
-   vacancy shows that afterward, the refusal is given back.
+   vacancy shows that afterward, the refusal is given back. The office can also do that by hand.
 5. Nobody loses their place unless they give it up, take a home or reach the refusal limit.
 6. A report that is rejected changes nothing.
 7. A list that is saved and loaded is the same list.
@@ -44,6 +41,9 @@
 11. While a household holds an offer that doesn't suit it, that offer never causes a home that does
     suit it to go to someone junior. A home suits a household if it now has every need that the
     household now states.
+12. Giving a refusal back never gives a household more seniority than it once had in that line, and
+    never changes the order of the others.
+13. A refusal is given back only once, whether by hand or by a correction.
 
 ## Other rules
 - Kinds of home and features are declared before they're used. All names are compared byte for byte.
@@ -58,10 +58,14 @@
 - A need excuses a refusal if the home lacked it when it was offered, or lacks it at the reply. So a
   household can state a need after a viewing, and it's for the office to judge whether it's real.
 - A correction only gives a refusal back for a need that was stated by the time of that refusal, and
-  not if the household has since left or dropped that preference. It returns to its old place, even
-  among those who joined on the same day. Offers made meanwhile stand, it isn't offered that vacancy
-  again, and a second correction doesn't count the refusal again. Of several refusals on one day in
-  one line, it's the last that is given back.
+  a second correction doesn't count it again. By hand, any counted refusal can be given back.
+- Either way, a refusal isn't given back if the household has since left or dropped that preference.
+  Otherwise it returns to its old place, even among those who joined on the same day. Offers made
+  meanwhile stand, and it isn't offered that vacancy again.
+- Of several refusals on one day in one line, it's the last that comes off the count, so a penalty
+  from earlier that day stands. If that was by hand, correcting the last one's home gives no more.
+- An older save may lack what's needed to give a refusal back. One from before `former` can't undo a
+  penalty. If it doesn't show which of a day's refusals was last, one of an open vacancy is taken.
 - A vacancy remembers who turned it down by their id, so don't give an old id to another household.
 - A home that's withdrawn and opened again is a new vacancy, and turning it down again counts again.
 - Each pass starts from the top of the line, so someone who was skipped earlier may get the home.
@@ -76,5 +80,5 @@
 - A refusal is rejected, and its offer stands, if its penalty can't be dated: a move to the back
   before the date of the line's last place, or a suspension that would end after the year 9999.
 - A saved list has to have every field that `Save` wrote, and null isn't an empty list. Only
-  `offer`, `waiting_for`, `suspended_until`, `open_refusals` and `former` may be absent, which
-  means that there is none. A release rejects a save that has a field which is newer than it.
+  `offer`, `waiting_for`, `suspended_until`, `former`, `open_refusals` and a refusal's `vacancy` may
+  be absent, which means that there is none. An older release may reject a newer one's save.

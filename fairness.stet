@@ -203,20 +203,20 @@ spec fn Village.is_due_cost(
     and after.follows_refusal(before, offer.household, penalty, today, outcome)
 }
 
-// Whether the open refusals that follow turning a vacancy down have gained it, just if it counts.
+// Whether the refusals that follow turning a vacancy down have gained it, just if it counts.
 spec fn Village.is_true_record(
   self,
   vacancy: Vacancy,
   today: Date,
-  refusals: [OpenRefusal],
+  refusals: [Refusal],
   is_silent: Bool,
 ) -> Bool {
-  if not @is_counted(vacancy, is_silent) { return refusals == @open_refusals }
+  if not @is_counted(vacancy, is_silent) { return refusals == @refusals }
   offer = vacancy.offer else return false
   household = @households.get(offer.household) else return false
   refusals
-    == @open_refusals + [
-      OpenRefusal {
+    == @refusals + [
+      Refusal {
         vacancy: vacancy.id,
         kind: vacancy.kind,
         household: offer.household,
@@ -226,17 +226,46 @@ spec fn Village.is_true_record(
     ]
 }
 
-spec fn OpenRefusal.is_excused_by(self, id: VacancyId, features: [Feature]) -> Bool {
+spec fn Refusal.is_excused_by(self, id: VacancyId, features: [Feature]) -> Bool {
   @vacancy == id and any need in @needs { not features.has(need) }
 }
 
+// The same refusals, once a vacancy has closed and its id is free to be used again.
+spec fn once_closed(id: VacancyId, refusals: [Refusal]) -> [Refusal] {
+  refusals.map(refusal => if refusal.vacancy == id {
+    Refusal { ..refusal, vacancy: none }
+  } else {
+    refusal
+  })
+}
+
+spec fn Refusal.is_of(self, household: HouseholdId, kind: Kind, day: Date) -> Bool {
+  @household == household and @kind == kind and @refused_on == day
+}
+
+// Whether the refusals have lost a household's last of one day in one line, and no other.
+spec fn is_without_last_of(
+  household: HouseholdId,
+  kind: Kind,
+  day: Date,
+  before: [Refusal],
+  after: [Refusal],
+) -> Bool {
+  if every refusal in before { not refusal.is_of(household, kind, day) } { return after == before }
+  any last in 0..before.size {
+    before[last].is_of(household, kind, day)
+      and (every later in last + 1..before.size { not before[later].is_of(household, kind, day) })
+      and after == before.without(last)
+  }
+}
+
 // The places of the households that made none of these refusals, in the same order.
-spec fn bystanders(refusals: [OpenRefusal], places: [Place]) -> [Place] {
+spec fn bystanders(refusals: [Refusal], places: [Place]) -> [Place] {
   places.filter(place => not refusals.any(refusal => refusal.household == place.household))
 }
 
 // Whether a line has only changed for those who made these refusals, and has lost nobody.
-spec fn only_gives_back(refusals: [OpenRefusal], before: Line, after: Line) -> Bool {
+spec fn only_gives_back(refusals: [Refusal], before: Line, after: Line) -> Bool {
   bystanders(refusals, after.places) == bystanders(refusals, before.places)
     and every place in before.places { after.has(place.household) }
 }

@@ -224,19 +224,22 @@ pub fn Line.count_refusal(edit self, household: HouseholdId, policy: Policy, tod
 
 // Takes the refusal of one day off a household's count. If it helped to bring a penalty, the
 // household returns to the place that it had before that, and its other refusals since count again.
-pub fn Line.give_back(edit self, household: HouseholdId, refused_on: Date) {
+// Returns false if it has no such refusal.
+pub fn Line.give_back(edit self, household: HouseholdId, refused_on: Date) -> Bool {
+  claim result == (old self).is_on_record(household, refused_on)
+  claim if result { @has(household) } else { self == old self }
   claim @without(household) == (old self).without(household)
-  claim if (old self).has(household) { @has(household) }
   claim @borrows_nothing(old self)
 
   present = @places.find_where(place => place.household == household)
   if present is some(at) and @places[at].refusals.has(refused_on) {
-    return strike(edit @places[at].refusals, refused_on)
+    strike(edit @places[at].refusals, refused_on)
+    return true
   }
 
   undone = @former.find_last_where(
     former => former.place.household == household and former.place.refusals.has(refused_on)
-  ) else return  // Only a save that was edited has no such refusal.
+  ) else return false
   var refusals = @former[undone].place.refusals
   strike(edit refusals, refused_on)
   newer = @former.split_off(undone + 1)
@@ -249,12 +252,13 @@ pub fn Line.give_back(edit self, household: HouseholdId, refused_on: Date) {
   @former += newer.filter(former => former.place.household != household)
   @step_out(household)
   @restore(undone)
+  true
 }
 
 fn strike(edit refusals: List<Date>, refused_on: Date) {
   proved require refusals.has(refused_on)
 
-  refusals.remove(refusals.find(refused_on) else never)
+  refusals.remove(refusals.find_last_where(day => day == refused_on) else never)
 }
 
 // Keeps a copy of a place whose refusal today brings a penalty.

@@ -28,7 +28,7 @@ export fn Village.correct_features(edit self, id: VacancyId, features: [Feature]
     ..old self,
     lines: @lines,
     vacancies: @vacancies,
-    open_refusals: @open_refusals,
+    refusals: @refusals,
   })
 
   claim @vacancies.size == old @vacancies.size
@@ -38,10 +38,9 @@ export fn Village.correct_features(edit self, id: VacancyId, features: [Feature]
     }
   }
 
-  spec excused = (old @open_refusals).filter(refusal => refusal.is_excused_by(id, features))
+  spec excused = (old @refusals).filter(refusal => refusal.is_excused_by(id, features))
   claim if succeeds {
-    @open_refusals
-      == (old @open_refusals).filter(refusal => not refusal.is_excused_by(id, features))
+    @refusals == (old @refusals).filter(refusal => not refusal.is_excused_by(id, features))
   }
 
   claim if succeeds {
@@ -55,31 +54,31 @@ export fn Village.correct_features(edit self, id: VacancyId, features: [Feature]
 
   @check_features(features)
   at = @find_vacancy(id)
-  owed = @open_refusals.filter(refusal => refusal.is_owed(id, features))
+  owed = @refusals.filter(refusal => refusal.is_owed(id, features))
   give_back(owed, edit @lines[@vacancies[at].kind])
-  @open_refusals.retain(refusal => not refusal.is_owed(id, features))
+  @refusals.retain(refusal => not refusal.is_owed(id, features))
   @vacancies[at].features = features
 }
 
-fn OpenRefusal.is_owed(self, id: VacancyId, features: [Feature]) -> Bool {
+fn Refusal.is_owed(self, id: VacancyId, features: [Feature]) -> Bool {
   @vacancy == id and not @needs.all(need => features.has(need))
 }
 
-fn give_back(refusals: [OpenRefusal], edit line: Line) {
+fn give_back(refusals: [Refusal], edit line: Line) {
   claim only_gives_back(refusals, old line, line) and line.borrows_nothing(old line)
 
   for refusal in refusals {
     invariant only_gives_back(refusals, old line, line) and line.borrows_nothing(old line)
 
     spec before = line
-    line.give_back(refusal.household, refusal.refused_on)
+    _ = line.give_back(refusal.household, refusal.refused_on)
     proof same_bystanders(refusals, refusal, before.places)
     proof same_bystanders(refusals, refusal, line.places)
   }
 }
 
 // Leaving out a household that made one of the refusals doesn't change who the bystanders are.
-proof fn same_bystanders(refusals: [OpenRefusal], refusal: OpenRefusal, places: [Place]) {
+proof fn same_bystanders(refusals: [Refusal], refusal: Refusal, places: [Place]) {
   require refusals.has(refusal)
   claim bystanders(refusals, places.filter(place => place.household != refusal.household))
     == bystanders(refusals, places)
@@ -92,28 +91,25 @@ proof fn same_bystanders(refusals: [OpenRefusal], refusal: OpenRefusal, places: 
 // Takes a home off the market. An offer of it ends, at no cost to the household.
 export fn Village.withdraw_vacancy(edit self, id: VacancyId) fails Problem {
   claim succeeds == (old self).is_open(id)
-  claim identical(self, Village {
-    ..old self,
-    vacancies: @vacancies,
-    open_refusals: @open_refusals,
-  })
+  claim identical(self, Village { ..old self, vacancies: @vacancies, refusals: @refusals })
 
   claim every at, before in old @vacancies {
     if before.id == id { @vacancies == (old @vacancies).without(at) }
   }
 
-  claim if succeeds {
-    @open_refusals == (old @open_refusals).filter(refusal => refusal.vacancy != id)
-  }
+  claim if succeeds { @refusals == once_closed(id, old @refusals) }
 
   @close_vacancy(@find_vacancy(id))
 }
 
 fn Village.close_vacancy(edit self, at: Int) {
   proved require 0 <= at < @vacancies.size
+  claim @refusals == once_closed((old @vacancies)[at].id, old @refusals)
 
   closed = @vacancies.remove(at)
-  @open_refusals.retain(refusal => refusal.vacancy != closed.id)
+  for edit refusal in @refusals {
+    if refusal.vacancy == closed.id { refusal.vacancy = none }
+  }
 }
 
 // Returns every open vacancy, oldest first.

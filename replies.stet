@@ -17,9 +17,8 @@ export fn Village.accept(edit self, vacancy: VacancyId, household: HouseholdId) 
   }
 
   claim if succeeds {
-    @open_refusals == (old @open_refusals)
-      .filter(refusal => refusal.vacancy != vacancy)
-      .filter(refusal => refusal.household != household)
+    @refusals
+      == once_closed(vacancy, old @refusals).filter(refusal => refusal.household != household)
   }
 
   (at, _) = @find_answered(vacancy, household)
@@ -46,7 +45,7 @@ export fn Village.decline(
     ..old self,
     lines: @lines,
     vacancies: @vacancies,
-    open_refusals: @open_refusals,
+    refusals: @refusals,
   })
 
   claim if succeeds {
@@ -54,7 +53,7 @@ export fn Village.decline(
       if open.id == vacancy {
         (old self).is_fair_refusal(open, household, @lines)
           and (old self).is_due_cost(open, today, result, @lines, is_silent: false)
-          and (old self).is_true_record(open, today, @open_refusals, is_silent: false)
+          and (old self).is_true_record(open, today, @refusals, is_silent: false)
       }
     }
   }
@@ -96,7 +95,7 @@ export fn Village.lapse(
     ..old self,
     lines: @lines,
     vacancies: @vacancies,
-    open_refusals: @open_refusals,
+    refusals: @refusals,
   })
 
   claim if succeeds {
@@ -104,7 +103,7 @@ export fn Village.lapse(
       if open.id == vacancy {
         (old self).is_fair_refusal(open, household, @lines)
           and (old self).is_due_cost(open, today, result, @lines, is_silent: true)
-          and (old self).is_true_record(open, today, @open_refusals, is_silent: true)
+          and (old self).is_true_record(open, today, @refusals, is_silent: true)
       }
     }
   }
@@ -124,13 +123,26 @@ export fn Village.give_back_refusal(edit self, household: HouseholdId, kind: Kin
     == (@households.has(household)
       and (old @lines).get(kind) is some(line)
       and line.is_on_record(household, refused_on))
-  claim identical(self, Village { ..old self, lines: @lines, open_refusals: @open_refusals })
+  claim identical(self, Village { ..old self, lines: @lines, refusals: @refusals })
   claim is_same_except(@lines, old @lines, kind)
   claim if succeeds and (old @lines).get(kind) is some(before) {
     @lines[kind].has(household) and @lines[kind].without(household) == before.without(household)
   }
 
-  fail :no_such_refusal
+  // The day's last refusal loses its record, so that no correction can give it back again.
+  claim if succeeds {
+    is_without_last_of(household, kind, refused_on, old @refusals, @refusals)
+  }
+
+  if not @households.has(household) { fail :unknown_household }
+  edit line = @lines.get(kind) else fail :unknown_kind
+  if not line.give_back(household, refused_on) { fail :no_such_refusal }
+  last = @refusals.find_last_where(
+    refusal => refusal.household == household
+      and refusal.kind == kind
+      and refusal.refused_on == refused_on
+  )
+  if last is some(at) { _ = @refusals.remove(at) }
 }
 
 // Takes a household off the whole list. If it holds an offer, that home is free to be offered
@@ -139,7 +151,7 @@ export fn Village.leave(edit self, household: HouseholdId) fails Problem {
   claim succeeds == (old @households).has(household)
   claim not @households.has(household)
   claim if succeeds { @has_only_lost(household, old self) }
-  claim @open_refusals == (old @open_refusals).filter(refusal => refusal.household != household)
+  claim @refusals == (old @refusals).filter(refusal => refusal.household != household)
   claim @vacancies.size == old @vacancies.size
   claim every at, before in old @vacancies {
     @vacancies[at]
@@ -164,7 +176,7 @@ fn Village.pass_on(edit self, at: Int, offer: Offer, today: Date, is_silent: Boo
     ..old self,
     lines: @lines,
     vacancies: @vacancies,
-    open_refusals: @open_refusals,
+    refusals: @refusals,
   })
 
   claim if succeeds { (old self).is_fair_refusal(open, offer.household, @lines) }
@@ -172,9 +184,7 @@ fn Village.pass_on(edit self, at: Int, offer: Offer, today: Date, is_silent: Boo
     (old self).is_due_cost(open, today, result, @lines, is_silent)
   }
 
-  claim if succeeds {
-    (old self).is_true_record(open, today, @open_refusals, is_silent)
-  }
+  claim if succeeds { (old self).is_true_record(open, today, @refusals, is_silent) }
 
   claim if succeeds { @has_passed_on(open.id, offer.household, old self) }
   claim if fails { identical(self, old self) }
@@ -188,7 +198,7 @@ fn Village.pass_on(edit self, at: Int, offer: Offer, today: Date, is_silent: Boo
     :excused_silence
   } else {
     cost = @lines[kind].count_refusal(offer.household, @policy, today)
-    @open_refusals.push(OpenRefusal {
+    @refusals.push(Refusal {
       vacancy: @vacancies[at].id,
       kind,
       household: offer.household,
@@ -209,7 +219,7 @@ fn Village.remove_household(edit self, household: HouseholdId) {
   claim @borrows_nothing(old self)
 
   for _, edit line in @lines { line.leave(household) }
-  @open_refusals.retain(refusal => refusal.household != household)
+  @refusals.retain(refusal => refusal.household != household)
   _ = @households.swap_remove(household)
 }
 

@@ -5,6 +5,7 @@ part of waitlist
 Village is Json {
   is_saved = true
   omits_defaults = true
+  refusals as "open_refusals"  // Older saves have it under this name.
 }
 
 export fn Village.save(self) -> Text {

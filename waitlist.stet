@@ -13,9 +13,11 @@ import ./policy { Outcome, Policy }
 import ./problem { Problem }
 import ./vacancy { Offer, Skip, SkipReason, Vacancy }
 
-// A refusal that was counted, and that a correction of the home's features could still excuse.
-data OpenRefusal {
-  vacancy: VacancyId,
+// A refusal that was counted, and hasn't been given back.
+data Refusal {
+  // This is none once the vacancy has closed. The record stays, to show which refusal of a day was
+  // the last.
+  vacancy: VacancyId? = none,
   kind: Kind,
   household: HouseholdId,
   refused_on: Date,
@@ -33,7 +35,8 @@ pub type Village {
   lines: Map<Kind, Line>,
   // The oldest comes first.
   vacancies: List<Vacancy>,
-  open_refusals: List<OpenRefusal> = [],
+  // In the order that they were reported. An older save may lack some that its lines have.
+  refusals: List<Refusal> = [],
 }
   // No household holds two offers at once.
   // allow(slow-guard): a village has few homes empty at once.
@@ -76,14 +79,17 @@ pub type Village {
         every need in offer.unmet_needs { @features.has(need) }
       }
   }
-  // A refusal is only open while its home has every need that the household had stated.
+  // A refusal of an open vacancy only counts while it has every need that the household had stated.
   // allow(slow-guard): a village has few homes empty at once.
-  claim every refusal in @open_refusals {
-    @households.has(refusal.household) and any vacancy in @vacancies {
-      vacancy.id == refusal.vacancy
-        and vacancy.kind == refusal.kind
-        and every need in refusal.needs { vacancy.features.has(need) }
-    }
+  claim every refusal in @refusals {
+    @households.has(refusal.household)
+      and if refusal.vacancy is some(id) {
+        any vacancy in @vacancies {
+          vacancy.id == id
+            and vacancy.kind == refusal.kind
+            and every need in refusal.needs { vacancy.features.has(need) }
+        }
+      }
   }
   // A report that is rejected changes nothing.
   claim every pub method {
@@ -92,22 +98,28 @@ pub type Village {
   // Whoever has turned a vacancy down is never forgotten.
   claim every pub method { @remembers_refusers_of(old self) }
   // Only a new preference, or undoing a penalty, puts anyone in a line or adds to their seniority.
-  claim every pub method except [add_preference, correct_features] {
+  claim every pub method except [add_preference, correct_features, give_back_refusal] {
     @adds_no_seniority_to(old self)
   }
   // Undoing a penalty only returns seniority that the household had in that same line.
   claim every pub method except [add_preference] { @borrows_nothing(old self) }
   // Only these can change anyone's place, or end an offer. Their own claims say whose.
-  claim every pub method except [drop_preference, leave, accept, decline, lapse, correct_features] {
-    @keeps_places_of(old self)
-  }
+  claim every pub method except [
+    drop_preference,
+    leave,
+    accept,
+    decline,
+    lapse,
+    correct_features,
+    give_back_refusal,
+  ] { @keeps_places_of(old self) }
   claim every pub method except [withdraw_vacancy, leave, accept, decline, lapse] {
     @keeps_offers_of(old self)
   }
 
 export fn Village.new(policy: Policy) -> Village {
   claim result.policy == policy and result.features.is_empty() and result.households.is_empty()
-  claim result.lines.is_empty() and result.vacancies.is_empty() and result.open_refusals.is_empty()
+  claim result.lines.is_empty() and result.vacancies.is_empty() and result.refusals.is_empty()
 
   Village { policy, features: [], households: Map(), lines: Map(), vacancies: [] }
 }
@@ -211,23 +223,22 @@ export fn Village.drop_preference(edit self, household: HouseholdId, kind: Kind)
       vacancy.kind != kind or vacancy.offer?.household != household
     })
 
-  claim identical(self, Village { ..old self, lines: @lines, open_refusals: @open_refusals })
+  claim identical(self, Village { ..old self, lines: @lines, refusals: @refusals })
   claim is_same_except(@lines, old @lines, kind)
   claim if succeeds and (old @lines).get(kind) is some(before) {
     @lines[kind].places == before.without(household)
   }
 
   claim if succeeds {
-    @open_refusals == (old @open_refusals).filter(
-      refusal => refusal.household != household or refusal.kind != kind
-    )
+    @refusals
+      == (old @refusals).filter(refusal => refusal.household != household or refusal.kind != kind)
   }
 
   if not @households.has(household) { fail :unknown_household }
   if @find_offer(household) is some(held) and @vacancies[held].kind == kind { fail :reply_needed }
   edit line = @lines.get(kind) else fail :unknown_kind
   line.leave(household)
-  @open_refusals.retain(refusal => refusal.household != household or refusal.kind != kind)
+  @refusals.retain(refusal => refusal.household != household or refusal.kind != kind)
 }
 
 // Returns the line for a kind of home, most senior first.

@@ -484,6 +484,87 @@ test "a refusal is given back by hand after its home has gone" {
   expect village.give_back_refusal("ann", "cottage", march(2)) fails :no_such_refusal
 }
 
+test "a removal is undone by hand, unless the household has since given up that line" {
+  var village = sample()
+  village.set_policy(Policy { ..usual, refusal_limit: 1, penalty: :removal })
+  expect village.ann_declines_elm() == :removed_from_line
+  expect village.decide(march(2)) == "elm to bob"
+
+  var given_up = copy village
+  if each(false, true) {
+    given_up.drop_preference("ann", "cottage")
+  } else {
+    given_up.leave("ann")
+    given_up.register("ann", [])
+  }
+
+  if each(false, true) { given_up.add_preference("ann", "cottage", march(2)) }
+  expect given_up.give_back_refusal("ann", "cottage", march(2)) fails :no_such_refusal
+
+  village.give_back_refusal("ann", "cottage", march(2))
+  expect village.line("cottage") == sample().line("cottage")
+  expect village.open_vacancies()[0].holder() == "bob"
+}
+
+test "only a counted refusal, of a known household and kind, can be given back" {
+  var village = sample()
+  village.add_preference("ann", "flat", day(5))
+  _ = village.offer_cottage("stairs", march(1), [])
+  expect village.decline("stairs", "ann", march(1)) == :excused_unmet_need
+  expect village.ann_declines_elm() == :counted
+  before = copy village
+  expect village.give_back_refusal("di", "cottage", march(2)) fails :unknown_household
+  expect village.give_back_refusal("ann", "villa", march(2)) fails :unknown_kind
+  expect village.give_back_refusal("ann", "flat", march(2)) fails :no_such_refusal
+  expect village.give_back_refusal("bob", "cottage", march(2)) fails :no_such_refusal
+  expect village.give_back_refusal("ann", "cottage", march(1)) fails :no_such_refusal
+  expect village == before
+
+  village.correct_features("elm", [])
+  expect village.give_back_refusal("ann", "cottage", march(2)) fails :no_such_refusal
+}
+
+// Ann turns down Elm and then Oak on 2 March, and the third refusal would bring the penalty.
+fn two_on_one_day() -> Village {
+  var village = sample()
+  village.set_policy(Policy { ..usual, refusal_limit: 3 })
+  _ = village.ann_declines_elm()
+  village.open_cottages("oak")
+  expect village.decide(march(2)) == "elm to bob, oak to ann"
+  _ = village.decline("oak", "ann", march(2))
+  village
+}
+
+fn Village.anns_refusals(self) -> List<Date> { @line("cottage")[0].refusals }
+
+test "the day's last refusal is given back by hand, and a correction doesn't give it back again" {
+  var village = two_on_one_day()
+  village.give_back_refusal("ann", "cottage", march(2))
+  expect village.anns_refusals() == [march(2)]
+  village.correct_features("oak", [])
+  expect village.anns_refusals() == [march(2)]
+  village.correct_features("elm", [])
+  expect village.anns_refusals().is_empty()
+}
+
+test "the day's last refusal is still known when one of the two homes has gone" {
+  (gone, corrected, left) = each(("oak", "elm", 0), ("elm", "oak", 1))
+  var village = two_on_one_day()
+  village.withdraw_vacancy(gone)
+  village = Village.load(village.save())
+  village.give_back_refusal("ann", "cottage", march(2))
+  village.correct_features(corrected, [])
+  expect village.anns_refusals().size == left
+}
+
+test "a refusal that was entered late is given back without reordering the others" {
+  var village = sample()
+  village.set_policy(Policy { ..usual, penalty: :no_penalty })
+  for number in [2, 9, 2] { _ = village.ann_refuses(march(number)) }
+  village.give_back_refusal("ann", "cottage", march(2))
+  expect village.anns_refusals() == [march(2), march(9)]
+}
+
 test "an offer only lapses after its last day, and the policy says whether that counts" {
   silence_counts = each(false, true)
   var village = sample()

@@ -2,6 +2,7 @@
 // since villages have lists like them.
 
 import json
+import time { Date }
 import ../policy { Policy }
 import ../waitlist { Village }
 
@@ -78,6 +79,21 @@ test "a saved penalty is undone by a later correction" {
   expect village.save() == with_a_penalty()
   village.correct_features("c1", [])
   expect village.line("flat").map(place => place.household) == ["ann"]
+}
+
+test "a refusal in an older save is given back by hand, if the save has its day" {
+  var village = Village.load(first_release)
+  village.give_back_refusal("cy", "cottage", Date { year: 2020, month: 1, day: 12 })
+  expect village.line("cottage")[2].refusals.is_empty()
+
+  // The first release kept nothing of the refusals that brought Ann's suspension.
+  tenth = Date { year: 2020, month: 1, day: 10 }
+  expect village.give_back_refusal("ann", "cottage", tenth) fails :no_such_refusal
+
+  village = Village.load(with_a_penalty())
+  village.give_back_refusal("ann", "flat", tenth)
+  expect village.line("flat").map(place => place.household) == ["ann"]
+  expect not village.save().contains("former") and not village.save().contains("open_refusals")
 }
 
 test "a household that gives up its place leaves no refusal or penalty in the save" {

@@ -169,7 +169,9 @@ fn Model.refund(edit self, charge: Charge) {
   var chain = @forfeited.filter(ticket => ticket.is_of(charge.household, kind))
   chain += @tickets.filter(ticket => ticket.is_of(charge.household, kind))
   at = chain.find_last_where(ticket => ticket.refusals.has(charge.day)) else panic("a charge")
-  chain[at].refusals.remove(chain[at].refusals.find(charge.day) else panic("its day"))
+  chain[at].refusals.remove(
+    chain[at].refusals.find_last_where(number => number == charge.day) else panic("its day")
+  )
   refunded = Ticket { ..chain[at], refusals: chain[at..].flat_map(ticket => ticket.refusals) }
   @forfeited = @forfeited.filter(ticket => not ticket.is_of(charge.household, kind)) + chain[..at]
   @tickets = @tickets.filter(ticket => not ticket.is_of(charge.household, kind)) + [refunded]

@@ -15,6 +15,7 @@ var (
 	ErrVacancyExists    = errors.New("the vacancy is already open")
 	ErrReplyNeeded      = errors.New("the household has to answer its offer first")
 	ErrNoSuchOffer      = errors.New("the vacancy isn't on offer to that household")
+	ErrNoSuchRefusal    = errors.New("no refusal of that day is on record for the household in that line")
 	ErrNotOverdue       = errors.New("the household still has time to reply")
 	ErrDateOutOfOrder   = errors.New("the date is before the offer, or before the last place in the line")
 	ErrDateOutOfRange   = errors.New("the policy leads to a date after the year 9999")
@@ -39,4 +40,5 @@ var problems = map[C.waitlist_Problem]error{
 	C.waitlist_Problem_not_overdue:       ErrNotOverdue,
 	C.waitlist_Problem_date_out_of_order: ErrDateOutOfOrder,
 	C.waitlist_Problem_date_out_of_range: ErrDateOutOfRange,
+	C.waitlist_Problem_no_such_refusal:   ErrNoSuchRefusal,
 }

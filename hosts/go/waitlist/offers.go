@@ -77,7 +77,7 @@ func (v *Village) OpenVacancy(id, kind string, features ...string) error {
 
 // CorrectFeatures replaces a vacancy's features. Anyone who turned the home down while they had a
 // need that it now lacks gets that refusal back, and any penalty since then is undone.
-// Line shows the result. Call it before the vacancy is accepted or withdrawn.
+// Line shows the result. Once the vacancy is accepted or withdrawn, use GiveBackRefusal.
 func (v *Village) CorrectFeatures(id string, features ...string) error {
 	return v.report(func(c *call, result *C.waitlist_NothingOrProblem) C.waitlist_TryStatus {
 		return C.waitlist_try_Village_correct_features(c.heap, c.village, c.text(id), c.texts(features), result)
@@ -148,6 +148,14 @@ func (v *Village) passOn(body func(*call, *C.waitlist_OutcomeOrProblem) C.waitli
 		}
 	})
 	return outcome, err
+}
+
+// GiveBackRefusal takes the last refusal that a household made on a day in one line off its count,
+// and undoes any penalty since then. It works whether or not that vacancy is still open.
+func (v *Village) GiveBackRefusal(household, kind string, refusedOn Date) error {
+	return v.report(func(c *call, result *C.waitlist_NothingOrProblem) C.waitlist_TryStatus {
+		return C.waitlist_try_Village_give_back_refusal(c.heap, c.village, c.text(household), c.text(kind), c.date(refusedOn), result)
+	})
 }
 
 // takeVacancies copies a list that the library made, and frees it.

@@ -109,6 +109,22 @@ func TestALateCorrectionUndoesAPenalty(t *testing.T) {
 	equal(t, must(loaded.Line("cottage")), before)
 }
 
+func TestARefusalIsGivenBackByHand(t *testing.T) {
+	v := sample(t)
+	before := must(v.Line("cottage"))
+	ok(errors.Join(v.SetPolicy(Policy{RefusalLimit: 1, Penalty: Removal}), v.OpenVacancy("c1", "cottage", "step-free")))
+	must(v.MakeOffers(day(10)))
+	equal(t, must(v.Decline("c1", "ann", day(11))).Cost, RemovedFromLine)
+	ok(v.WithdrawVacancy("c1"))
+
+	fails(t, v.GiveBackRefusal("di", "cottage", day(11)), ErrUnknownHousehold)
+	fails(t, v.GiveBackRefusal("ann", "villa", day(11)), ErrUnknownKind)
+	fails(t, v.GiveBackRefusal("ann", "cottage", day(10)), ErrNoSuchRefusal)
+	fails(t, v.GiveBackRefusal("ann", "cottage", Date{}), ErrInvalidArgument)
+	ok(v.GiveBackRefusal("ann", "cottage", day(11)))
+	equal(t, must(v.Line("cottage")), before)
+}
+
 func TestRejectedReportsAboutOffers(t *testing.T) {
 	v := sample(t)
 	ok(errors.Join(v.OpenVacancy("c1", "cottage"), v.OpenVacancy("f1", "flat")))
@@ -158,4 +174,15 @@ func TestClerksWorkingAtOnce(t *testing.T) {
 	})
 	equal(t, replies.Load(), 1)
 	equal(t, must(v.Line("cottage"))[0].Refusals, []Date{day(11)})
+
+	// They all give that refusal back.
+	var givenBack atomic.Int64
+	atOnce(func(int) {
+		if err := v.GiveBackRefusal("ann", "cottage", day(11)); !errors.Is(err, ErrNoSuchRefusal) {
+			ok(err)
+			givenBack.Add(1)
+		}
+	})
+	equal(t, givenBack.Load(), 1)
+	equal(t, must(v.Line("cottage"))[0].Refusals, nil)
 }
