@@ -22,7 +22,12 @@ export fn Village.open_vacancy(edit self, id: VacancyId, kind: Kind, features: [
 
 // Replaces a vacancy's features, as when a viewing finds a step that the listing left out. A
 // refusal of it is given back if the home now lacks a need that the household had stated by then.
-export fn Village.correct_features(edit self, id: VacancyId, features: [Feature]) fails Problem {
+// Returns those households, in the order that they refused.
+export fn Village.correct_features(
+  edit self,
+  id: VacancyId,
+  features: [Feature],
+) -> List<HouseholdId> fails Problem {
   claim succeeds == ((old self).is_open(id) and are_declared(features, @features))
   claim identical(self, Village {
     ..old self,
@@ -39,6 +44,8 @@ export fn Village.correct_features(edit self, id: VacancyId, features: [Feature]
   }
 
   spec excused = (old @refusals).filter(refusal => refusal.is_excused_by(id, features))
+  claim if succeeds { result == excused.map(refusal => refusal.household) }
+
   claim if succeeds {
     @refusals == (old @refusals).filter(refusal => not refusal.is_excused_by(id, features))
   }
@@ -58,6 +65,7 @@ export fn Village.correct_features(edit self, id: VacancyId, features: [Feature]
   give_back(owed, edit @lines[@vacancies[at].kind])
   @refusals.retain(refusal => not refusal.is_owed(id, features))
   @vacancies[at].features = features
+  owed.map(refusal => refusal.household)
 }
 
 fn Refusal.is_owed(self, id: VacancyId, features: [Feature]) -> Bool {

@@ -227,7 +227,7 @@ test "a home waits behind an offer of another kind, even if the policy skips uns
   village.add_preference("ann", "flat", day(5))
   village.open_vacancy("f1", "flat", ["step-free"])
   expect village.decide(march(1)) == "f1 to ann"
-  village.correct_features("f1", [])
+  expect village.correct_features("f1", []).is_empty()
   village.open_cottages("level")
   expect village.decide(march(2)) == "level waits for ann"
   village.withdraw_vacancy("f1")
@@ -241,7 +241,7 @@ test "a home waits by today's needs and features, and not by those that the offe
   if each(false, true) {
     village.state_needs("ann", [])
   } else {
-    village.correct_features("stairs", ["step-free"])
+    _ = village.correct_features("stairs", ["step-free"])
   }
 
   expect village.decide(march(2)) == "level to bob"
@@ -304,7 +304,7 @@ test "whoever turned a home down isn't offered it again, even after joining afre
     village.decline("c1", "ann", day(25))
   }
 
-  village.correct_features("c1", ["step-free"])
+  _ = village.correct_features("c1", ["step-free"])
   village.leave("ann")
   village.register("ann", [])
   village.add_preference("ann", "cottage", day(26))
@@ -389,7 +389,7 @@ test "a home that lacks a need is never a refusal, whenever that comes to light"
     }
     else => {
       _ = village.offer_cottage("c1", day(10))
-      village.correct_features("c1", [])
+      _ = village.correct_features("c1", [])
     }
   }
 
@@ -409,7 +409,7 @@ test "a refusal is given back if the home then turns out to lack a need" {
   village.set_policy(Policy { ..usual, refusal_limit: each(1, 2), penalty })
   _ = village.offer_cottage("c1", day(2000))
   expect village.decline("c1", "ann", day(2001)) != :excused_unmet_need
-  village.correct_features("c1", [])
+  _ = village.correct_features("c1", [])
   expect village.line("cottage") == sample().line("cottage")
 }
 
@@ -423,7 +423,7 @@ test "giving a refusal back undoes every penalty since, and the other refusals s
   village.set_policy(Policy { ..usual, penalty: each(Penalty.removal, :suspension(30)) })
   for number in 1..later { _ = village.ann_refuses(day(11 + number)) }
 
-  village.correct_features("c1", [])
+  _ = village.correct_features("c1", [])
   refusals = List.filled_by(later, number => day(11 + number))
   expect village.line("cottage")[0] == Place { household: "ann", since: day(0), refusals }
   expect village.ann_refuses(day(14)) != :counted
@@ -436,7 +436,7 @@ test "an earlier penalty stands, even one from the same day" {
   expect village.ann_refuses(day(10)) == :moved_to_back
   _ = village.offer_cottage("c1", day(10))
   expect village.decline("c1", "ann", day(10)) == :moved_to_back
-  village.correct_features("c1", [])
+  _ = village.correct_features("c1", [])
   expect village.line("cottage")[2] == Place { household: "ann", since: day(10), refusals: [] }
 }
 
@@ -453,9 +453,23 @@ test "a penalty is undone in order of date, and an offer that was made meanwhile
   }
 
   offer = village.make_offers(day(11))[0].offer
-  village.correct_features("c1", [])
+  _ = village.correct_features("c1", [])
   expect village.order("cottage") == ["ann", "bob", "di", "cy", "ed"]
   expect offer?.household == "di" and village.open_vacancies()[0].offer == offer
+}
+
+test "a correction returns those that it gave a refusal back to, in the order that they refused" {
+  var village = sample()
+  village.state_needs("cy", ["step-free"])
+  village.set_availability("ann", :paused_until(march(3)))
+  village.open_cottages("elm")
+  for number, household in ["bob", "cy", "ann"] {
+    expect village.decide(march(1 + number)) == "elm to {household}"
+    _ = village.decline("elm", household, march(1 + number))
+  }
+
+  expect village.correct_features("elm", []) == ["cy", "ann"]
+  expect village.correct_features("elm", []).is_empty()
 }
 
 fn april(number: Int) -> Date { Date { year: 2027, month: 4, day: number } }
@@ -520,7 +534,7 @@ test "only a counted refusal, of a known household and kind, can be given back" 
   expect village.give_back_refusal("ann", "cottage", march(1)) fails :no_such_refusal
   expect village == before
 
-  village.correct_features("elm", [])
+  _ = village.correct_features("elm", [])
   expect village.give_back_refusal("ann", "cottage", march(2)) fails :no_such_refusal
 }
 
@@ -541,9 +555,9 @@ test "the day's last refusal is given back by hand, and a correction doesn't giv
   var village = two_on_one_day()
   village.give_back_refusal("ann", "cottage", march(2))
   expect village.anns_refusals() == [march(2)]
-  village.correct_features("oak", [])
+  expect village.correct_features("oak", []).is_empty()
   expect village.anns_refusals() == [march(2)]
-  village.correct_features("elm", [])
+  expect village.correct_features("elm", []) == ["ann"]
   expect village.anns_refusals().is_empty()
 }
 
@@ -553,7 +567,7 @@ test "the day's last refusal is still known when one of the two homes has gone" 
   village.withdraw_vacancy(gone)
   village = Village.load(village.save())
   village.give_back_refusal("ann", "cottage", march(2))
-  village.correct_features(corrected, [])
+  expect village.correct_features(corrected, []).size == 1 - left
   expect village.anns_refusals().size == left
 }
 

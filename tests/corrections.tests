@@ -104,7 +104,7 @@ test "a late correction leaves the lines as a true listing would have" (seed: u3
   corrected.open_vacancy("home", "cottage", features)
   _ = carry_on(edit corrected, seed)
   for _ in 0..2 {
-    corrected.correct_features("home", truth)
+    _ = corrected.correct_features("home", truth)
     for kind in kinds { expect corrected.line(kind) == listed_rightly.line(kind) }
   }
 }

@@ -77,7 +77,7 @@ fn with_a_penalty() -> Text { penalty_file.utf8_lossy().trim() }
 test "a saved penalty is undone by a later correction" {
   var village = Village.load(with_a_penalty())
   expect village.save() == with_a_penalty()
-  village.correct_features("c1", [])
+  _ = village.correct_features("c1", [])
   expect village.line("flat").map(place => place.household) == ["ann"]
 }
 

@@ -177,13 +177,14 @@ fn Model.refund(edit self, charge: Charge) {
   @tickets = @tickets.filter(ticket => not ticket.is_of(charge.household, kind)) + [refunded]
 }
 
-fn Model.correct(edit self, at: Int, present: List<Text>) {
+fn Model.correct(edit self, at: Int, present: List<Text>) -> List<Text> {
   @homes[at].features = present
   owed = @charges.filter(
     charge => charge.opening == @homes[at].opening
       and not Set.of(present).has_all(Set.of(charge.needs))
   )
   for charge in owed { @refund(charge) }
+  owed.map(charge => charge.household)
 }
 
 fn draw_policy(edit rng: random.Rng) -> Policy {
@@ -299,10 +300,8 @@ fn report(edit village: Village, edit model: Model, edit rng: random.Rng) {
       model.homes.retain(home => home.id != id)
       model.letters.retain((_, letter) => letter.home != id)
     }
-    9 if home_at is some(at) => {
-      village.correct_features(id, drawn)
-      model.correct(at, drawn)
-    }
+    9 if home_at is some(at) =>
+      expect village.correct_features(id, drawn) == model.correct(at, drawn)
     10..=14 => {
       decisions = village.make_offers(day(model.today)).map(
         vacancy => (

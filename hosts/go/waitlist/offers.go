@@ -77,11 +77,18 @@ func (v *Village) OpenVacancy(id, kind string, features ...string) error {
 
 // CorrectFeatures replaces a vacancy's features. Anyone who turned the home down while they had a
 // need that it now lacks gets that refusal back, and any penalty since then is undone.
-// Line shows the result. Once the vacancy is accepted or withdrawn, use GiveBackRefusal.
-func (v *Village) CorrectFeatures(id string, features ...string) error {
-	return v.report(func(c *call, result *C.waitlist_NothingOrProblem) C.waitlist_TryStatus {
-		return C.waitlist_try_Village_correct_features(c.heap, c.village, c.text(id), c.texts(features), result)
+// It returns those households, in the order that they refused, since they're owed a letter.
+// Once the vacancy is accepted or withdrawn, use GiveBackRefusal.
+func (v *Village) CorrectFeatures(id string, features ...string) (households []string, err error) {
+	err = v.do(func(c *call) {
+		result := alloc[C.waitlist_TextListOrProblem](c, 1)
+		c.check(C.waitlist_try_Village_correct_features(c.heap, c.village, c.text(id), c.texts(features), result))
+		c.rejectIf(result.kind == C.waitlist_TextListOrProblem_failed, &result.anon0[0])
+		list := member[C.waitlist_TextList](&result.anon0[0])
+		households = goTexts(list)
+		c.check(C.waitlist_try_drop_TextList(c.heap, list))
 	})
+	return households, err
 }
 
 // WithdrawVacancy takes a home off the market. An offer of it ends, at no cost to the household.

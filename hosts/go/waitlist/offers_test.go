@@ -76,7 +76,8 @@ func TestWhatSilenceCosts(t *testing.T) {
 
 func TestAnOfferPassesDownTheLine(t *testing.T) {
 	v := sample(t)
-	ok(errors.Join(v.OpenVacancy("c1", "cottage", "step-free"), v.CorrectFeatures("c1")))
+	ok(v.OpenVacancy("c1", "cottage", "step-free"))
+	must(v.CorrectFeatures("c1"))
 	equal(t, must(v.MakeOffers(day(10)))[0].Offer.UnmetNeeds, []string{"step-free"})
 	equal(t, must(v.Decline("c1", "ann", day(11))).Cost, ExcusedUnmetNeed)
 	must(v.MakeOffers(day(11)))
@@ -92,7 +93,8 @@ func TestAnOfferPassesDownTheLine(t *testing.T) {
 
 func TestACorrectionReplacesTheFeatures(t *testing.T) {
 	v := sample(t)
-	ok(errors.Join(v.OpenVacancy("c1", "cottage", "step-free"), v.CorrectFeatures("c1", "pets")))
+	ok(v.OpenVacancy("c1", "cottage", "step-free"))
+	equal(t, must(v.CorrectFeatures("c1", "pets")), nil)
 	equal(t, must(v.Vacancies())[0].Features, []string{"pets"})
 }
 
@@ -105,7 +107,7 @@ func TestALateCorrectionUndoesAPenalty(t *testing.T) {
 
 	loaded := must(Load(must(v.Save())))
 	defer loaded.Close()
-	ok(loaded.CorrectFeatures("c1"))
+	equal(t, must(loaded.CorrectFeatures("c1")), []string{"ann"})
 	equal(t, must(loaded.Line("cottage")), before)
 }
 
@@ -136,6 +138,8 @@ func TestRejectedReportsAboutOffers(t *testing.T) {
 	fails(t, err, ErrNotOverdue)
 	ok(v.WithdrawVacancy("c1"))
 	fails(t, v.Accept("c1", "ann"), ErrUnknownVacancy)
+	_, err = v.CorrectFeatures("c1")
+	fails(t, err, ErrUnknownVacancy)
 	ok(v.SetPolicy(Policy{ReplyDays: math.MaxInt, RefusalLimit: 1}))
 	_, err = v.MakeOffers(day(10))
 	fails(t, err, ErrDateOutOfRange)
