@@ -579,6 +579,24 @@ test "a refusal that was entered late is given back without reordering the other
   expect village.anns_refusals() == [march(2), march(9)]
 }
 
+test "households of one day return in their old order, though an older preference came between" {
+  var village = sample()
+  village.set_policy(Policy { ..usual, refusal_limit: 1, penalty: :removal })
+  for household in ["ann", "bob"] { village.add_preference(household, "flat", day(10)) }
+  village.open_vacancy("f1", "flat", ["step-free"])
+  for household in ["ann", "bob"] {
+    expect village.decide(day(11)) == "f1 to {household}"
+    expect village.decline("f1", household, day(11)) == :removed_from_line
+  }
+
+  village.add_preference("cy", "flat", day(8))
+  for household in each(["ann", "bob"], ["bob", "ann"]) {
+    village.give_back_refusal(household, "flat", day(11))
+  }
+
+  expect village.order("flat") == ["cy", "ann", "bob"]
+}
+
 test "an offer only lapses after its last day, and the policy says whether that counts" {
   silence_counts = each(false, true)
   var village = sample()
