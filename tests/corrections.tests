@@ -132,3 +132,50 @@ test "giving refusals back by hand, in any order, leaves the lines as a true lis
 
   for kind in kinds { expect mended.line(kind) == listed_rightly.line(kind) }
 }
+
+// Only the days and the order of joining say where each household belongs.
+test "however late preferences are entered, a line is in order once all are given back" (
+  seed: u32,
+) {
+  var rng = random.new(seed)
+  var village = Village.new(Policy {
+    reply_days: 0,
+    refusal_limit: 1,
+    penalty: :removal,
+    silence_counts: true,
+    skips_unmet_needs: false,
+  })
+
+  village.add_kind("cottage")
+  var joined = List<(Text, Date)>(), removed = List<Text>()
+  for step in 0..40 {
+    match rng.below(4) {
+      0 => {
+        since = max(day(rng.below(3)), village.line("cottage").last()?.since else day(0))
+        village.register("h{step}", [])
+        village.add_preference("h{step}", "cottage", since)
+        joined.push(("h{step}", since))
+      }
+      1 if not removed.is_empty() =>
+        village.give_back_refusal(removed.remove(rng.below(removed.size)), "cottage", day(9))
+      else => {
+        for (household, _) in joined {
+          village.set_availability(household, if rng.below(3) == 0 { :paused } else { :ready })
+        }
+
+        village.open_vacancy("home", "cottage", [])
+        if village.make_offers(day(9))[0].offer is some(offer) {
+          expect village.decline("home", offer.household, day(9)) == :removed_from_line
+          removed.push(offer.household)
+        }
+
+        village.withdraw_vacancy("home")
+      }
+    }
+  }
+
+  rng.shuffle(edit removed)
+  for household in removed { village.give_back_refusal(household, "cottage", day(9)) }
+  expect village.line("cottage").map(place => place.household)
+    == joined.sorted_by(((_, since)) => since).map(((household, _)) => household)
+}

@@ -52,12 +52,12 @@ fn day(number: Int) -> Date {
 }
 
 fn Model.queue(self, kind: Str) -> List<Ticket> {
-  @tickets.filter(ticket => ticket.kind == kind).sorted_by(ticket => ticket.number)
+  @tickets.filter(ticket => ticket.kind == kind).sorted_by(ticket => (ticket.since, ticket.number))
 }
 
-fn Model.issue(edit self, household: Str, kind: Str) {
+fn Model.issue(edit self, household: Str, kind: Str, since: Int) {
   @issued += 1
-  @tickets.push(Ticket { number: @issued, household, kind, since: @today })
+  @tickets.push(Ticket { number: @issued, household, kind, since })
 }
 
 fn Ticket.is_of(self, household: Str, kind: Str) -> Bool {
@@ -151,7 +151,7 @@ fn Model.refuse(edit self, household: Str, is_silent: Bool) -> Outcome {
     }
     :back_of_line => {
       old_ticket = @tickets.remove(at)
-      @issue(household, old_ticket.kind)
+      @issue(household, old_ticket.kind, @today)
       :moved_to_back
     }
     :suspension(days) => {
@@ -261,9 +261,13 @@ fn report(edit village: Village, edit model: Model, edit rng: random.Rng) {
 
   match rng.below(25) {
     0..=3 => {
-      village.add_preference(household, kind, day(model.today))
+      // Some are entered late, with any date that the line allows.
+      earliest = model.queue(kind).last()?.since else 0
+      since = model.today
+        - if rng.below(3) == 0 { rng.below(model.today - earliest + 1) } else { 0 }
+      village.add_preference(household, kind, day(since))
       if not model.queue(kind).any(ticket => ticket.household == household) {
-        model.issue(household, kind)
+        model.issue(household, kind, since)
       }
     }
     4 => if model.homes.any(
