@@ -27,7 +27,8 @@ data FormerPlace {
 pub type Line {
   // The most senior household comes first. Ties on a day stay in the order they were reported.
   pub readonly places: List<Place>,
-  // These let a penalty be undone. They're in the order that they would stand in.
+  // These let a penalty be undone. Those of one day are in the order that they would stand in, and
+  // those of one household are in the order of its penalties.
   former: List<FormerPlace> = [],
 }
   // allow(slow-guard): a line holds thousands at most, and is only tested when it's loaded.
@@ -167,6 +168,9 @@ pub fn Line.join(edit self, household: HouseholdId, today: Date) fails Problem {
 
   @check_date(today)
   @places.push(Place { household, since: today, refusals: [] })
+  for edit former in @former {
+    if today < former.place.since { former.ahead += 1 }
+  }
 }
 
 // Takes a household out for good, so that undoing a penalty can't bring it back.
@@ -267,7 +271,8 @@ fn Line.remember(edit self, at: Int, today: Date) {
   claim @places == old @places
 
   place = Place { ..@places[at], refusals: @places[at].refusals + [today] }
-  @former.insert(@former.count(former => former.ahead <= at), FormerPlace { place, ahead: at })
+  behind = @former.find_where(former => former.place.since == place.since and former.ahead > at)
+  @former.insert(behind else @former.size, FormerPlace { place, ahead: at })
 }
 
 fn Line.step_out(edit self, household: HouseholdId) {
@@ -295,7 +300,7 @@ fn Line.restore(edit self, which: Int) {
   )
   @places.insert(at, place)
   for position, edit former in @former {
-    if former.ahead > at or (former.ahead == at and position >= which) { former.ahead += 1 }
+    if (former.place.since, position) >= (place.since, which) { former.ahead += 1 }
   }
 }
 
