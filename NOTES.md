@@ -1,29 +1,7 @@
 # Notes
 
 ## Open questions for the owner
-2. **What is the village's policy on repeated refusals?** SPEC.md doesn't say, so the caller gives
-   it: the number of refusals, what they cost, and whether silence counts. Refusals are counted
-   for each kind of home separately, like seniority, and don't expire.
-3. **Does seniority keep growing during a pause?** It does here, and pauses have no limit.
-4. **Should a second vacancy wait for a senior household that is considering the first?** It
-   doesn't here. That household is skipped, and is considered again if the home is turned down.
-5. **Should a mistyped date be caught, or be mendable?** The library has no clock, and takes each
-   date as given. It could reject one before the latest that it has seen, but then a single date in
-   the future would stop the whole list. The sales program could check dates against its own clock.
-   - A preference dated in the future can be offered a home today. Until it's dropped, nobody can
-     join that line, and a refusal that would move someone to its back is rejected.
-   - An offer dated in the future can't be declined or lapsed before then. Withdrawing the vacancy
-     and opening it again mends that, but those who had turned it down are offered it again, and a
-     second refusal counts.
-   - Offers dated in the past skip households whose pause or suspension has since ended, and may be
-     overdue at once.
-   - A refusal dated in the future dates its penalty from then. Only dropping the preference ends it.
-6. **When a refusal is given back, should later refusals bring their own penalty at once?** They
-   don't here, so that a correction never punishes. Every penalty since that refusal is undone and
-   the others count again, so a household may be at or over the limit until it next refuses.
-8. **Should a save be protected against edits?** It isn't here. Deleting an `offer` frees that home
-   to be offered again, and deleting a `suspended_until` ends the suspension. A checksum would
-   notice that, but would also stop the office from mending a save by hand.
+None.
 
 ## Rules that must always hold
 1. A vacancy goes to the most senior eligible household, or waits for it, and everyone ahead of it
@@ -46,12 +24,15 @@
 13. A refusal is given back only once, whether by hand or by a correction.
 
 ## Other rules
+- The policy on refusals is the caller's. They're counted for each kind of home separately, like
+  seniority, and don't expire.
 - Kinds of home and features are declared before they're used. All names are compared byte for byte.
 - Households that join a line on the same day stand in the order they were reported.
 - Nobody joins a line, or is moved to its back, with a date before that of its last place. So enter
   an existing list oldest first. A preference dated far ahead by mistake is mended by dropping it.
 - Repeating a preference keeps its place. Dropping one forgets its seniority, refusals and suspension.
-- A pause covers every line. A pause or a suspension "until" a day is over on that day.
+- A pause covers every line and has no limit, and seniority keeps growing during it.
+- A pause or a suspension "until" a day is over on that day.
 - An offer stands if its holder pauses, and has to be answered before that preference is dropped.
 - An offer doesn't expire by itself. The office may lapse it from the day after its last day for a
   reply, and until it does, a late reply is taken.
@@ -64,6 +45,8 @@
   meanwhile stand, and it isn't offered that vacancy again.
 - Of several refusals on one day in one line, it's the last that comes off the count, so a penalty
   from earlier that day stands. If that was by hand, correcting the last one's home gives no more.
+- Giving a refusal back never brings a penalty. Every penalty since that refusal is undone and the
+  others count again, so a household may be at or over the limit until it next refuses.
 - An older save may lack what's needed to give a refusal back. One from before `former` can't undo a
   penalty. If it doesn't show which of a day's refusals was last, one of an open vacancy is taken.
 - A vacancy remembers who turned it down by their id, so don't give an old id to another household.
@@ -72,6 +55,8 @@
 - Under every policy, a vacancy waits when it reaches a household that it suits, and whose only
   reason to be skipped is an offer that doesn't. That offer may be of any kind of home, or from the
   same pass, and stands as it was. Several vacancies may wait for one household.
+- Otherwise a vacancy doesn't wait for a household that holds an offer. That household is skipped,
+  and is considered again if the home is turned down.
 - Whom a vacancy waits for, like whom it skipped, is what the last pass found. It stays until the
   next pass, even if that household has since replied, paused or left.
 - A penalty starts the count of refusals again. A lower limit only applies from the next refusal.
@@ -79,6 +64,16 @@
 - Withdrawing a vacancy costs its offer's holder nothing.
 - A refusal is rejected, and its offer stands, if its penalty can't be dated: a move to the back
   before the date of the line's last place, or a suspension that would end after the year 9999.
+- Each date is taken as given, and checking it against a clock is the sales program's job.
+  - A preference dated in the future can be offered a home today. Until it's dropped, nobody can
+    join that line, and a refusal that would move someone to its back is rejected.
+  - An offer dated in the future can't be declined or lapsed before then. Withdrawing the vacancy
+    and opening it again mends that.
+  - Offers dated in the past skip households whose pause or suspension has since ended, and may be
+    overdue at once.
+  - A refusal dated in the future dates its penalty from then. Giving it back ends that.
+- A save has no checksum, so the office can mend one by hand. Deleting an `offer` frees that home to
+  be offered again, and deleting a `suspended_until` ends the suspension.
 - A saved list has to have every field that `Save` wrote, and null isn't an empty list. Only
   `offer`, `waiting_for`, `suspended_until`, `former`, `open_refusals` and a refusal's `vacancy` may
   be absent, which means that there is none. An older release may reject a newer one's save.
