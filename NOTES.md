@@ -44,7 +44,7 @@ None.
   Otherwise it returns to its old place, even among those who joined on the same day. Offers made
   meanwhile stand, and it isn't offered that vacancy again.
 - Of several refusals on one day in one line, it's the last that comes off the count, so a penalty
-  from earlier that day stands. If that was by hand, correcting the last one's home gives no more.
+  from earlier that day stands. Once it's given back by hand, correcting its home adds nothing.
 - Giving a refusal back never brings a penalty. Every penalty since that refusal is undone and the
   others count again, so a household may be at or over the limit until it next refuses.
 - An older save may lack what's needed to give a refusal back. One from before `former` can't undo a
