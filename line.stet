@@ -254,6 +254,9 @@ pub fn Line.give_back(edit self, household: HouseholdId, refused_on: Date) -> Bo
   if present is some(at) { refusals += @places[at].refusals }
   @former[undone].place.refusals = refusals
   @former += newer.filter(former => former.place.household != household)
+
+  // This keeps the proof quick: so far, only refusals have changed and former places have gone.
+  prove @borrows_nothing(old self)
   @step_out(household)
   @restore(undone)
   true
