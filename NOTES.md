@@ -6,10 +6,11 @@ None.
 ## Rules that must always hold
 1. A vacancy goes to the most senior eligible household, or waits for it, and everyone ahead of it
    is listed with a true reason for being skipped.
-2. No household holds two offers at once.
+2. A household has at most one home on offer or reserved, and a reserved home is offered to nobody.
 3. Adding a preference never borrows seniority from another. It starts at the back of that line.
-4. Turning down a home that lacks a stated need never counts as a refusal. If a correction of the
-   vacancy shows that afterward, the refusal is given back. The office can also do that by hand.
+4. Turning down a home that lacks a stated need never counts as a refusal, and nor does backing out
+   of its reservation. If a correction of the vacancy shows that afterward, the refusal is given
+   back. The office can also do that by hand.
 5. Nobody loses their place unless they give it up, take a home or reach the refusal limit.
 6. A report that is rejected changes nothing.
 7. A list that is saved and loaded is the same list.
@@ -22,6 +23,7 @@ None.
 12. Giving a refusal back never gives a household more seniority than it once had in that line, and
     never changes the order of the others.
 13. A refusal is given back only once, whether by hand or by a correction.
+14. Reserving a home, or a sale falling through, never changes anyone's place, seniority or refusals.
 
 ## Other rules
 - The policy on refusals is the caller's. They're counted for each kind of home separately, like
@@ -58,22 +60,35 @@ None.
 - Otherwise a vacancy doesn't wait for a household that holds an offer. That household is skipped,
   and is considered again if the home is turned down.
 - Whom a vacancy waits for, like whom it skipped, is what the last pass found. It stays until the
-  next pass, even if that household has since replied, paused or left.
+  next pass, even if that household has since declined, accepted, paused or left. But no vacancy
+  waits for a household with a reservation, so reserving ends those waits at once, with their skips.
+- An offer's holder may reserve that home, even while paused or overdue, on any day from the offer's.
+  The last day for completing the sale can be moved either way, but is never before that day.
+- A reservation takes the place of the offer, and keeps its unmet needs and its skips. The household
+  keeps its places, can't drop that preference, and is skipped for every other home. That reason is
+  the last to be given.
+- A reservation is accepted, declined or lapsed as an offer is, at the same cost and with the same
+  excuses. Its own two days stand in for the offer's, and it doesn't expire by itself either.
+- A sale that falls through costs nothing, and pauses the household with no end date, in place of
+  any pause that it had. It hasn't turned the home down, and may be offered it again once it resumes.
+- Nothing else ends a reservation, except that the home is withdrawn or the household leaves. Giving
+  a refusal back doesn't restore one.
 - A penalty starts the count of refusals again. A lower limit only applies from the next refusal.
-- Accepting a home takes the household off every line for good, so report it once the sale is firm.
-- Withdrawing a vacancy costs its offer's holder nothing.
-- A refusal is rejected, and its offer stands, if its penalty can't be dated: a move to the back
-  before the date of the line's last place, or a suspension that would end after the year 9999.
+- Accepting a home takes the household off every line for good, so until the sale is firm, reserve it.
+- Withdrawing a vacancy costs nothing to the household that was offered it or has reserved it.
+- A refusal is rejected, and its offer or reservation stands, if its penalty can't be dated: a move to
+  the back before the date of the line's last place, or a suspension that would end after 9999.
 - Each date is taken as given, and checking it against a clock is the sales program's job.
   - A preference dated in the future can be offered a home today. Until it's dropped, nobody can
     join that line, and a refusal that would move someone to its back is rejected.
-  - An offer dated in the future can't be declined or lapsed before then. Withdrawing the vacancy
-    and opening it again mends that.
+  - An offer dated in the future can't be reserved, declined or lapsed before then, and a reservation
+    can't be declined or lapsed before its day. Withdrawing the vacancy and opening it again mends that.
   - Offers dated in the past skip households whose pause or suspension has since ended, and may be
     overdue at once.
   - A refusal dated in the future dates its penalty from then. Giving it back ends that.
-- A save has no checksum, so the office can mend one by hand. Deleting an `offer` frees that home to
-  be offered again, and deleting a `suspended_until` ends the suspension.
+- A save has no checksum, so the office can mend one by hand. Deleting an `offer` or a `reservation`
+  frees that home to be offered again, and deleting a `suspended_until` ends the suspension.
 - A saved list has to have every field that `Save` wrote, and null isn't an empty list. Only
-  `offer`, `waiting_for`, `suspended_until`, `former`, `open_refusals` and a refusal's `vacancy` may
-  be absent, which means that there is none. An older release may reject a newer one's save.
+  `offer`, `reservation`, `waiting_for`, `suspended_until`, `former`, `open_refusals` and a refusal's
+  `vacancy` may be absent, which means that there is none.
+- An older release may reject a newer one's save, or load it without its reservations.
