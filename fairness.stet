@@ -21,7 +21,13 @@ spec fn lists_unmet_needs(listed: [Feature], household: Household, vacancy: Vaca
     and every need in household.needs { vacancy.features.has(need) or listed.has(need) }
 }
 
-// Whether a household may be offered a vacancy, as long as it holds no other offer.
+// The household that a home is on offer to, or reserved by.
+spec fn holder_of(vacancy: Vacancy) -> HouseholdId? {
+  if vacancy.reservation is some(reservation) { return reservation.household }
+  vacancy.offer?.household
+}
+
+// Whether a household may be offered a vacancy, as long as it holds no other home.
 spec fn Village.is_eligible(self, vacancy: Vacancy, place: Place, today: Date) -> Bool {
   household = @households.get(place.household) else return false
   is_paused = household.availability is :paused
@@ -50,6 +56,9 @@ spec fn Village.is_true_reason(
       held.id == id
         and held.offer?.household == place.household
         and (lacks_a_need(household, vacancy) or not lacks_a_need(household, held))
+    }
+    :has_reserved(id) => id != vacancy.id and any held in @vacancies {
+      held.id == id and held.reservation?.household == place.household
     }
   }
 }
@@ -118,8 +127,8 @@ spec fn Village.is_open(self, id: VacancyId) -> Bool {
   any vacancy in @vacancies { vacancy.id == id }
 }
 
-spec fn Village.is_on_offer(self, id: VacancyId, household: HouseholdId) -> Bool {
-  any vacancy in @vacancies { vacancy.id == id and vacancy.offer?.household == household }
+spec fn Village.is_holder(self, id: VacancyId, household: HouseholdId) -> Bool {
+  any vacancy in @vacancies { vacancy.id == id and holder_of(vacancy) == household }
 }
 
 // Whether two vacancies differ only in their offers, their skips and whom they wait for.
@@ -128,6 +137,7 @@ spec fn is_same_home(a: Vacancy, b: Vacancy) -> Bool {
     and a.kind == b.kind
     and a.features == b.features
     and a.turned_down_by == b.turned_down_by
+    and a.reservation == b.reservation
 }
 
 // Whether a household is gone from the whole list, and nothing else has changed but the vacancies
@@ -286,6 +296,7 @@ spec fn Village.has_passed_on(
         and now.features == was.features
         and now.turned_down_by == was.turned_down_by + [household]
         and now.offer is none
+        and now.reservation is none
         and now.skipped.is_empty()
     } else {
       now == was
@@ -336,5 +347,13 @@ spec fn Village.borrows_nothing(self, before: Village) -> Bool {
 spec fn Village.keeps_offers_of(self, before: Village) -> Bool {
   every was in before.vacancies {
     was.offer is none or any now in @vacancies { now.id == was.id and now.offer == was.offer }
+  }
+}
+
+// Whether every reservation still stands, on the same terms.
+spec fn Village.keeps_reservations_of(self, before: Village) -> Bool {
+  every was in before.vacancies {
+    was.reservation is none
+      or any now in @vacancies { now.id == was.id and now.reservation == was.reservation }
   }
 }

@@ -96,7 +96,7 @@ proof fn same_bystanders(refusals: [Refusal], refusal: Refusal, places: [Place])
   }
 }
 
-// Takes a home off the market. An offer of it ends, at no cost to the household.
+// Takes a home off the market. An offer or a reservation of it ends, at no cost to the household.
 export fn Village.withdraw_vacancy(edit self, id: VacancyId) fails Problem {
   claim succeeds == (old self).is_open(id)
   claim identical(self, Village { ..old self, vacancies: @vacancies, refusals: @refusals })
@@ -127,16 +127,16 @@ export fn Village.open_vacancies(self) -> List<Vacancy> {
   @vacancies
 }
 
-// Offers each vacancy that isn't on offer to the most senior eligible household, oldest vacancy
-// first. A home waits instead if it suits a household whose only obstacle is an offer that doesn't.
-// Returns those vacancies, including any that wait or that nobody could be offered.
+// Offers each vacancy that isn't on offer or reserved to the most senior eligible household, oldest
+// vacancy first. A home waits instead if it suits a household whose only obstacle is an offer that
+// doesn't. Returns those vacancies, including any that wait or that nobody could be offered.
 export fn Village.make_offers(edit self, today: Date) -> List<Vacancy> fails Problem {
   claim identical(self, Village { ..old self, vacancies: @vacancies })
   claim fails == (today.plus_days(@policy.reply_days) is none)
   claim @vacancies.size == old @vacancies.size
   claim if succeeds {
     every at, before in old @vacancies {
-      if before.offer is none {
+      if before.is_free() {
         is_same_home(@vacancies[at], before)
           and @is_fair(@vacancies[at], today)
           and @has_true_terms(@vacancies[at], today)
@@ -149,7 +149,7 @@ export fn Village.make_offers(edit self, today: Date) -> List<Vacancy> fails Pro
   // An offer that doesn't suit a household never sends a home that does to someone junior.
   claim if succeeds {
     every at, before in old @vacancies {
-      if before.offer is none { not @goes_to_a_junior(@vacancies[at], today) }
+      if before.is_free() { not @goes_to_a_junior(@vacancies[at], today) }
     }
   }
 
@@ -158,12 +158,12 @@ export fn Village.make_offers(edit self, today: Date) -> List<Vacancy> fails Pro
   claim if succeeds {
     every at, before in old @vacancies {
       every newer in at + 1..@vacancies.size {
-        if before.offer is none and (old @vacancies)[newer].offer is none {
+        if before.is_free() and (old @vacancies)[newer].is_free() {
           (every skip in @vacancies[at].skipped {
             skip.reason != :holds_offer(@vacancies[newer].id)
           })
             and if @vacancies[at].waiting_for is some(awaited) {
-              not @vacancies[newer].is_offered_to(awaited)
+              not @vacancies[newer].is_held_by(awaited)
             }
         }
       }
@@ -176,22 +176,22 @@ export fn Village.make_offers(edit self, today: Date) -> List<Vacancy> fails Pro
 
   claim if succeeds {
     result.map(vacancy => vacancy.id)
-      == (old @vacancies).filter(vacancy => vacancy.offer is none).map(vacancy => vacancy.id)
+      == (old @vacancies).filter(vacancy => vacancy.is_free()).map(vacancy => vacancy.id)
   }
 
   claim if succeeds {
-    result.size == (old @vacancies).count(vacancy => vacancy.offer is none)
+    result.size == (old @vacancies).count(vacancy => vacancy.is_free())
   }
 
   reply_by = today.plus_days(@policy.reply_days) else fail :date_out_of_range
   var considered = List<Vacancy>()
   for at in 0..@vacancies.size {
-    if @vacancies[at].offer is not none { continue }
+    if not @vacancies[at].is_free() { continue }
     vacancy = @offered(@vacancies[at], today, reply_by)
 
     // Newer free vacancies have no offer yet, so they can't be why anyone was skipped.
     prove every newer in at + 1..@vacancies.size {
-      if @vacancies[newer].offer is none {
+      if @vacancies[newer].is_free() {
         every skip in vacancy.skipped { skip.reason != :holds_offer(@vacancies[newer].id) }
       }
     }
@@ -217,33 +217,35 @@ proof fn fair_offer_spares_seniors(village: Village, vacancy: Vacancy, today: Da
 
 // Goes down a vacancy's line, and returns the vacancy with the outcome filled in.
 fn Village.offered(self, vacancy: Vacancy, today: Date, reply_by: Date) -> Vacancy {
-  proved require @vacancies.has(vacancy) and vacancy.offer is none
+  proved require @vacancies.has(vacancy) and vacancy.is_free()
   proved require today.plus_days(@policy.reply_days) == reply_by
   claim is_same_home(result, vacancy) and @is_fair(result, today) and @has_true_terms(result, today)
   claim if result.offer is some(offer) {
     result.waiting_for is none
-      and every other in @vacancies { not other.is_offered_to(offer.household) }
+      and every other in @vacancies { not other.is_held_by(offer.household) }
   }
 
   claim if result.waiting_for is some(awaited) {
-    any other in @vacancies { other.is_offered_to(awaited) }
+    any other in @vacancies { other.offer?.household == awaited }
   }
 
   var skipped = List<Skip>()
   for place in @lines[vacancy.kind].places {
     household = @households[place.household]
     reason: SkipReason = vacancy.obstacle(place, household, @policy, today) else {
-      held = @find_offer(place.household) else {
+      held = @find_held(place.household) else {
         unmet_needs = household.unmet_needs(vacancy.features)
         offer = Offer { household: place.household, made_on: today, reply_by, unmet_needs }
         return Vacancy { ..vacancy, offer, waiting_for: none, skipped }
       }
 
-      if vacancy.suits(household) and not @vacancies[held].suits(household) {
+      if @vacancies[held].reservation is not none {
+        :has_reserved(@vacancies[held].id)
+      } else if vacancy.suits(household) and not @vacancies[held].suits(household) {
         return Vacancy { ..vacancy, waiting_for: place.household, skipped }
+      } else {
+        :holds_offer(@vacancies[held].id)
       }
-
-      :holds_offer(@vacancies[held].id)
     }
 
     skipped.push(Skip { household: place.household, reason })
@@ -252,9 +254,9 @@ fn Village.offered(self, vacancy: Vacancy, today: Date, reply_by: Date) -> Vacan
   Vacancy { ..vacancy, waiting_for: none, skipped }
 }
 
-// Returns the position of the vacancy that's on offer to a household.
-fn Village.find_offer(self, household: HouseholdId) -> Int? {
-  @vacancies.find_where(vacancy => vacancy.is_offered_to(household))
+// Returns the position of the vacancy that's on offer to a household, or reserved by it.
+fn Village.find_held(self, household: HouseholdId) -> Int? {
+  @vacancies.find_where(vacancy => vacancy.is_held_by(household))
 }
 
 fn Village.find_vacancy(self, id: VacancyId) -> Int fails Problem {

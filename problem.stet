@@ -13,3 +13,8 @@ pub type Problem =
   | date_out_of_order
   | date_out_of_range
   | no_such_refusal
+  | already_reserved
+  // The household has reserved a home of this kind, and that has to end first.
+  | sale_pending
+  // The last day for completing a sale would be before the day of reserving.
+  | last_day_too_early

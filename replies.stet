@@ -2,10 +2,10 @@
 
 part of waitlist
 
-// Reports that a household has taken the home. The vacancy closes, and the household leaves the
-// list.
+// Reports that a household has taken a home that it was offered or had reserved. The vacancy
+// closes, and the household leaves the list.
 export fn Village.accept(edit self, vacancy: VacancyId, household: HouseholdId) fails Problem {
-  claim succeeds == (old self).is_on_offer(vacancy, household)
+  claim succeeds == (old self).is_holder(vacancy, household)
   claim if succeeds {
     @has_only_lost(household, old self) and not @is_open(vacancy)
   }
@@ -21,7 +21,8 @@ export fn Village.accept(edit self, vacancy: VacancyId, household: HouseholdId) 
       == once_closed(vacancy, old @refusals).filter(refusal => refusal.household != household)
   }
 
-  (at, _) = @find_answered(vacancy, household)
+  at = @find_vacancy(vacancy)
+  if not @vacancies[at].is_held_by(household) { fail :no_such_offer }
   @close_vacancy(at)
   @remove_household(household)
 }
@@ -145,8 +146,8 @@ export fn Village.give_back_refusal(edit self, household: HouseholdId, kind: Kin
   if last is some(at) { _ = @refusals.remove(at) }
 }
 
-// Takes a household off the whole list. If it holds an offer, that home is free to be offered
-// again.
+// Takes a household off the whole list. If it holds an offer or a reservation, that home is free to
+// be offered again.
 export fn Village.leave(edit self, household: HouseholdId) fails Problem {
   claim succeeds == (old @households).has(household)
   claim not @households.has(household)
@@ -155,15 +156,15 @@ export fn Village.leave(edit self, household: HouseholdId) fails Problem {
   claim @vacancies.size == old @vacancies.size
   claim every at, before in old @vacancies {
     @vacancies[at]
-      == if before.offer?.household == household {
-        Vacancy { ..before, offer: none, skipped: [] }
+      == if holder_of(before) == household {
+        Vacancy { ..before, offer: none, reservation: none, skipped: [] }
       } else {
         before
       }
   }
 
   if not @households.has(household) { fail :unknown_household }
-  if @find_offer(household) is some(held) { @vacancies[held].end_offer() }
+  if @find_held(household) is some(held) { @vacancies[held].release() }
   @remove_household(household)
 }
 
@@ -210,12 +211,12 @@ fn Village.pass_on(edit self, at: Int, offer: Offer, today: Date, is_silent: Boo
   }
 
   @vacancies[at].turned_down_by.push(offer.household)
-  @vacancies[at].end_offer()
+  @vacancies[at].release()
   outcome
 }
 
 fn Village.remove_household(edit self, household: HouseholdId) {
-  proved require every vacancy in @vacancies { not vacancy.is_offered_to(household) }
+  proved require every vacancy in @vacancies { not vacancy.is_held_by(household) }
   claim @borrows_nothing(old self)
 
   for _, edit line in @lines { line.leave(household) }

@@ -13,12 +13,14 @@ pub data Vacancy {
   // Those who declined this vacancy or let it lapse, and so won't be offered it again.
   turned_down_by: List<HouseholdId>,
   offer: Offer? = none,
+  // This takes the place of the offer while a sale goes through.
+  reservation: Reservation? = none,
   // The household that the last make_offers kept this home for, because it suits them and the one
   // that they had been offered didn't.
   waiting_for: HouseholdId? = none,
   // Everyone who was ahead of the offer's holder when it was made, or of the household that's
   // waited for, most senior first. If the last make_offers found nobody, this is the whole line as
-  // it was then. It's emptied when an offer ends.
+  // it was then. A reservation keeps its offer's. It's emptied when the home is freed.
   skipped: List<Skip>,
 }
 
@@ -26,6 +28,15 @@ pub data Offer {
   household: HouseholdId,
   made_on: Date,
   reply_by: Date,
+  // The stated needs that the home lacked when it was offered.
+  unmet_needs: List<Feature>,
+}
+
+pub data Reservation {
+  household: HouseholdId,
+  reserved_on: Date,
+  // The last day for completing the sale.
+  complete_by: Date,
   // The stated needs that the home lacked when it was offered.
   unmet_needs: List<Feature>,
 }
@@ -40,11 +51,20 @@ pub type SkipReason =
   | suspended_until(Date)
   | unmet_needs(List<Feature>)
   | holds_offer(VacancyId)
+  | has_reserved(VacancyId)
 
-pub fn Vacancy.is_offered_to(self, household: HouseholdId) -> Bool {
-  claim result == (@offer?.household == household)
+// Whether the home is on offer to a household, or reserved by it.
+pub fn Vacancy.is_held_by(self, household: HouseholdId) -> Bool {
+  claim result == (@offer?.household == household or @reservation?.household == household)
 
-  @offer is some(offer) and offer.household == household
+  (@offer is some(offer) and offer.household == household)
+    or (@reservation is some(reservation) and reservation.household == household)
+}
+
+pub fn Vacancy.is_free(self) -> Bool {
+  claim result == (@offer is none and @reservation is none)
+
+  @offer is none and @reservation is none
 }
 
 pub fn Vacancy.suits(self, household: Household) -> Bool {
@@ -53,12 +73,14 @@ pub fn Vacancy.suits(self, household: Household) -> Bool {
   household.needs.all(need => @features.has(need))
 }
 
-pub fn Vacancy.end_offer(edit self) {
+// Ends the home's offer or reservation.
+pub fn Vacancy.release(edit self) {
   @offer = none
+  @reservation = none
   @skipped = []
 }
 
-// Returns why a household can't be offered this home, leaving aside any other offer that it holds.
+// Returns why a household can't be offered this home, leaving aside any other that it holds.
 pub fn Vacancy.obstacle(
   self,
   place: Place,

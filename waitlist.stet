@@ -2,7 +2,7 @@
 
 must not panic
 
-part fairness, offers, replies, saving
+part fairness, offers, replies, reservations, saving
 
 import json { Json }
 import time { Date }
@@ -11,7 +11,7 @@ import ./line { Line, Place }
 import ./names { Feature, HouseholdId, Kind, VacancyId }
 import ./policy { Outcome, Policy }
 import ./problem { Problem }
-import ./vacancy { Offer, Skip, SkipReason, Vacancy }
+import ./vacancy { Offer, Reservation, Skip, SkipReason, Vacancy }
 
 // A refusal that was counted, and hasn't been given back.
 data Refusal {
@@ -38,13 +38,43 @@ pub type Village {
   // In the order that they were reported. An older save may lack some that its lines have.
   refusals: List<Refusal> = [],
 }
-  // No household holds two offers at once.
+  // A household has at most one home on offer or reserved.
   // allow(slow-guard): a village has few homes empty at once.
   claim every i in 0..@vacancies.size {
     every j in 0..@vacancies.size {
       if i != j and @vacancies[i].offer is some(offer) {
-        not @vacancies[j].is_offered_to(offer.household)
+        not @vacancies[j].is_held_by(offer.household)
       }
+    }
+  }
+  // allow(slow-guard): a village has few homes empty at once.
+  claim every i in 0..@vacancies.size {
+    every j in 0..@vacancies.size {
+      if i != j and @vacancies[i].reservation is some(reservation) {
+        not @vacancies[j].is_held_by(reservation.household)
+      }
+    }
+  }
+  // A reserved home is offered to nobody, and waits for nobody.
+  claim every vacancy in @vacancies {
+    vacancy.reservation is none or (vacancy.offer is none and vacancy.waiting_for is none)
+  }
+  // No vacancy waits for a household that has reserved a home.
+  // allow(slow-guard): a village has few homes empty at once.
+  claim every vacancy in @vacancies {
+    if vacancy.reservation is some(reservation) {
+      every other in @vacancies { other.waiting_for != reservation.household }
+    }
+  }
+  // As with an offer, its holder is in that line and hasn't turned the home down.
+  // allow(slow-guard): a village has few homes empty at once.
+  claim every vacancy in @vacancies {
+    if vacancy.reservation is some(reservation) {
+      @lines.get(vacancy.kind) is some(line)
+        and line.has(reservation.household)
+        and not vacancy.turned_down_by.has(reservation.household)
+        and reservation.reserved_on <= reservation.complete_by
+        and every need in reservation.unmet_needs { @features.has(need) }
     }
   }
   // allow(slow-guard): a village has few homes empty at once.
@@ -103,7 +133,8 @@ pub type Village {
   }
   // Undoing a penalty only returns seniority that the household had in that same line.
   claim every pub method except [add_preference] { @borrows_nothing(old self) }
-  // Only these can change anyone's place, or end an offer. Their own claims say whose.
+  // Only these can change anyone's place, or end an offer or a reservation. Their own claims say
+  // whose.
   claim every pub method except [
     drop_preference,
     leave,
@@ -113,9 +144,14 @@ pub type Village {
     correct_features,
     give_back_refusal,
   ] { @keeps_places_of(old self) }
-  claim every pub method except [withdraw_vacancy, leave, accept, decline, lapse] {
+  claim every pub method except [withdraw_vacancy, leave, accept, decline, lapse, reserve] {
     @keeps_offers_of(old self)
   }
+  claim every pub method except [withdraw_vacancy, leave, accept] {
+    @keeps_reservations_of(old self)
+  }
+  // No other report makes a reservation, or brings one back.
+  claim every pub method except [reserve] { (old self).keeps_reservations_of(self) }
 
 export fn Village.new(policy: Policy) -> Village {
   claim result.policy == policy and result.features.is_empty() and result.households.is_empty()
@@ -178,7 +214,7 @@ export fn Village.state_needs(edit self, household: HouseholdId, needs: [Feature
   details.needs = needs
 }
 
-// Pauses or resumes a household in every line. It keeps its places, and any offer that it holds.
+// Pauses or resumes a household in every line. It keeps its places, and any home that it holds.
 export fn Village.set_availability(edit self, household: HouseholdId, availability: Availability)
     fails Problem {
   claim succeeds == (old @households).has(household)
@@ -219,9 +255,9 @@ export fn Village.add_preference(edit self, household: HouseholdId, kind: Kind, 
 // Takes a household out of one line. Its seniority there is gone for good.
 export fn Village.drop_preference(edit self, household: HouseholdId, kind: Kind) fails Problem {
   claim succeeds
-    == (@households.has(household) and (old @lines).has(kind) and every vacancy in @vacancies {
-      vacancy.kind != kind or vacancy.offer?.household != household
-    })
+    == (@households.has(household)
+      and (old @lines).has(kind)
+      and every vacancy in @vacancies { vacancy.kind != kind or holder_of(vacancy) != household })
 
   claim identical(self, Village { ..old self, lines: @lines, refusals: @refusals })
   claim is_same_except(@lines, old @lines, kind)
@@ -235,7 +271,11 @@ export fn Village.drop_preference(edit self, household: HouseholdId, kind: Kind)
   }
 
   if not @households.has(household) { fail :unknown_household }
-  if @find_offer(household) is some(held) and @vacancies[held].kind == kind { fail :reply_needed }
+  if @find_held(household) is some(held) and @vacancies[held].kind == kind {
+    if @vacancies[held].reservation is not none { fail :sale_pending }
+    fail :reply_needed
+  }
+
   edit line = @lines.get(kind) else fail :unknown_kind
   line.leave(household)
   @refusals.retain(refusal => refusal.household != household or refusal.kind != kind)

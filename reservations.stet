@@ -1,0 +1,66 @@
+// The stage between an offer and its acceptance, while the household's sale goes through.
+
+part of waitlist
+
+// Reserves a home for the holder of its offer, in place of that offer. Any home that was waiting
+// for the household stops waiting.
+export fn Village.reserve(
+  edit self,
+  vacancy: VacancyId,
+  household: HouseholdId,
+  today: Date,
+  complete_by: Date,
+) fails Problem {
+  claim succeeds == any open in old @vacancies {
+    open.id == vacancy
+      and open.offer is some(made)
+      and made.household == household
+      and made.made_on <= today
+      and today <= complete_by
+  }
+
+  claim identical(self, Village { ..old self, vacancies: @vacancies })
+  claim @vacancies.size == old @vacancies.size
+  claim if succeeds {
+    every at, before in old @vacancies {
+      @vacancies[at]
+        == if before.id == vacancy and before.offer is some(made) {
+          Vacancy {
+            ..before,
+            offer: none,
+            reservation: Reservation {
+              household,
+              reserved_on: today,
+              complete_by,
+              unmet_needs: made.unmet_needs,
+            },
+          }
+        } else if before.waiting_for == household {
+          Vacancy { ..before, waiting_for: none, skipped: [] }
+        } else {
+          before
+        }
+    }
+  }
+
+  at = @find_vacancy(vacancy)
+  if not @vacancies[at].is_held_by(household) { fail :no_such_offer }
+  offer = @vacancies[at].offer else fail :already_reserved
+  if today < offer.made_on { fail :date_out_of_order }
+  if complete_by < today { fail :last_day_too_early }
+
+  for edit other in @vacancies {
+    if other.waiting_for == household {
+      other.waiting_for = none
+      other.skipped = []
+    }
+  }
+
+  @vacancies[at].offer = none
+  @vacancies[at].reservation = Reservation {
+    household,
+    reserved_on: today,
+    complete_by,
+    unmet_needs: offer.unmet_needs,
+  }
+}

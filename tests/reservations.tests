@@ -1,0 +1,167 @@
+// Reserving a home while its sale goes through, and each way that a reservation ends.
+
+import time { Date }
+import ../policy { Policy }
+import ../vacancy { Reservation, Vacancy }
+import ../waitlist { Village }
+
+fn on(month: Int, day: Int, year: Int = 2027) -> Date {
+  Date.of(year, month, day) else panic("a date")
+}
+
+const usual = Policy {
+  reply_days: 14,
+  refusal_limit: 2,
+  penalty: :back_of_line,
+  silence_counts: true,
+  skips_unmet_needs: false,
+}
+
+// Ann, Bob and Cy wait for a cottage, and Ann and Cy for a flat. Ann needs it to be step-free.
+fn sample() -> Village {
+  var village = Village.new(usual)
+  for kind in ["cottage", "flat"] { village.add_kind(kind) }
+  village.add_feature("step-free")
+  for number, household in ["ann", "bob", "cy"] {
+    village.register(household, [])
+    village.add_preference(household, "cottage", on(1, 1 + number, 2020))
+  }
+
+  for number, household in ["ann", "cy"] {
+    village.add_preference(household, "flat", on(6, 1 + number, 2020))
+  }
+
+  village.state_needs("ann", ["step-free"])
+  village
+}
+
+// Loft is a flat and the rest are cottages. All but Stairs are step-free.
+fn open(edit village: Village, ids: Str) {
+  for id in ids.words() {
+    features: List<Text> = if id == "stairs" { [] } else { ["step-free"] }
+    village.open_vacancy(id, if id == "loft" { "flat" } else { "cottage" }, features)
+  }
+}
+
+fn describe(vacancy: Vacancy) -> Text {
+  skips = vacancy.skipped.map(skip => " ({skip.household} {skip.reason})").join("")
+  if vacancy.waiting_for is some(awaited) { return "{vacancy.id} waits for {awaited}{skips}" }
+  if vacancy.reservation is some(held) { return "{vacancy.id} reserved by {held.household}{skips}" }
+  "{vacancy.id} to {vacancy.offer?.household else "nobody"}{skips}"
+}
+
+// Makes the day's offers, and says what became of each free vacancy.
+fn decide(edit village: Village, today: Date) -> Text {
+  village.make_offers(today).map(describe).join(", ")
+}
+
+fn homes(village: Village) -> Text { village.open_vacancies().map(describe).join(", ") }
+
+fn order(village: Village, kind: Str) -> Text {
+  village.line(kind).map(place => place.household).join(" ")
+}
+
+fn expect_no_place_changed(village: Village) {
+  for kind in ["cottage", "flat"] { expect village.line(kind) == sample().line(kind) }
+}
+
+fn offer_ann_elm(edit village: Village) {
+  open(edit village, "elm")
+  expect decide(edit village, on(3, 1)) == "elm to ann"
+}
+
+fn ann_reserves_elm(take village: Village = sample()) -> Village {
+  offer_ann_elm(edit village)
+  village.reserve("elm", "ann", on(3, 5), on(5, 31))
+  village
+}
+
+test "a household that has reserved a home is skipped for every other, until its sale completes" {
+  var village = ann_reserves_elm()
+  is_reloaded = each(false, true)
+  if is_reloaded { village = Village.load(village.save()) }
+  elm = village.open_vacancies()[0]
+  expect elm.offer is none
+  expect elm.reservation == Reservation {
+    household: "ann",
+    reserved_on: on(3, 5),
+    complete_by: on(5, 31),
+    unmet_needs: [],
+  }
+
+  open(edit village, "oak loft")
+  offers = `oak to bob (ann has_reserved("elm")), loft to cy (ann has_reserved("elm"))`
+  expect decide(edit village, on(3, 6)) == offers
+  if is_reloaded { village = Village.load(village.save()) }
+  expect village.open_vacancies()[0] == elm and homes(village) == "elm reserved by ann, {offers}"
+  expect_no_place_changed(village)
+
+  village.accept("elm", "ann")
+  expect homes(village) == offers
+  expect order(village, "cottage") == "bob cy" and order(village, "flat") == "cy"
+}
+
+test "only an offer's holder reserves a home, just once, and with its days in order" {
+  var village = sample()
+  offer_ann_elm(edit village)
+  expect village.reserve("oak", "ann", on(3, 5), on(5, 31)) fails :unknown_vacancy
+  expect village.reserve("elm", "bob", on(3, 5), on(5, 31)) fails :no_such_offer
+  expect village.reserve("elm", "ann", on(2, 28), on(5, 31)) fails :date_out_of_order
+  expect village.reserve("elm", "ann", on(3, 5), on(3, 4)) fails :last_day_too_early
+
+  village.reserve("elm", "ann", on(3, 20), on(5, 31))
+  before = copy village
+  expect village.reserve("elm", "ann", on(3, 20), on(5, 31)) fails :already_reserved
+  expect village.reserve("elm", "bob", on(3, 20), on(5, 31)) fails :no_such_offer
+  expect village.drop_preference("ann", "cottage") fails :sale_pending
+  expect village.accept("elm", "bob") fails :no_such_offer
+  expect village == before
+
+  village.drop_preference("ann", "flat")
+  expect village.open_vacancies() == before.open_vacancies()
+}
+
+test "a paused household reserves on the day of its offer, to complete that same day" {
+  var village = sample()
+  offer_ann_elm(edit village)
+  village.set_availability("ann", :paused)
+  village.reserve("elm", "ann", on(3, 1), on(3, 1))
+  expect decide(edit village, on(12, 31)) == ""
+  expect homes(village) == "elm reserved by ann"
+}
+
+test "no home waits for a household that has reserved one, even one that doesn't suit it" {
+  var village = sample()
+  open(edit village, "stairs oak")
+  expect decide(edit village, on(3, 1)) == "stairs to ann, oak waits for ann"
+  village.reserve("stairs", "ann", on(3, 5), on(5, 31))
+  expect village.open_vacancies()[0].reservation?.unmet_needs == ["step-free"]
+  expect homes(village) == "stairs reserved by ann, oak to nobody"
+  expect decide(edit village, on(3, 5)) == `oak to bob (ann has_reserved("stairs"))`
+}
+
+test "a reservation outlasts a correction and a pause, and is the last reason for a skip" {
+  var village = ann_reserves_elm()
+  expect village.correct_features("elm", []).is_empty()
+  open(edit village, "oak")
+  expect decide(edit village, on(3, 6)) == `oak to bob (ann has_reserved("elm"))`
+  village.set_availability("ann", :paused)
+  open(edit village, "loft")
+  expect decide(edit village, on(3, 7)) == "loft to cy (ann paused)"
+  expect village.open_vacancies()[0].reservation
+    == ann_reserves_elm().open_vacancies()[0].reservation
+}
+
+test "a reservation ends at no cost if its home is withdrawn, or its household leaves" {
+  var village = ann_reserves_elm()
+  open(edit village, "oak")
+
+  var withdrawn = copy village
+  withdrawn.withdraw_vacancy("elm")
+  expect_no_place_changed(withdrawn)
+  expect withdrawn.household("ann").availability == :ready
+  expect decide(edit withdrawn, on(3, 6)) == "oak to ann"
+
+  village.leave("ann")
+  expect decide(edit village, on(3, 6)) == `elm to bob, oak to cy (bob holds_offer("elm"))`
+}
