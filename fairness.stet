@@ -27,6 +27,18 @@ spec fn holder_of(vacancy: Vacancy) -> HouseholdId? {
   vacancy.offer?.household
 }
 
+// Whether a home had been reserved by this day, or if it isn't reserved, offered.
+spec fn is_held_on(vacancy: Vacancy, day: Date) -> Bool {
+  (vacancy.offer is some(offer) and offer.made_on <= day)
+    or (vacancy.reservation is some(reservation) and reservation.reserved_on <= day)
+}
+
+// Whether the last day has passed for a reply to a home's offer, or for completing its sale.
+spec fn is_overdue(vacancy: Vacancy, today: Date) -> Bool {
+  (vacancy.offer is some(offer) and offer.reply_by < today)
+    or (vacancy.reservation is some(reservation) and reservation.complete_by < today)
+}
+
 // Whether a household may be offered a vacancy, as long as it holds no other home.
 spec fn Village.is_eligible(self, vacancy: Vacancy, place: Place, today: Date) -> Bool {
   household = @households.get(place.household) else return false
@@ -151,11 +163,13 @@ spec fn Village.has_only_lost(self, household: HouseholdId, before: Village) -> 
     and every kind, line in before.lines { @lines.get(kind)?.places == line.without(household) }
 }
 
-// Whether a vacancy lacks a need that its offer's holder has stated, or had when it was offered.
+// Whether a vacancy lacks a need that its holder has stated, or had when it was offered.
 spec fn Village.is_excused(self, vacancy: Vacancy) -> Bool {
-  offer = vacancy.offer else return false
-  household = @households.get(offer.household) else return false
-  offer.unmet_needs.size > 0 or lacks_a_need(household, vacancy)
+  holder = holder_of(vacancy) else return false
+  household = @households.get(holder) else return false
+  (vacancy.offer is some(offer) and offer.unmet_needs.size > 0)
+    or (vacancy.reservation is some(reservation) and reservation.unmet_needs.size > 0)
+    or lacks_a_need(household, vacancy)
 }
 
 // Whether the lines that follow a household's turning a vacancy down are fair to everyone.
@@ -181,10 +195,9 @@ spec fn Village.is_counted(self, vacancy: Vacancy, is_silent: Bool) -> Bool {
 
 // Whether the penalty for turning a vacancy down, if there is one, can be given on this day.
 spec fn Village.can_pass_on(self, vacancy: Vacancy, today: Date, is_silent: Bool) -> Bool {
-  offer = vacancy.offer else return false
+  holder = holder_of(vacancy) else return false
   line = @lines.get(vacancy.kind) else return false
-  not @is_counted(vacancy, is_silent)
-    or line.can_give(line.penalty_due(offer.household, @policy), today)
+  not @is_counted(vacancy, is_silent) or line.can_give(line.penalty_due(holder, @policy), today)
 }
 
 // Whether the outcome of turning a vacancy down, and the lines that follow, are what the policy
@@ -205,12 +218,12 @@ spec fn Village.is_due_cost(
     return outcome is :excused_silence and identical(lines, @lines)
   }
 
-  offer = vacancy.offer else return false
+  holder = holder_of(vacancy) else return false
   before = @lines.get(vacancy.kind) else return false
   after = lines.get(vacancy.kind) else return false
-  penalty = before.penalty_due(offer.household, @policy)
+  penalty = before.penalty_due(holder, @policy)
   is_same_except(lines, @lines, vacancy.kind)
-    and after.follows_refusal(before, offer.household, penalty, today, outcome)
+    and after.follows_refusal(before, holder, penalty, today, outcome)
 }
 
 // Whether the refusals that follow turning a vacancy down have gained it, just if it counts.
@@ -222,14 +235,14 @@ spec fn Village.is_true_record(
   is_silent: Bool,
 ) -> Bool {
   if not @is_counted(vacancy, is_silent) { return refusals == @refusals }
-  offer = vacancy.offer else return false
-  household = @households.get(offer.household) else return false
+  holder = holder_of(vacancy) else return false
+  household = @households.get(holder) else return false
   refusals
     == @refusals + [
       Refusal {
         vacancy: vacancy.id,
         kind: vacancy.kind,
-        household: offer.household,
+        household: holder,
         refused_on: today,
         needs: household.needs,
       },
@@ -280,7 +293,7 @@ spec fn only_gives_back(refusals: [Refusal], before: Line, after: Line) -> Bool 
     and every place in before.places { after.has(place.household) }
 }
 
-// Whether one vacancy's offer has ended and it remembers who turned it down, while the others are
+// Whether one vacancy is free again and remembers who turned it down, while the others are
 // as they were.
 spec fn Village.has_passed_on(
   self,

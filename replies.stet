@@ -1,4 +1,4 @@
-// What happens when a household answers an offer, or doesn't.
+// What happens when a household gives its answer about a home that it holds, or doesn't.
 
 part of waitlist
 
@@ -21,13 +21,13 @@ export fn Village.accept(edit self, vacancy: VacancyId, household: HouseholdId) 
       == once_closed(vacancy, old @refusals).filter(refusal => refusal.household != household)
   }
 
-  at = @find_vacancy(vacancy)
-  if not @vacancies[at].is_held_by(household) { fail :no_such_offer }
+  (at, _) = @find_answered(vacancy, household)
   @close_vacancy(at)
   @remove_household(household)
 }
 
-// Reports that a household has turned a home down. The next call of make_offers passes it on.
+// Reports that a household has turned a home down, or backed out of its reservation. The next call
+// of make_offers passes it on.
 export fn Village.decline(
   edit self,
   vacancy: VacancyId,
@@ -36,9 +36,8 @@ export fn Village.decline(
 ) -> Outcome fails Problem {
   claim succeeds == any open in old @vacancies {
     open.id == vacancy
-      and open.offer is some(made)
-      and made.household == household
-      and made.made_on <= today
+      and holder_of(open) == household
+      and is_held_on(open, today)
       and (old self).can_pass_on(open, today, is_silent: false)
   }
 
@@ -61,23 +60,23 @@ export fn Village.decline(
 
   claim if succeeds { @has_passed_on(vacancy, household, old self) }
 
-  // A home that lacks a need can always be turned down.
+  // A home that lacks a need can always be turned down, even once it's reserved.
   claim every open in old @vacancies {
     if open.id == vacancy
-        and open.offer is some(made)
-        and made.household == household
-        and made.made_on <= today
+        and holder_of(open) == household
+        and is_held_on(open, today)
         and (old self).is_excused(open) {
       succeeds
     }
   }
 
-  (at, offer) = @find_answered(vacancy, household)
-  if today < offer.made_on { fail :date_out_of_order }
-  @pass_on(at, offer, today, is_silent: false)
+  (at, hold) = @find_answered(vacancy, household)
+  if today < hold.first_day { fail :date_out_of_order }
+  @pass_on(at, hold, today, is_silent: false)
 }
 
-// Ends an offer that is past its last day for a reply. Until then, a late reply is still taken.
+// Ends an offer or a reservation that is past its last day. Until then, a late reply is still
+// taken.
 export fn Village.lapse(
   edit self,
   vacancy: VacancyId,
@@ -86,9 +85,8 @@ export fn Village.lapse(
 ) -> Outcome fails Problem {
   claim succeeds == any open in old @vacancies {
     open.id == vacancy
-      and open.offer is some(made)
-      and made.household == household
-      and made.reply_by < today
+      and holder_of(open) == household
+      and is_overdue(open, today)
       and (old self).can_pass_on(open, today, is_silent: true)
   }
 
@@ -111,9 +109,9 @@ export fn Village.lapse(
 
   claim if succeeds { @has_passed_on(vacancy, household, old self) }
 
-  (at, offer) = @find_answered(vacancy, household)
-  if today <= offer.reply_by { fail :not_overdue }
-  @pass_on(at, offer, today, is_silent: true)
+  (at, hold) = @find_answered(vacancy, household)
+  if today <= hold.last_day { fail :not_overdue }
+  @pass_on(at, hold, today, is_silent: true)
 }
 
 // Gives back the last refusal that a household made on a day in one line, as a correction would,
@@ -168,9 +166,9 @@ export fn Village.leave(edit self, household: HouseholdId) fails Problem {
   @remove_household(household)
 }
 
-fn Village.pass_on(edit self, at: Int, offer: Offer, today: Date, is_silent: Bool) -> Outcome
+fn Village.pass_on(edit self, at: Int, hold: Hold, today: Date, is_silent: Bool) -> Outcome
     fails Problem {
-  proved require 0 <= at < @vacancies.size and @vacancies[at].offer == offer
+  proved require 0 <= at < @vacancies.size and @vacancies[at].hold() == hold
   spec open = (old @vacancies)[at]
   claim succeeds == (old self).can_pass_on(open, today, is_silent)
   claim identical(self, Village {
@@ -180,37 +178,37 @@ fn Village.pass_on(edit self, at: Int, offer: Offer, today: Date, is_silent: Boo
     refusals: @refusals,
   })
 
-  claim if succeeds { (old self).is_fair_refusal(open, offer.household, @lines) }
+  claim if succeeds { (old self).is_fair_refusal(open, hold.household, @lines) }
   claim if succeeds {
     (old self).is_due_cost(open, today, result, @lines, is_silent)
   }
 
   claim if succeeds { (old self).is_true_record(open, today, @refusals, is_silent) }
 
-  claim if succeeds { @has_passed_on(open.id, offer.household, old self) }
+  claim if succeeds { @has_passed_on(open.id, hold.household, old self) }
   claim if fails { identical(self, old self) }
   claim @borrows_nothing(old self)
 
   kind = @vacancies[at].kind
-  unmet_now = @households[offer.household].unmet_needs(@vacancies[at].features)
-  outcome: Outcome = if not offer.unmet_needs.is_empty() or not unmet_now.is_empty() {
+  unmet_now = @households[hold.household].unmet_needs(@vacancies[at].features)
+  outcome: Outcome = if not hold.unmet_needs.is_empty() or not unmet_now.is_empty() {
     :excused_unmet_need
   } else if is_silent and not @policy.silence_counts {
     :excused_silence
   } else {
-    cost = @lines[kind].count_refusal(offer.household, @policy, today)
+    cost = @lines[kind].count_refusal(hold.household, @policy, today)
     @refusals.push(Refusal {
       vacancy: @vacancies[at].id,
       kind,
-      household: offer.household,
+      household: hold.household,
       refused_on: today,
-      needs: @households[offer.household].needs,
+      needs: @households[hold.household].needs,
     })
 
     cost
   }
 
-  @vacancies[at].turned_down_by.push(offer.household)
+  @vacancies[at].turned_down_by.push(hold.household)
   @vacancies[at].release()
   outcome
 }
@@ -225,10 +223,10 @@ fn Village.remove_household(edit self, household: HouseholdId) {
 }
 
 // A reply names its household, so one that's repeated or stale can't answer someone else's offer.
-fn Village.find_answered(self, vacancy: VacancyId, household: HouseholdId) -> (Int, Offer)
+fn Village.find_answered(self, vacancy: VacancyId, household: HouseholdId) -> (Int, Hold)
     fails Problem {
   at = @find_vacancy(vacancy)
-  offer = @vacancies[at].offer else fail :no_such_offer
-  if offer.household != household { fail :no_such_offer }
-  (at, offer)
+  hold = @vacancies[at].hold() else fail :no_such_offer
+  if hold.household != household { fail :no_such_offer }
+  (at, hold)
 }

@@ -43,8 +43,7 @@ export fn Village.reserve(
     }
   }
 
-  at = @find_vacancy(vacancy)
-  if not @vacancies[at].is_held_by(household) { fail :no_such_offer }
+  (at, _) = @find_answered(vacancy, household)
   offer = @vacancies[at].offer else fail :already_reserved
   if today < offer.made_on { fail :date_out_of_order }
   if complete_by < today { fail :last_day_too_early }

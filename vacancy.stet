@@ -41,6 +41,14 @@ pub data Reservation {
   unmet_needs: List<Feature>,
 }
 
+// What an offer and a reservation have in common, which is all that a reply needs.
+pub data Hold {
+  household: HouseholdId,
+  first_day: Date,
+  last_day: Date,
+  unmet_needs: List<Feature>,
+}
+
 pub data Skip { household: HouseholdId, reason: SkipReason }
 
 // If several reasons apply, the first of them is given.
@@ -65,6 +73,15 @@ pub fn Vacancy.is_free(self) -> Bool {
   claim result == (@offer is none and @reservation is none)
 
   @offer is none and @reservation is none
+}
+
+pub fn Vacancy.hold(self) -> Hold? {
+  if @reservation is some(Reservation { household, reserved_on, complete_by, unmet_needs }) {
+    return Hold { household, first_day: reserved_on, last_day: complete_by, unmet_needs }
+  }
+
+  Offer { household, made_on, reply_by, unmet_needs } = try @offer
+  Hold { household, first_day: made_on, last_day: reply_by, unmet_needs }
 }
 
 pub fn Vacancy.suits(self, household: Household) -> Bool {

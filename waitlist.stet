@@ -11,7 +11,7 @@ import ./line { Line, Place }
 import ./names { Feature, HouseholdId, Kind, VacancyId }
 import ./policy { Outcome, Policy }
 import ./problem { Problem }
-import ./vacancy { Offer, Reservation, Skip, SkipReason, Vacancy }
+import ./vacancy { Hold, Offer, Reservation, Skip, SkipReason, Vacancy }
 
 // A refusal that was counted, and hasn't been given back.
 data Refusal {
@@ -147,7 +147,7 @@ pub type Village {
   claim every pub method except [withdraw_vacancy, leave, accept, decline, lapse, reserve] {
     @keeps_offers_of(old self)
   }
-  claim every pub method except [withdraw_vacancy, leave, accept] {
+  claim every pub method except [withdraw_vacancy, leave, accept, decline, lapse] {
     @keeps_reservations_of(old self)
   }
   // No other report makes a reservation, or brings one back.

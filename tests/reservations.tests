@@ -1,6 +1,7 @@
 // Reserving a home while its sale goes through, and each way that a reservation ends.
 
 import time { Date }
+import ../line { Place }
 import ../policy { Policy }
 import ../vacancy { Reservation, Vacancy }
 import ../waitlist { Village }
@@ -113,6 +114,8 @@ test "only an offer's holder reserves a home, just once, and with its days in or
   before = copy village
   expect village.reserve("elm", "ann", on(3, 20), on(5, 31)) fails :already_reserved
   expect village.reserve("elm", "bob", on(3, 20), on(5, 31)) fails :no_such_offer
+  expect village.decline("elm", "ann", on(3, 19)) fails :date_out_of_order
+  expect village.decline("elm", "bob", on(3, 20)) fails :no_such_offer
   expect village.drop_preference("ann", "cottage") fails :sale_pending
   expect village.accept("elm", "bob") fails :no_such_offer
   expect village == before
@@ -138,6 +141,11 @@ test "no home waits for a household that has reserved one, even one that doesn't
   expect village.open_vacancies()[0].reservation?.unmet_needs == ["step-free"]
   expect homes(village) == "stairs reserved by ann, oak to nobody"
   expect decide(edit village, on(3, 5)) == `oak to bob (ann has_reserved("stairs"))`
+
+  // It lacked her need when it was offered, so backing out is excused whatever it has now.
+  expect village.correct_features("stairs", ["step-free"]).is_empty()
+  expect village.decline("stairs", "ann", on(4, 1)) == :excused_unmet_need
+  expect_no_place_changed(village)
 }
 
 test "a reservation outlasts a correction and a pause, and is the last reason for a skip" {
@@ -150,6 +158,8 @@ test "a reservation outlasts a correction and a pause, and is the last reason fo
   expect decide(edit village, on(3, 7)) == "loft to cy (ann paused)"
   expect village.open_vacancies()[0].reservation
     == ann_reserves_elm().open_vacancies()[0].reservation
+  expect village.decline("elm", "ann", on(3, 8)) == :excused_unmet_need
+  expect_no_place_changed(village)
 }
 
 test "a reservation ends at no cost if its home is withdrawn, or its household leaves" {
@@ -164,4 +174,59 @@ test "a reservation ends at no cost if its home is withdrawn, or its household l
 
   village.leave("ann")
   expect decide(edit village, on(3, 6)) == `elm to bob, oak to cy (bob holds_offer("elm"))`
+}
+
+test "backing out is a refusal, and giving it back doesn't restore the reservation" {
+  var village = sample()
+  open(edit village, "oak")
+  expect decide(edit village, on(2, 1)) == "oak to ann"
+  expect village.decline("oak", "ann", on(2, 2)) == :counted
+  village.withdraw_vacancy("oak")
+
+  village = ann_reserves_elm(village)
+  expect village.decline("elm", "ann", on(4, 1)) == :moved_to_back
+  expect order(village, "cottage") == "bob cy ann" and order(village, "flat") == "ann cy"
+  expect decide(edit village, on(4, 1)) == "elm to bob"
+  village.reserve("elm", "bob", on(4, 2), on(6, 30))
+  bobs = village.open_vacancies()[0].reservation
+
+  if each(false, true) {
+    expect village.correct_features("elm", []) == ["ann"]
+  } else {
+    village.give_back_refusal("ann", "cottage", on(4, 1))
+  }
+
+  expect order(village, "cottage") == "ann bob cy"
+  expect village.line("cottage")[0]
+    == Place { household: "ann", since: on(1, 1, 2020), refusals: [on(2, 2)] }
+  expect homes(village) == "elm reserved by bob" and village.open_vacancies()[0].reservation == bobs
+}
+
+test "a reservation only lapses after its own last day, and the policy says whether that counts" {
+  silence_counts = each(false, true)
+  var village = ann_reserves_elm()
+  village.set_policy(Policy { ..usual, silence_counts })
+  for early in [on(3, 16), on(5, 31)] {
+    expect village.lapse("elm", "ann", early) fails :not_overdue
+  }
+
+  expect village.lapse("elm", "ann", on(7, 1))
+    == if silence_counts { :counted } else { :excused_silence }
+  expect village.line("cottage")[0].refusals == if silence_counts { [on(7, 1)] } else { [] }
+  expect decide(edit village, on(7, 1)) == "elm to bob (ann turned_down)"
+}
+
+test "a reservation can lapse before its offer would have" {
+  var village = sample()
+  offer_ann_elm(edit village)
+  village.reserve("elm", "ann", on(3, 2), on(3, 3))
+  expect village.lapse("elm", "ann", on(3, 4)) == :counted
+}
+
+test "backing out is rejected if its penalty can't be dated, and the reservation stands" {
+  var village = ann_reserves_elm()
+  village.set_policy(Policy { ..usual, refusal_limit: 1, penalty: :suspension(Int.max_value()) })
+  before = copy village
+  expect village.decline("elm", "ann", on(4, 1)) fails :date_out_of_range
+  expect village == before
 }
