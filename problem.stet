@@ -14,6 +14,7 @@ pub type Problem =
   | date_out_of_range
   | no_such_refusal
   | already_reserved
+  | no_such_reservation
   // The household has reserved a home of this kind, and that has to end first.
   | sale_pending
   // The last day for completing a sale would be before the day of reserving.

@@ -63,3 +63,43 @@ export fn Village.reserve(
     unmet_needs: offer.unmet_needs,
   }
 }
+
+// Moves the last day for completing a sale, either way.
+export fn Village.move_last_day(
+  edit self,
+  vacancy: VacancyId,
+  household: HouseholdId,
+  complete_by: Date,
+) fails Problem {
+  claim succeeds == any open in old @vacancies {
+    open.id == vacancy
+      and open.reservation is some(made)
+      and made.household == household
+      and made.reserved_on <= complete_by
+  }
+
+  claim identical(self, Village { ..old self, vacancies: @vacancies })
+  claim @vacancies.size == old @vacancies.size
+  claim if succeeds {
+    every at, before in old @vacancies {
+      @vacancies[at]
+        == if before.id == vacancy and before.reservation is some(made) {
+          Vacancy { ..before, reservation: Reservation { ..made, complete_by } }
+        } else {
+          before
+        }
+    }
+  }
+
+  (at, reservation) = @find_reserved(vacancy, household)
+  if complete_by < reservation.reserved_on { fail :last_day_too_early }
+  @vacancies[at].reservation = Reservation { ..reservation, complete_by }
+}
+
+fn Village.find_reserved(self, vacancy: VacancyId, household: HouseholdId) -> (Int, Reservation)
+    fails Problem {
+  at = @find_vacancy(vacancy)
+  reservation = @vacancies[at].reservation else fail :no_such_reservation
+  if reservation.household != household { fail :no_such_reservation }
+  (at, reservation)
+}

@@ -147,11 +147,11 @@ pub type Village {
   claim every pub method except [withdraw_vacancy, leave, accept, decline, lapse, reserve] {
     @keeps_offers_of(old self)
   }
-  claim every pub method except [withdraw_vacancy, leave, accept, decline, lapse] {
+  claim every pub method except [withdraw_vacancy, leave, accept, decline, lapse, move_last_day] {
     @keeps_reservations_of(old self)
   }
   // No other report makes a reservation, or brings one back.
-  claim every pub method except [reserve] { (old self).keeps_reservations_of(self) }
+  claim every pub method except [reserve, move_last_day] { (old self).keeps_reservations_of(self) }
 
 export fn Village.new(policy: Policy) -> Village {
   claim result.policy == policy and result.features.is_empty() and result.households.is_empty()

@@ -109,11 +109,14 @@ test "only an offer's holder reserves a home, just once, and with its days in or
   expect village.reserve("elm", "bob", on(3, 5), on(5, 31)) fails :no_such_offer
   expect village.reserve("elm", "ann", on(2, 28), on(5, 31)) fails :date_out_of_order
   expect village.reserve("elm", "ann", on(3, 5), on(3, 4)) fails :last_day_too_early
+  expect village.move_last_day("elm", "ann", on(5, 31)) fails :no_such_reservation
 
   village.reserve("elm", "ann", on(3, 20), on(5, 31))
   before = copy village
   expect village.reserve("elm", "ann", on(3, 20), on(5, 31)) fails :already_reserved
   expect village.reserve("elm", "bob", on(3, 20), on(5, 31)) fails :no_such_offer
+  expect village.move_last_day("elm", "ann", on(3, 19)) fails :last_day_too_early
+  expect village.move_last_day("elm", "bob", on(6, 30)) fails :no_such_reservation
   expect village.decline("elm", "ann", on(3, 19)) fails :date_out_of_order
   expect village.decline("elm", "bob", on(3, 20)) fails :no_such_offer
   expect village.drop_preference("ann", "cottage") fails :sale_pending
@@ -210,6 +213,8 @@ test "a reservation only lapses after its own last day, and the policy says whet
     expect village.lapse("elm", "ann", early) fails :not_overdue
   }
 
+  village.move_last_day("elm", "ann", on(6, 30))
+  expect village.lapse("elm", "ann", on(6, 1)) fails :not_overdue
   expect village.lapse("elm", "ann", on(7, 1))
     == if silence_counts { :counted } else { :excused_silence }
   expect village.line("cottage")[0].refusals == if silence_counts { [on(7, 1)] } else { [] }
@@ -221,6 +226,13 @@ test "a reservation can lapse before its offer would have" {
   offer_ann_elm(edit village)
   village.reserve("elm", "ann", on(3, 2), on(3, 3))
   expect village.lapse("elm", "ann", on(3, 4)) == :counted
+}
+
+test "the last day can be brought forward as far as the day of reserving" {
+  var village = ann_reserves_elm()
+  village.move_last_day("elm", "ann", on(3, 5))
+  expect village.lapse("elm", "ann", on(3, 5)) fails :not_overdue
+  expect village.lapse("elm", "ann", on(3, 6)) == :counted
 }
 
 test "backing out is rejected if its penalty can't be dated, and the reservation stands" {
