@@ -96,6 +96,38 @@ export fn Village.move_last_day(
   @vacancies[at].reservation = Reservation { ..reservation, complete_by }
 }
 
+// Reports that a sale has failed, through no fault of the household's. That costs nothing, and the
+// home is free again. The household can't buy for now, so it's paused until it resumes.
+export fn Village.fall_through(edit self, vacancy: VacancyId, household: HouseholdId)
+    fails Problem {
+  claim succeeds == any open in old @vacancies {
+    open.id == vacancy and open.reservation?.household == household
+  }
+
+  claim identical(self, Village { ..old self, households: @households, vacancies: @vacancies })
+  claim is_same_except(@households, old @households, household)
+  claim if succeeds {
+    @households.get(household)
+      == Household { ..(old @households)[household], availability: :paused }
+  }
+
+  claim @vacancies.size == old @vacancies.size
+  claim if succeeds {
+    every at, before in old @vacancies {
+      @vacancies[at]
+        == if before.id == vacancy {
+          Vacancy { ..before, reservation: none, skipped: [] }
+        } else {
+          before
+        }
+    }
+  }
+
+  (at, _) = @find_reserved(vacancy, household)
+  @households[household].availability = :paused
+  @vacancies[at].release()
+}
+
 fn Village.find_reserved(self, vacancy: VacancyId, household: HouseholdId) -> (Int, Reservation)
     fails Problem {
   at = @find_vacancy(vacancy)

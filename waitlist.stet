@@ -147,9 +147,15 @@ pub type Village {
   claim every pub method except [withdraw_vacancy, leave, accept, decline, lapse, reserve] {
     @keeps_offers_of(old self)
   }
-  claim every pub method except [withdraw_vacancy, leave, accept, decline, lapse, move_last_day] {
-    @keeps_reservations_of(old self)
-  }
+  claim every pub method except [
+    withdraw_vacancy,
+    leave,
+    accept,
+    decline,
+    lapse,
+    move_last_day,
+    fall_through,
+  ] { @keeps_reservations_of(old self) }
   // No other report makes a reservation, or brings one back.
   claim every pub method except [reserve, move_last_day] { (old self).keeps_reservations_of(self) }
 

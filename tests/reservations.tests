@@ -110,6 +110,7 @@ test "only an offer's holder reserves a home, just once, and with its days in or
   expect village.reserve("elm", "ann", on(2, 28), on(5, 31)) fails :date_out_of_order
   expect village.reserve("elm", "ann", on(3, 5), on(3, 4)) fails :last_day_too_early
   expect village.move_last_day("elm", "ann", on(5, 31)) fails :no_such_reservation
+  expect village.fall_through("elm", "ann") fails :no_such_reservation
 
   village.reserve("elm", "ann", on(3, 20), on(5, 31))
   before = copy village
@@ -117,6 +118,7 @@ test "only an offer's holder reserves a home, just once, and with its days in or
   expect village.reserve("elm", "bob", on(3, 20), on(5, 31)) fails :no_such_offer
   expect village.move_last_day("elm", "ann", on(3, 19)) fails :last_day_too_early
   expect village.move_last_day("elm", "bob", on(6, 30)) fails :no_such_reservation
+  expect village.fall_through("elm", "bob") fails :no_such_reservation
   expect village.decline("elm", "ann", on(3, 19)) fails :date_out_of_order
   expect village.decline("elm", "bob", on(3, 20)) fails :no_such_offer
   expect village.drop_preference("ann", "cottage") fails :sale_pending
@@ -241,4 +243,40 @@ test "backing out is rejected if its penalty can't be dated, and the reservation
   before = copy village
   expect village.decline("elm", "ann", on(4, 1)) fails :date_out_of_range
   expect village == before
+}
+
+test "a sale that falls through costs nothing, and pauses the household until it resumes" {
+  var village = sample()
+  offer_ann_elm(edit village)
+  _ = village.decline("elm", "ann", on(3, 2))
+  expect decide(edit village, on(3, 2)) == "elm to bob (ann turned_down)"
+  village.reserve("elm", "bob", on(3, 5), on(5, 31))
+  expect homes(village) == "elm reserved by bob (ann turned_down)"
+
+  village.set_availability("bob", :paused_until(on(5, 1)))
+  village.fall_through("elm", "bob")
+  expect village.fall_through("elm", "bob") fails :no_such_reservation
+  expect homes(village) == "elm to nobody"
+  expect village.household("bob").availability == :paused
+  expect village.line("cottage")[1]
+    == Place { household: "bob", since: on(1, 2, 2020), refusals: [] }
+
+  var resumed = copy village
+  expect decide(edit village, on(5, 10)) == "elm to cy (ann turned_down) (bob paused)"
+
+  resumed.set_availability("bob", :ready)
+  expect decide(edit resumed, on(5, 10)) == "elm to bob (ann turned_down)"
+  expect resumed.open_vacancies()[0].offer?.reply_by == on(5, 24)
+}
+
+test "a home whose sale falls through keeps its age, and offers made meanwhile stand" {
+  var village = ann_reserves_elm()
+  open(edit village, "oak")
+  oak = village.make_offers(on(3, 6))[0]
+  open(edit village, "stairs")
+  village.fall_through("elm", "ann")
+  expect_no_place_changed(village)
+  expect village.make_offers(on(3, 7)).map(vacancy => vacancy.offer?.household else "")
+    == ["cy", ""]
+  expect village.open_vacancies()[1] == oak
 }
