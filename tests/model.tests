@@ -5,7 +5,7 @@ import random
 import time { Date }
 import ../household { Availability }
 import ../policy { Outcome, Penalty, Policy }
-import ../vacancy { Offer, SkipReason }
+import ../vacancy { Offer, Reservation, SkipReason }
 import ../waitlist { Village }
 
 const kinds: List<Text> = ["cottage", "flat"]
@@ -32,7 +32,15 @@ data Home {
   kept_for: Text? = none,
 }
 
-data Letter { home: Text, sent: Int, last_day: Int, lacked: List<Text> }
+data Letter {
+  home: Text,
+  sent: Int,
+  last_day: Int,
+  lacked: List<Text>,
+  sale: Sale? = none,  // Once the home is reserved, the letter's own days no longer matter.
+}
+
+data Sale { began: Int, last_day: Int }
 
 data Model {
   rules: Policy,
@@ -87,7 +95,8 @@ fn Model.why_not(self, ticket: Ticket, home: Home) -> SkipReason? {
   if ticket.barred_until > @today { return :suspended_until(day(ticket.barred_until)) }
   lacks = @lacks(ticket.household, home)
   if @rules.skips_unmet_needs and lacks.size > 0 { return :unmet_needs(lacks) }
-  :holds_offer((try @letters.get(ticket.household)).home)
+  letter = try @letters.get(ticket.household)
+  if letter.sale is none { :holds_offer(letter.home) } else { :has_reserved(letter.home) }
 }
 
 // Whether a home would be this household's, and suit it, but for an offer that doesn't.
@@ -198,7 +207,7 @@ fn draw_policy(edit rng: random.Rng) -> Policy {
   }
 }
 
-// Answers a household's offer in one of the three ways, if it has one.
+// Answers a household's offer or reservation in one of the three ways, if it has one.
 fn reply(edit village: Village, edit model: Model, household: Str, edit rng: random.Rng) {
   today = day(model.today)
   letter = model.letters.get(household) else {
@@ -215,10 +224,56 @@ fn reply(edit village: Village, edit model: Model, household: Str, edit rng: ran
       model.homes.retain(home => home.id != letter.home)
       model.forget(household)
     }
-    1..=3 if model.today <= letter.last_day =>
+    1..=3 if model.today <= (letter.sale?.last_day else letter.last_day) =>
       expect village.lapse(letter.home, household, today) fails :not_overdue
     1..=3 => expect village.lapse(letter.home, household, today) == model.refuse(household, true)
     else => expect village.decline(letter.home, household, today) == model.refuse(household, false)
+  }
+}
+
+// Reserves the home that a household was offered, or says how its sale is going.
+fn report_sale(edit village: Village, edit model: Model, household: Str, edit rng: random.Rng) {
+  today = day(model.today)
+  last_day = model.today - 1 + rng.below(8)
+  for home in model.homes {
+    held = copy model.letters.get(household)
+    if held?.home != home.id {
+      expect village.reserve(home.id, household, today, today) fails :no_such_offer
+    }
+
+    if held?.home != home.id or held?.sale is none {
+      expect village.move_last_day(home.id, household, today) fails :no_such_reservation
+      expect village.fall_through(home.id, household) fails :no_such_reservation
+    }
+  }
+
+  letter = copy model.letters.get(household) else return
+  sale = letter.sale else {
+    if last_day < model.today {
+      expect village.reserve(letter.home, household, today, day(last_day)) fails :last_day_too_early
+      return
+    }
+
+    village.reserve(letter.home, household, today, day(last_day))
+    model.letters[household].sale = Sale { began: model.today, last_day }
+    for edit home in model.homes {
+      if home.kept_for == household { home.kept_for = none }
+    }
+
+    return
+  }
+
+  expect village.reserve(letter.home, household, today, today) fails :already_reserved
+  expect village.decline(letter.home, household, day(sale.began - 1)) fails :date_out_of_order
+  if rng.below(3) == 0 {
+    village.fall_through(letter.home, household)
+    _ = model.letters.swap_remove(household)
+    model.people[household].paused_until = none
+  } else if last_day < sale.began {
+    expect village.move_last_day(letter.home, household, day(last_day)) fails :last_day_too_early
+  } else {
+    village.move_last_day(letter.home, household, day(last_day))
+    model.letters[household].sale = Sale { ..sale, last_day }
   }
 }
 
@@ -259,7 +314,7 @@ fn report(edit village: Village, edit model: Model, edit rng: random.Rng) {
     model.people[household] = Person { needs: drawn }
   }
 
-  match rng.below(25) {
+  match rng.below(29) {
     0..=3 => {
       // Some are entered late, with any date that the line allows.
       earliest = model.queue(kind).last()?.since else 0
@@ -273,7 +328,11 @@ fn report(edit village: Village, edit model: Model, edit rng: random.Rng) {
     4 => if model.homes.any(
       home => home.kind == kind and model.letters.get(household)?.home == home.id
     ) {
-      expect village.drop_preference(household, kind) fails :reply_needed
+      if model.letters[household].sale is none {
+        expect village.drop_preference(household, kind) fails :reply_needed
+      } else {
+        expect village.drop_preference(household, kind) fails :sale_pending
+      }
     } else {
       village.drop_preference(household, kind)
       model.give_up(household, kind)
@@ -333,17 +392,33 @@ fn report(edit village: Village, edit model: Model, edit rng: random.Rng) {
       expect village.line(late).is_empty()
     }
     24 => give_back(edit village, edit model, household, kind, edit rng)
+    25..=28 => report_sale(edit village, edit model, household, edit rng)
     else => reply(edit village, edit model, household, edit rng)
   }
 }
 
 fn Model.offer_of(self, home: Home) -> Offer? {
   for household, letter in @letters {
-    if letter.home == home.id {
+    if letter.home == home.id and letter.sale is none {
       return Offer {
         household,
         made_on: day(letter.sent),
         reply_by: day(letter.last_day),
+        unmet_needs: letter.lacked,
+      }
+    }
+  }
+
+  none
+}
+
+fn Model.reservation_of(self, home: Home) -> Reservation? {
+  for household, letter in @letters {
+    if letter.home == home.id and letter.sale is some(sale) {
+      return Reservation {
+        household,
+        reserved_on: day(sale.began),
+        complete_by: day(sale.last_day),
         unmet_needs: letter.lacked,
       }
     }
@@ -370,11 +445,13 @@ fn compare(village: Village, model: Model) {
     expect vacancies[at].features == home.features
     expect vacancies[at].turned_down_by == home.refusers
     expect vacancies[at].offer == model.offer_of(home)
+    expect vacancies[at].reservation == model.reservation_of(home)
     expect vacancies[at].waiting_for == home.kept_for
   }
 
   for household, person in model.people {
     expect village.household(household).needs == person.needs
+    expect (village.household(household).availability is :paused) == (person.paused_until is none)
   }
 }
 
@@ -387,7 +464,7 @@ test "the library agrees with a plain model" (seed: u32) {
 
   // In a busy village, a household often turns down several homes on one day.
   is_busy = rng.below(2) == 0
-  for _ in 0..500 {
+  for _ in 0..600 {
     if not is_busy or rng.below(50) == 0 { model.today += rng.below(3) }
     report(edit village, edit model, edit rng)
     compare(village, model)
