@@ -97,6 +97,8 @@ func explain(skip waitlist.Skip) string {
 		return "needs " + strings.Join(skip.Needs, " and ")
 	case waitlist.HoldsOffer:
 		return "is considering " + skip.Vacancy
+	case waitlist.HasReserved:
+		return "has reserved " + skip.Vacancy
 	}
 	panic("unknown reason")
 }

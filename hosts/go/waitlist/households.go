@@ -46,7 +46,7 @@ func (v *Village) DropPreference(household, kind string) error {
 	})
 }
 
-// Pause has a household skipped until it resumes. It keeps its places, and any offer that it holds.
+// Pause has a household skipped until it resumes. It keeps its places, and any home that it holds.
 func (v *Village) Pause(household string) error {
 	return v.setAvailability(household, C.waitlist_Availability_paused, nil)
 }
@@ -72,7 +72,7 @@ func (v *Village) setAvailability(household string, kind C.uint8_t, end *Date) e
 	})
 }
 
-// Leave takes a household off the whole list, and ends any offer that it holds.
+// Leave takes a household off the whole list, and ends any offer or reservation that it holds.
 func (v *Village) Leave(household string) error {
 	return v.report(func(c *call, result *C.waitlist_NothingOrProblem) C.waitlist_TryStatus {
 		return C.waitlist_try_Village_leave(c.heap, c.village, c.text(household), result)

@@ -9,7 +9,8 @@ type Vacancy struct {
 	Kind         string
 	Features     []string
 	TurnedDownBy []string
-	Offer        *Offer // This is nil if nobody holds an offer of it.
+	Offer        *Offer       // This is nil if nobody holds an offer of it.
+	Reservation  *Reservation // This takes the place of the offer, and is nil if the home isn't reserved.
 
 	// The household that the last MakeOffers kept this home for, because it suits them and the one
 	// that they had been offered didn't. It's nil if the home isn't waiting, and is no promise.
@@ -17,11 +18,12 @@ type Vacancy struct {
 
 	// Everyone who was ahead of the offer's holder when it was made, or of the household that's waited
 	// for, most senior first. If the last MakeOffers found nobody, this is the whole line as it was
-	// then. It's emptied when an offer ends.
+	// then. A reservation keeps its offer's. It's emptied when the home is freed.
 	Skipped []Skip
 }
 
-// An Offer stands until it's accepted, declined or lapsed, or its home or household is taken away.
+// An Offer stands until it's reserved, accepted, declined or lapsed, or its home or household is
+// taken away.
 type Offer struct {
 	Household  string
 	MadeOn     Date
@@ -39,6 +41,7 @@ const (
 	Suspended   Reason = C.waitlist_SkipReason_suspended_until
 	UnmetNeeds  Reason = C.waitlist_SkipReason_unmet_needs
 	HoldsOffer  Reason = C.waitlist_SkipReason_holds_offer
+	HasReserved Reason = C.waitlist_SkipReason_has_reserved
 )
 
 // A Skip is a household that was passed over.
@@ -47,7 +50,7 @@ type Skip struct {
 	Reason    Reason
 	Until     Date     // For PausedUntil and Suspended.
 	Needs     []string // For UnmetNeeds.
-	Vacancy   string   // For HoldsOffer.
+	Vacancy   string   // For HoldsOffer and HasReserved.
 }
 
 // A Cost is what came of turning a home down, or of letting its offer lapse.
@@ -91,7 +94,8 @@ func (v *Village) CorrectFeatures(id string, features ...string) (households []s
 	return households, err
 }
 
-// WithdrawVacancy takes a home off the market. An offer of it ends, at no cost to the household.
+// WithdrawVacancy takes a home off the market. An offer or a reservation of it ends, at no cost to
+// the household.
 func (v *Village) WithdrawVacancy(id string) error {
 	return v.report(func(c *call, result *C.waitlist_NothingOrProblem) C.waitlist_TryStatus {
 		return C.waitlist_try_Village_withdraw_vacancy(c.heap, c.village, c.text(id), result)
@@ -108,9 +112,10 @@ func (v *Village) Vacancies() (vacancies []Vacancy, err error) {
 	return vacancies, err
 }
 
-// MakeOffers offers each vacancy that isn't on offer to the most senior eligible household, oldest
-// vacancy first. A home waits instead if it suits a household whose only obstacle is an offer that
-// doesn't. It returns those vacancies, including any that wait or that nobody could be offered.
+// MakeOffers offers each vacancy that isn't on offer or reserved to the most senior eligible
+// household, oldest vacancy first. A home waits instead if it suits a household whose only obstacle
+// is an offer that doesn't. It returns those vacancies, including any that wait or that nobody could
+// be offered.
 func (v *Village) MakeOffers(today Date) (vacancies []Vacancy, err error) {
 	err = v.do(func(c *call) {
 		result := alloc[C.waitlist_VacancyListOrProblem](c, 1)
@@ -121,22 +126,24 @@ func (v *Village) MakeOffers(today Date) (vacancies []Vacancy, err error) {
 	return vacancies, err
 }
 
-// Accept reports that a household has taken the home. The vacancy closes, and the household leaves
-// the list.
+// Accept reports that a household has taken a home that it was offered or had reserved. The vacancy
+// closes, and the household leaves the list.
 func (v *Village) Accept(vacancy, household string) error {
 	return v.report(func(c *call, result *C.waitlist_NothingOrProblem) C.waitlist_TryStatus {
 		return C.waitlist_try_Village_accept(c.heap, c.village, c.text(vacancy), c.text(household), result)
 	})
 }
 
-// Decline reports that a household has turned a home down. The next MakeOffers passes it on.
+// Decline reports that a household has turned a home down, or backed out of its reservation. The
+// next MakeOffers passes it on.
 func (v *Village) Decline(vacancy, household string, today Date) (Outcome, error) {
 	return v.passOn(func(c *call, result *C.waitlist_OutcomeOrProblem) C.waitlist_TryStatus {
 		return C.waitlist_try_Village_decline(c.heap, c.village, c.text(vacancy), c.text(household), c.date(today), result)
 	})
 }
 
-// Lapse ends an offer that is past its ReplyBy. Until it's called, a late reply is still taken.
+// Lapse ends an offer that is past its ReplyBy, or a reservation that is past its CompleteBy. Until
+// it's called, a late reply is still taken.
 func (v *Village) Lapse(vacancy, household string, today Date) (Outcome, error) {
 	return v.passOn(func(c *call, result *C.waitlist_OutcomeOrProblem) C.waitlist_TryStatus {
 		return C.waitlist_try_Village_lapse(c.heap, c.village, c.text(vacancy), c.text(household), c.date(today), result)
@@ -188,6 +195,9 @@ func goVacancy(from *C.waitlist_Vacancy) Vacancy {
 			UnmetNeeds: goTexts(&offer.unmet_needs),
 		}
 	}
+	if from.reservation.is_some {
+		vacancy.Reservation = goReservation(&from.reservation.value)
+	}
 	if from.waiting_for.is_some {
 		household := goText(&from.waiting_for.value)
 		vacancy.WaitingFor = &household
@@ -203,7 +213,7 @@ func goSkip(from *C.waitlist_Skip) Skip {
 		skip.Until = goDate(member[C.waitlist_Date](union))
 	case UnmetNeeds:
 		skip.Needs = goTexts(member[C.waitlist_TextList](union))
-	case HoldsOffer:
+	case HoldsOffer, HasReserved:
 		skip.Vacancy = goText(member[C.waitlist_Text](union))
 	}
 	return skip
