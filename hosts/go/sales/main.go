@@ -60,6 +60,12 @@ func main() {
 	check(list.OpenVacancy("5 Elm Walk", "cottage"))
 	desk.sendOffers(on("2026-05-11"))
 	desk.decline("5 Elm Walk", "h3", on("2026-05-20"))
+	desk.reserve("5 Elm Walk", "h4", on("2026-05-28"), on("2026-08-31"))
+	check(list.OpenVacancy("2 The Lofts", "flat"))
+	desk.sendOffers(on("2026-06-15"))
+	desk.fallThrough("5 Elm Walk", "h4", on("2026-08-10"))
+	check(list.Resume("h4"))
+	desk.sendOffers(on("2026-11-02"))
 	desk.printLine("cottage")
 }
 
@@ -125,6 +131,18 @@ func consequence(outcome waitlist.Outcome) string {
 		return "You won't be offered that kind of home until " + outcome.Until.String() + "."
 	}
 	panic("unknown cost")
+}
+
+func (o office) reserve(vacancy, household string, today, completeBy waitlist.Date) {
+	check(o.list.Reserve(vacancy, household, today, completeBy))
+	fmt.Printf("%v: Dear %s, %s is reserved for you. Please complete by %v.\n", today, contacts[household], vacancy, completeBy)
+}
+
+// fallThrough acknowledges a failed sale, and passes the home on.
+func (o office) fallThrough(vacancy, household string, today waitlist.Date) {
+	check(o.list.FallThrough(vacancy, household))
+	fmt.Printf("%v: Dear %s, we're sorry that your sale fell through. You keep your place, so tell us when you're ready.\n", today, contacts[household])
+	o.sendOffers(today)
 }
 
 func (o office) accept(vacancy, household string) {

@@ -28,6 +28,18 @@ func Example() {
 	// 2026-05-11: Dear Dr Chen, 5 Elm Walk is yours if you reply by 2026-05-25.
 	// 2026-05-20: Dear Dr Chen, you turned down 5 Elm Walk. You now move to the back of that line.
 	// 2026-05-20: Dear Ms Diaz, 5 Elm Walk is yours if you reply by 2026-06-03.
+	// 2026-05-28: Dear Ms Diaz, 5 Elm Walk is reserved for you. Please complete by 2026-08-31.
+	// 2026-06-15: nobody can be offered 2 The Lofts yet.
+	//   (Skipped Ms Diaz: has reserved 5 Elm Walk.)
+	// 2026-08-10: Dear Ms Diaz, we're sorry that your sale fell through. You keep your place, so tell us when you're ready.
+	// 2026-08-10: nobody can be offered 5 Elm Walk yet.
+	//   (Skipped Ms Diaz: paused.)
+	//   (Skipped Dr Chen: turned this home down.)
+	// 2026-08-10: nobody can be offered 2 The Lofts yet.
+	//   (Skipped Ms Diaz: paused.)
+	// 2026-11-02: Dear Ms Diaz, 5 Elm Walk is yours if you reply by 2026-11-16.
+	// 2026-11-02: nobody can be offered 2 The Lofts yet.
+	//   (Skipped Ms Diaz: is considering 5 Elm Walk.)
 	// Waiting for a cottage:
 	//   1. Ms Diaz, since 2023-09-12
 	//   2. Dr Chen, since 2026-05-20
