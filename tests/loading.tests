@@ -115,3 +115,58 @@ test "a saved record of a refusal or a penalty is rejected if it breaks a rule" 
   expect with_a_penalty().count(from) == 1
   expect Village.load(with_a_penalty().replace(from, to)) fails json.Error { .. }
 }
+
+// From the last release without reservations. Ann is offered Stairs, and Oak waits for her.
+const wait_file: [u8] = embed "with-a-wait.json"
+
+// Ann has reserved Stairs from that list, Oak is on offer to Bob, and Elm is free. Cy has joined
+// the line, and Di hasn't.
+fn with_a_reservation() -> Text {
+  var village = Village.load(wait_file)
+  fifth = Date { year: 2027, month: 3, day: 5 }
+  village.reserve("stairs", "ann", fifth, Date { year: 2027, month: 5, day: 31 })
+  _ = village.make_offers(fifth)
+  village.register("cy", [])
+  village.add_preference("cy", "cottage", fifth)
+  village.register("di", [])
+  village.open_vacancy("elm", "cottage", [])
+  village.save()
+}
+
+test "a list from before reservations loads, and is saved as it was" {
+  expect Village.load(wait_file).save() == wait_file.utf8_lossy().trim()
+}
+
+fn reserved_by(household: Str) -> Text {
+  days = `"reserved_on":"2027-03-05","complete_by":"2027-05-31"`
+  `"reservation":{"household":"` + household + `",` + days + `,"unmet_needs":[]}`
+}
+
+test "a saved reservation is rejected if it breaks a rule, and one beside it that doesn't is taken" {
+  elm = `"id":"elm"`
+  ann = `"reservation":{"household":"ann"`
+  stairs = `"turned_down_by":[],"reservation"`
+  (from, good, bad) = each(
+    (ann, `"reservation":{"household":"cy"`, `"reservation":{"household":"bob"`),
+    (ann, `"reservation":{"household":"cy"`, `"reservation":{"household":"di"`),
+    (`"2027-05-31"`, `"2027-03-05"`, `"2027-03-04"`),
+    (`"unmet_needs":["step-free"]`, `"unmet_needs":[]`, `"unmet_needs":["moat"]`),
+    (stairs, `"turned_down_by":["bob"],"reservation"`, `"turned_down_by":["ann"],"reservation"`),
+    (`"id":"stairs"`, `"id":"stairs","waiting_for":null`, `"id":"stairs","waiting_for":"bob"`),
+    (elm, `"id":"elm","waiting_for":"bob"`, `"id":"elm","waiting_for":"ann"`),
+    (elm, `"id":"elm",` + reserved_by("cy"), `"id":"elm",` + reserved_by("ann")),
+    (`"id":"oak"`, `"id":"oak","reservation":null`, `"id":"oak",` + reserved_by("cy")),
+  )
+  save = with_a_reservation()
+  expect save.count(from) == 1
+  expect Village.load(save.replace(from, good)) succeeds
+  expect Village.load(save.replace(from, bad)) fails json.Error { .. }
+}
+
+test "a saved reservation that has lost a field is rejected" {
+  field = each("household", "reserved_on", "complete_by", "unmet_needs")
+  save = with_a_reservation()
+  var tree = json.parse(save).tree()
+  expect tree.remove_at(["vacancies", "0", "reservation", field]) is not none
+  expect Village.load(tree.json()) fails json.Error { .. }
+}
