@@ -62,6 +62,9 @@ export fn Village.correct_features(
   @check_features(features)
   at = @find_vacancy(id)
   owed = @refusals.filter(refusal => refusal.is_owed(id, features))
+
+  // This keeps the proof of the result quick.
+  prove owed == excused
   give_back(owed, edit @lines[@vacancies[at].kind])
   @refusals.retain(refusal => not refusal.is_owed(id, features))
   @vacancies[at].features = features

@@ -187,7 +187,7 @@ fn Village.pass_on(edit self, at: Int, hold: Hold, today: Date, is_silent: Bool)
 
   claim if succeeds { @has_passed_on(open.id, hold.household, old self) }
   claim if fails { identical(self, old self) }
-  claim @borrows_nothing(old self)
+  claim @borrows_nothing(old self) and @adds_no_seniority_to(old self)
 
   kind = @vacancies[at].kind
   unmet_now = @households[hold.household].unmet_needs(@vacancies[at].features)
