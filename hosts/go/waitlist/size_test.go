@@ -90,3 +90,48 @@ func TestManyRefusalsAndWaitingHomes(t *testing.T) {
 		equal(t, len(vacancy.Skipped), 1000)
 	}
 }
+
+// Of 10,000 households, 200 reserve a home and are skipped for 200 more. Then their sales all end.
+func TestManyReservations(t *testing.T) {
+	lap := stopwatch(t)
+	id := func(i int) string { return fmt.Sprintf("h%05d", i) }
+
+	v := empty(t)
+	for i := range 10_000 {
+		ok(v.Register(id(i)))
+		ok(v.AddPreference(id(i), "cottage", day(0)))
+	}
+	for i := range 200 {
+		ok(v.OpenVacancy(fmt.Sprint(i), "cottage"))
+	}
+	must(v.MakeOffers(day(1)))
+	for i := range 200 {
+		ok(v.OpenVacancy(fmt.Sprint(200+i), "cottage"))
+	}
+	lap("all the reports")
+
+	for i := range 200 {
+		ok(v.Reserve(fmt.Sprint(i), id(i), day(2), day(90)))
+		ok(v.MoveLastDay(fmt.Sprint(i), id(i), day(60)))
+	}
+	lap("reserving 200, and moving their last days")
+	vacancies := must(v.MakeOffers(day(2)))
+	lap("offers")
+	equal(t, len(vacancies), 200)
+	for i, vacancy := range vacancies {
+		equal(t, vacancy.Offer.Household, id(200+i))
+		equal(t, vacancy.Skipped[i], Skip{Household: id(i), Reason: HasReserved, Vacancy: fmt.Sprint(i)})
+	}
+
+	loaded := must(Load(must(v.Save())))
+	defer loaded.Close()
+	lap("save and load")
+	for i := 0; i < 200; i += 4 {
+		ok(loaded.FallThrough(fmt.Sprint(i), id(i)))
+		must(loaded.Decline(fmt.Sprint(i+1), id(i+1), day(61)))
+		must(loaded.Lapse(fmt.Sprint(i+2), id(i+2), day(61)))
+		ok(loaded.Accept(fmt.Sprint(i+3), id(i+3)))
+	}
+	lap("ending 200")
+	equal(t, len(must(loaded.MakeOffers(day(61)))), 150)
+}
