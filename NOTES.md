@@ -1,7 +1,14 @@
 # Notes
 
 ## Open questions for the owner
-None.
+1. **Should correcting a home's kind end an offer or a reservation of it?** The ticket doesn't say.
+   Left standing, either would give the home away by seniority in the wrong line, against rule 1,
+   and so far no correction ends one. So for now it's rejected until the home is free.
+   - If the holder declines or is lapsed, the correction then gives that refusal back. But they
+     have turned the home down, and won't be offered it in the right line either.
+   - If they still want it in their turn, an offer can only be taken back by withdrawing the home.
+   - The other choice is to end it at no cost, as withdrawing does. The holder would then be owed a
+     letter too, and a correction could call off a sale.
 
 ## Rules that must always hold
 1. A vacancy goes to the most senior eligible household, or waits for it, and everyone ahead of it
@@ -24,6 +31,9 @@ None.
     never changes the order of the others.
 13. A refusal is given back only once, whether by hand or by a correction.
 14. Reserving a home, or a sale falling through, never changes anyone's place, seniority or refusals.
+15. Correcting a home's kind never takes anyone out of a line, or adds a refusal. Those that an
+    undone penalty had used up count again, but they aren't new.
+16. A corrected home keeps its age among the vacancies.
 
 ## Other rules
 - The policy on refusals is the caller's. They're counted for each kind of home separately, like
@@ -40,9 +50,12 @@ None.
   reply, and until it does, a late reply is taken.
 - A need excuses a refusal if the home lacked it when it was offered, or lacks it at the reply. So a
   household can state a need after a viewing, and it's for the office to judge whether it's real.
-- A correction only gives a refusal back for a need that was stated by the time of that refusal, and
-  a second correction doesn't count it again. By hand, any counted refusal can be given back.
-- Either way, a refusal isn't given back if the household has since left or dropped that preference.
+- Correcting features only gives a refusal back for a need that was stated by the time of that
+  refusal. Correcting the kind gives back every counted refusal of that vacancy, in the line where it
+  was counted. A second correction doesn't count it again. By hand, any counted one can be given back.
+- Naming the kind that a home already has changes nothing, and is taken even while it's on offer or
+  reserved. A home whose kind is corrected keeps its name, its features and who turned it down.
+- In each case, a refusal isn't given back if the household has since left or dropped that preference.
   Otherwise it returns to its old place, even among those who joined on the same day. Offers made
   meanwhile stand, and it isn't offered that vacancy again.
 - Of several refusals on one day in one line, it's the last that comes off the count, so a penalty
@@ -51,6 +64,7 @@ None.
   others count again, so a household may be at or over the limit until it next refuses.
 - An older save may lack what's needed to give a refusal back. One from before `former` can't undo a
   penalty. If it doesn't show which of a day's refusals was last, one of an open vacancy is taken.
+  If it doesn't show which home a refusal was of, no correction finds it, so give it back by hand.
 - A vacancy remembers who turned it down by their id, so don't give an old id to another household.
 - A home that's withdrawn and opened again is a new vacancy, and turning it down again counts again.
 - Each pass starts from the top of the line, so someone who was skipped earlier may get the home.
@@ -60,8 +74,9 @@ None.
 - Otherwise a vacancy doesn't wait for a household that holds an offer. That household is skipped,
   and is considered again if the home is turned down.
 - Whom a vacancy waits for, like whom it skipped, is what the last pass found. It stays until the
-  next pass, even if that household has since declined, accepted, paused or left. But no vacancy
-  waits for a household with a reservation, so reserving ends those waits at once, with their skips.
+  next pass, even if that household has since declined, accepted, paused or left, or the home has
+  been corrected. But no vacancy waits for a household with a reservation, so reserving ends those
+  waits at once, with their skips.
 - An offer's holder may reserve that home, even while paused or overdue, on any day from the offer's.
   The last day for completing the sale can be moved either way, but is never before that day.
 - A reservation takes the place of the offer, and keeps its unmet needs and its skips. The household
