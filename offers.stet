@@ -75,6 +75,61 @@ fn Refusal.is_owed(self, id: VacancyId, features: [Feature]) -> Bool {
   @vacancy == id and not @needs.all(need => features.has(need))
 }
 
+// Changes a vacancy's kind, so that the next make_offers takes it down that line. Each refusal of
+// it that still counts is given back. Returns those households, in the order that they refused.
+export fn Village.correct_kind(edit self, id: VacancyId, kind: Kind) -> List<HouseholdId>
+    fails Problem {
+  claim succeeds
+    == ((old @lines).has(kind) and any open in old @vacancies {
+      open.id == id and (open.kind == kind or holder_of(open) is none)
+    })
+
+  claim identical(self, Village {
+    ..old self,
+    lines: @lines,
+    vacancies: @vacancies,
+    refusals: @refusals,
+  })
+
+  // Only its kind changes, so it keeps its age among the vacancies.
+  claim @vacancies.size == old @vacancies.size
+  claim if succeeds {
+    every at, before in old @vacancies {
+      @vacancies[at] == if before.id == id { Vacancy { ..before, kind } } else { before }
+    }
+  }
+
+  spec counted = (old @refusals).filter(refusal => refusal.vacancy == id)
+  claim if succeeds {
+    every open in old @vacancies {
+      if open.id == id and open.kind == kind { result.is_empty() and identical(self, old self) }
+    }
+  }
+
+  claim if succeeds {
+    every open in old @vacancies {
+      if open.id == id and open.kind != kind {
+        result == counted.map(refusal => refusal.household)
+          and @refusals == (old @refusals).filter(refusal => refusal.vacancy != id)
+          and is_same_except(@lines, old @lines, open.kind)
+          and only_gives_back(counted, (old @lines)[open.kind], @lines[open.kind])
+      }
+    }
+  }
+
+  at = @find_vacancy(id)
+  if not @lines.has(kind) { fail :unknown_kind }
+  if @vacancies[at].kind == kind { return [] }
+
+  // Its holder was chosen from the wrong line, and a correction doesn't take a home from anyone.
+  if not @vacancies[at].is_free() { fail :vacancy_held }
+  owed = @refusals.filter(refusal => refusal.vacancy == id)
+  give_back(owed, edit @lines[@vacancies[at].kind])
+  @refusals.retain(refusal => refusal.vacancy != id)
+  @vacancies[at].kind = kind
+  owed.map(refusal => refusal.household)
+}
+
 fn give_back(refusals: [Refusal], edit line: Line) {
   claim only_gives_back(refusals, old line, line) and line.borrows_nothing(old line)
 

@@ -19,3 +19,5 @@ pub type Problem =
   | sale_pending
   // The last day for completing a sale would be before the day of reserving.
   | last_day_too_early
+  // The home is on offer or reserved, and that has to end before its kind is corrected.
+  | vacancy_held

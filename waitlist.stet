@@ -128,9 +128,12 @@ pub type Village {
   // Whoever has turned a vacancy down is never forgotten.
   claim every pub method { @remembers_refusers_of(old self) }
   // Only a new preference, or undoing a penalty, puts anyone in a line or adds to their seniority.
-  claim every pub method except [add_preference, correct_features, give_back_refusal] {
-    @adds_no_seniority_to(old self)
-  }
+  claim every pub method except [
+    add_preference,
+    correct_features,
+    correct_kind,
+    give_back_refusal,
+  ] { @adds_no_seniority_to(old self) }
   // Undoing a penalty only returns seniority that the household had in that same line.
   claim every pub method except [add_preference] { @borrows_nothing(old self) }
   // Only these can change anyone's place, or end an offer or a reservation. Their own claims say
@@ -142,6 +145,7 @@ pub type Village {
     decline,
     lapse,
     correct_features,
+    correct_kind,
     give_back_refusal,
   ] { @keeps_places_of(old self) }
   claim every pub method except [withdraw_vacancy, leave, accept, decline, lapse, reserve] {

@@ -96,6 +96,18 @@ test "a refusal in an older save is given back by hand, if the save has its day"
   expect not village.save().contains("former") and not village.save().contains("open_refusals")
 }
 
+test "correcting a kind gives back a refusal in an older save, if the save says of which home" {
+  var village = Village.load(with_a_penalty())
+  village.add_kind("cottage")
+  expect village.correct_kind("c1", "cottage") == ["ann"]
+  expect village.line("flat").map(place => place.household) == ["ann"]
+
+  // The first release kept only the day of Cy's refusal.
+  village = Village.load(first_release)
+  expect village.correct_kind("c1", "flat").is_empty()
+  expect village.line("cottage") == Village.load(first_release).line("cottage")
+}
+
 test "a household that gives up its place leaves no refusal or penalty in the save" {
   var village = Village.load(with_a_penalty())
   if each(false, true) { village.leave("ann") } else { village.drop_preference("ann", "flat") }
