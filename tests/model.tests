@@ -196,6 +196,14 @@ fn Model.correct(edit self, at: Int, present: List<Text>) -> List<Text> {
   owed.map(charge => charge.household)
 }
 
+fn Model.correct_kind(edit self, at: Int, kind: Str) -> List<Text> {
+  if @homes[at].kind == kind { return [] }
+  @homes[at].kind = kind
+  owed = @charges.filter(charge => charge.opening == @homes[at].opening)
+  for charge in owed { @refund(charge) }
+  owed.map(charge => charge.household)
+}
+
 fn draw_policy(edit rng: random.Rng) -> Policy {
   penalties: List<Penalty> = [:no_penalty, :back_of_line, :removal, :suspension(rng.below(30))]
   Policy {
@@ -299,6 +307,21 @@ fn give_back(
   }
 }
 
+// Names a kind for a home, which may be the one that it has.
+fn correct_kind(edit village: Village, edit model: Model, id: Str, kind: Str) {
+  at = model.homes.find_where(home => home.id == id) else {
+    expect village.correct_kind(id, kind) fails :unknown_vacancy
+    return
+  }
+
+  expect village.correct_kind(id, "villa") fails :unknown_kind
+  if model.homes[at].kind != kind and model.letters.any((_, letter) => letter.home == id) {
+    expect village.correct_kind(id, kind) fails :vacancy_held
+  } else {
+    expect village.correct_kind(id, kind) == model.correct_kind(at, kind)
+  }
+}
+
 fn report(edit village: Village, edit model: Model, edit rng: random.Rng) {
   household = "h{rng.below(5)}"
   id = "v{rng.below(4)}"
@@ -314,7 +337,7 @@ fn report(edit village: Village, edit model: Model, edit rng: random.Rng) {
     model.people[household] = Person { needs: drawn }
   }
 
-  match rng.below(29) {
+  match rng.below(31) {
     0..=3 => {
       // Some are entered late, with any date that the line allows.
       earliest = model.queue(kind).last()?.since else 0
@@ -393,6 +416,7 @@ fn report(edit village: Village, edit model: Model, edit rng: random.Rng) {
     }
     24 => give_back(edit village, edit model, household, kind, edit rng)
     25..=28 => report_sale(edit village, edit model, household, edit rng)
+    29 | 30 => correct_kind(edit village, edit model, id, kind)
     else => reply(edit village, edit model, household, edit rng)
   }
 }
@@ -464,7 +488,7 @@ test "the library agrees with a plain model" (seed: u32) {
 
   // In a busy village, a household often turns down several homes on one day.
   is_busy = rng.below(2) == 0
-  for _ in 0..600 {
+  for _ in 0..640 {
     if not is_busy or rng.below(50) == 0 { model.today += rng.below(3) }
     report(edit village, edit model, edit rng)
     compare(village, model)
