@@ -20,6 +20,7 @@ var (
 	ErrNoSuchReservation = errors.New("the household hasn't reserved that home")
 	ErrSalePending       = errors.New("the household has reserved a home of that kind")
 	ErrLastDayTooEarly   = errors.New("the last day for completing the sale is before the day of reserving")
+	ErrVacancyHeld       = errors.New("the home's kind can't change while it's on offer or reserved")
 	ErrNotOverdue        = errors.New("the household still has time to reply, or to complete its sale")
 	ErrDateOutOfOrder    = errors.New("the date is before the offer or the reservation, or before the last place in the line")
 	ErrDateOutOfRange    = errors.New("the policy leads to a date after the year 9999")
@@ -49,4 +50,5 @@ var problems = map[C.waitlist_Problem]error{
 	C.waitlist_Problem_no_such_reservation: ErrNoSuchReservation,
 	C.waitlist_Problem_sale_pending:        ErrSalePending,
 	C.waitlist_Problem_last_day_too_early:  ErrLastDayTooEarly,
+	C.waitlist_Problem_vacancy_held:        ErrVacancyHeld,
 }

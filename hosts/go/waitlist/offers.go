@@ -83,9 +83,26 @@ func (v *Village) OpenVacancy(id, kind string, features ...string) error {
 // It returns those households, in the order that they refused, since they're owed a letter.
 // Once the vacancy is accepted or withdrawn, use GiveBackRefusal.
 func (v *Village) CorrectFeatures(id string, features ...string) (households []string, err error) {
+	return v.correct(func(c *call, result *C.waitlist_TextListOrProblem) C.waitlist_TryStatus {
+		return C.waitlist_try_Village_correct_features(c.heap, c.village, c.text(id), c.texts(features), result)
+	})
+}
+
+// CorrectKind changes a vacancy's kind, so that the next MakeOffers takes it down that line. It keeps
+// its age, and who turned it down. Each refusal of it that still counts is given back, and any
+// penalty since then is undone. It returns those households, in the order that they refused.
+// Naming the kind that it has changes nothing. Any other fails with ErrVacancyHeld while the home is
+// on offer or reserved.
+func (v *Village) CorrectKind(id, kind string) (households []string, err error) {
+	return v.correct(func(c *call, result *C.waitlist_TextListOrProblem) C.waitlist_TryStatus {
+		return C.waitlist_try_Village_correct_kind(c.heap, c.village, c.text(id), c.text(kind), result)
+	})
+}
+
+func (v *Village) correct(body func(*call, *C.waitlist_TextListOrProblem) C.waitlist_TryStatus) (households []string, err error) {
 	err = v.do(func(c *call) {
 		result := alloc[C.waitlist_TextListOrProblem](c, 1)
-		c.check(C.waitlist_try_Village_correct_features(c.heap, c.village, c.text(id), c.texts(features), result))
+		c.check(body(c, result))
 		c.rejectIf(result.kind == C.waitlist_TextListOrProblem_failed, &result.anon0[0])
 		list := member[C.waitlist_TextList](&result.anon0[0])
 		households = goTexts(list)

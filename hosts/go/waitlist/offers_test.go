@@ -111,6 +111,34 @@ func TestALateCorrectionUndoesAPenalty(t *testing.T) {
 	equal(t, must(loaded.Line("cottage")), before)
 }
 
+func TestAHomesKindIsCorrected(t *testing.T) {
+	v := sample(t)
+	before := must(v.Line("cottage"))
+	ok(errors.Join(v.SetPolicy(Policy{RefusalLimit: 1, Penalty: Removal}), v.OpenVacancy("c1", "cottage", "step-free")))
+	ok(errors.Join(v.Register("di"), v.AddPreference("di", "flat", day(5))))
+	for _, household := range []string{"ann", "bob"} {
+		must(v.MakeOffers(day(10)))
+		equal(t, must(v.Decline("c1", household, day(10))).Cost, RemovedFromLine)
+	}
+
+	equal(t, must(v.CorrectKind("c1", "cottage")), nil)
+	equal(t, must(v.CorrectKind("c1", "flat")), []string{"ann", "bob"})
+	equal(t, must(v.Line("cottage")), before)
+	equal(t, must(v.MakeOffers(day(11))), []Vacancy{{
+		ID: "c1", Kind: "flat", Features: []string{"step-free"}, TurnedDownBy: []string{"ann", "bob"},
+		Offer: &Offer{Household: "di", MadeOn: day(11), ReplyBy: day(11)},
+	}})
+
+	_, err := v.CorrectKind("c1", "cottage")
+	fails(t, err, ErrVacancyHeld)
+	_, err = v.CorrectKind("c1", "villa")
+	fails(t, err, ErrUnknownKind)
+	_, err = v.CorrectKind("c2", "flat")
+	fails(t, err, ErrUnknownVacancy)
+	_, err = v.CorrectKind("c1", "\xff")
+	fails(t, err, ErrInvalidArgument)
+}
+
 func TestARefusalIsGivenBackByHand(t *testing.T) {
 	v := sample(t)
 	before := must(v.Line("cottage"))
@@ -189,4 +217,12 @@ func TestClerksWorkingAtOnce(t *testing.T) {
 	})
 	equal(t, givenBack.Load(), 1)
 	equal(t, must(v.Line("cottage"))[0].Refusals, nil)
+
+	// They all correct the kind of a home that Bob has turned down, and he's owed one letter.
+	bobs := must(v.Vacancies())[1].ID
+	equal(t, must(v.Decline(bobs, "bob", day(11))).Cost, Counted)
+	var letters atomic.Int64
+	atOnce(func(int) { letters.Add(int64(len(must(v.CorrectKind(bobs, "flat"))))) })
+	equal(t, letters.Load(), 1)
+	equal(t, must(v.Line("cottage"))[1].Refusals, nil)
 }

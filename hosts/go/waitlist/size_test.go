@@ -91,6 +91,32 @@ func TestManyRefusalsAndWaitingHomes(t *testing.T) {
 	}
 }
 
+// A flat that was listed as a cottage sends 1,000 of 10,000 households to the back of that line.
+func TestManyRefusalsOfTheWrongKind(t *testing.T) {
+	lap := stopwatch(t)
+	v := empty(t)
+	ok(v.SetPolicy(Policy{RefusalLimit: 1, Penalty: BackOfLine}))
+	var ids []string
+	for i := range 10_000 {
+		ids = append(ids, fmt.Sprintf("h%05d", i))
+		ok(v.Register(ids[i]))
+		ok(v.AddPreference(ids[i], "cottage", day(i/100)))
+		ok(v.AddPreference(ids[i], "flat", day(i/100)))
+	}
+	before := must(v.Line("cottage"))
+	ok(v.OpenVacancy("loft", "cottage"))
+	for _, id := range ids[:1000] {
+		must(v.MakeOffers(day(100)))
+		must(v.Decline("loft", id, day(100)))
+	}
+	lap("all the reports")
+
+	equal(t, must(v.CorrectKind("loft", "flat")), ids[:1000])
+	lap("giving 1,000 back by a correction")
+	equal(t, must(v.Line("cottage")), before)
+	equal(t, must(v.MakeOffers(day(100)))[0].Offer.Household, ids[1000])
+}
+
 // Of 10,000 households, 200 reserve a home and are skipped for 200 more. Then their sales all end.
 func TestManyReservations(t *testing.T) {
 	lap := stopwatch(t)
