@@ -82,6 +82,36 @@ pub spec fn Line.is_on_record(self, household: HouseholdId, refused_on: Date) ->
     }
 }
 
+// How many counted refusals of this day a household has, with those that a penalty has used up.
+pub spec fn Line.times_on_record(self, household: HouseholdId, day: Date) -> Int {
+  times_in_present(@places, household, day) + times_in_former(@former, household, day)
+}
+
+spec fn times_in_present(places: [Place], household: HouseholdId, day: Date) -> Int {
+  places.sum(place => times_in(place, household, day))
+}
+
+spec fn times_in_former(formers: [FormerPlace], household: HouseholdId, day: Date) -> Int {
+  formers.sum(former => times_in(former.place, household, day))
+}
+
+spec fn times_in(place: Place, household: HouseholdId, day: Date) -> Int {
+  claim result >= 0
+
+  if place.household == household { times_on(place.refusals, day) } else { 0 }
+}
+
+spec fn times_on(days: [Date], day: Date) -> Int { days.count(other => other == day) }
+
+// Whether nobody has more refusals of any day on record than they had in the line before.
+pub spec fn Line.adds_no_refusal_to(self, before: Line) -> Bool {
+  every household: HouseholdId {
+    every day: Date {
+      @times_on_record(household, day) <= before.times_on_record(household, day)
+    }
+  }
+}
+
 // Whether one more refusal would bring a household to the limit.
 pub spec fn Line.is_last_chance(self, household: HouseholdId, policy: Policy) -> Bool {
   any place in @places {
@@ -234,6 +264,7 @@ pub fn Line.give_back(edit self, household: HouseholdId, refused_on: Date) -> Bo
   claim if result { @has(household) } else { self == old self }
   claim @without(household) == (old self).without(household)
   claim @borrows_nothing(old self)
+  claim @adds_no_refusal_to(old self)
 
   present = @places.find_where(place => place.household == household)
   if present is some(at) and @places[at].refusals.has(refused_on) {
@@ -246,24 +277,72 @@ pub fn Line.give_back(edit self, household: HouseholdId, refused_on: Date) -> Bo
   ) else return false
   var refusals = @former[undone].place.refusals
   strike(edit refusals, refused_on)
+  spec struck = refusals
   newer = @former.split_off(undone + 1)
-  for former in newer {
+  spec older = @former
+  for done, former in newer {
+    invariant every day: Date {
+      times_on(refusals, day)
+        == times_on(struck, day) + times_in_former(newer[..done], household, day)
+    }
+
     if former.place.household == household { refusals += former.place.refusals }
   }
 
   if present is some(at) { refusals += @places[at].refusals }
+  prove every day: Date {
+    times_on(refusals, day)
+      <= times_in(older[undone].place, household, day)
+        + times_in_former(newer, household, day)
+        + times_in_present(@places, household, day)
+  }
+
   @former[undone].place.refusals = refusals
+  spec merged = @former
   @former += newer.filter(former => former.place.household != household)
+  prove every other: HouseholdId {
+    every day: Date {
+      times_in_former(old @former, other, day)
+        == times_in_former(older, other, day) + times_in_former(newer, other, day)
+    }
+  }
+
+  prove every other: HouseholdId {
+    every day: Date {
+      times_in_former(merged, other, day)
+        == times_in_former(older, other, day)
+          - times_in(older[undone].place, other, day)
+          + times_in(merged[undone].place, other, day)
+    }
+  }
+
+  prove every other: HouseholdId {
+    every day: Date {
+      times_in_former(newer.filter(former => former.place.household != household), other, day)
+        == if other == household { 0 } else { times_in_former(newer, other, day) }
+    }
+  }
+
+  prove every other: HouseholdId {
+    every day: Date {
+      times_in_former(@former, other, day)
+        <= times_in_former(old @former, other, day)
+          + if other == household { times_in_present(@places, other, day) } else { 0 }
+    }
+  }
 
   // This keeps the proof quick: so far, only refusals have changed and former places have gone.
   prove @borrows_nothing(old self)
   @step_out(household)
+  prove @borrows_nothing(old self)
+  prove @adds_no_refusal_to(old self)
   @restore(undone)
   true
 }
 
 fn strike(edit refusals: List<Date>, refused_on: Date) {
   proved require refusals.has(refused_on)
+  claim every day: Date { times_on(refusals, day) <= times_on(old refusals, day) }
 
   refusals.remove(refusals.find_last_where(day => day == refused_on) else never)
 }
@@ -281,6 +360,18 @@ fn Line.remember(edit self, at: Int, today: Date) {
 fn Line.step_out(edit self, household: HouseholdId) {
   claim @places == (old self).without(household)
   claim @places.size >= old @places.size - 1
+  claim every other: HouseholdId {
+    every day: Date {
+      times_in_present(@places, other, day)
+        == if other == household { 0 } else { times_in_present(old @places, other, day) }
+    }
+  }
+
+  claim every other: HouseholdId {
+    every day: Date {
+      times_in_former(@former, other, day) == times_in_former(old @former, other, day)
+    }
+  }
 
   at = @places.find_where(place => place.household == household) else return
   @places.retain(place => place.household != household)
@@ -293,6 +384,7 @@ fn Line.restore(edit self, which: Int) {
   proved require 0 <= which < @former.size and not @has(@former[which].place.household)
   spec household = (old @former)[which].place.household
   claim @without(household) == old @places and @has(household)
+  claim @borrows_nothing(old self) and @adds_no_refusal_to(old self)
 
   FormerPlace { place, ahead } = @former.remove(which)
 

@@ -117,6 +117,13 @@ export fn Village.correct_kind(edit self, id: VacancyId, kind: Kind) -> List<Hou
     }
   }
 
+  // Nobody is taken out of any line, or has a refusal that they didn't have.
+  claim every name, before in old @lines {
+    @lines.get(name) is some(now)
+      and (every place in before.places { now.has(place.household) })
+      and now.adds_no_refusal_to(before)
+  }
+
   at = @find_vacancy(id)
   if not @lines.has(kind) { fail :unknown_kind }
   if @vacancies[at].kind == kind { return [] }
@@ -132,9 +139,11 @@ export fn Village.correct_kind(edit self, id: VacancyId, kind: Kind) -> List<Hou
 
 fn give_back(refusals: [Refusal], edit line: Line) {
   claim only_gives_back(refusals, old line, line) and line.borrows_nothing(old line)
+  claim line.adds_no_refusal_to(old line)
 
   for refusal in refusals {
     invariant only_gives_back(refusals, old line, line) and line.borrows_nothing(old line)
+    invariant line.adds_no_refusal_to(old line)
 
     spec before = line
     _ = line.give_back(refusal.household, refusal.refused_on)
