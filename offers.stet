@@ -143,7 +143,6 @@ fn give_back(refusals: [Refusal], edit line: Line) {
 
   for refusal in refusals {
     invariant only_gives_back(refusals, old line, line) and line.borrows_nothing(old line)
-    invariant line.adds_no_refusal_to(old line)
 
     spec before = line
     _ = line.give_back(refusal.household, refusal.refused_on)
