@@ -279,7 +279,6 @@ pub fn Line.give_back(edit self, household: HouseholdId, refused_on: Date) -> Bo
   strike(edit refusals, refused_on)
   spec struck = refusals
   newer = @former.split_off(undone + 1)
-  spec older = @former
   for done, former in newer {
     invariant every day: Date {
       times_on(refusals, day)
@@ -290,46 +289,10 @@ pub fn Line.give_back(edit self, household: HouseholdId, refused_on: Date) -> Bo
   }
 
   if present is some(at) { refusals += @places[at].refusals }
-  prove every day: Date {
-    times_on(refusals, day)
-      <= times_in(older[undone].place, household, day)
-        + times_in_former(newer, household, day)
-        + times_in_present(@places, household, day)
-  }
-
   @former[undone].place.refusals = refusals
-  spec merged = @former
+  spec merged = @former[undone]
   @former += newer.filter(former => former.place.household != household)
-  prove every other: HouseholdId {
-    every day: Date {
-      times_in_former(old @former, other, day)
-        == times_in_former(older, other, day) + times_in_former(newer, other, day)
-    }
-  }
-
-  prove every other: HouseholdId {
-    every day: Date {
-      times_in_former(merged, other, day)
-        == times_in_former(older, other, day)
-          - times_in(older[undone].place, other, day)
-          + times_in(merged[undone].place, other, day)
-    }
-  }
-
-  prove every other: HouseholdId {
-    every day: Date {
-      times_in_former(newer.filter(former => former.place.household != household), other, day)
-        == if other == household { 0 } else { times_in_former(newer, other, day) }
-    }
-  }
-
-  prove every other: HouseholdId {
-    every day: Date {
-      times_in_former(@former, other, day)
-        <= times_in_former(old @former, other, day)
-          + if other == household { times_in_present(@places, other, day) } else { 0 }
-    }
-  }
+  proof merging_adds_no_refusal(old self, undone, merged, @former)
 
   // This keeps the proof quick: so far, only refusals have changed and former places have gone.
   prove @borrows_nothing(old self)
@@ -338,6 +301,40 @@ pub fn Line.give_back(edit self, household: HouseholdId, refused_on: Date) -> Bo
   prove @adds_no_refusal_to(old self)
   @restore(undone)
   true
+}
+
+// Merging a household's places, from a former one on, gives its former places no more refusals than
+// they and its present place had, and adds none to anyone else's.
+proof fn merging_adds_no_refusal(line: Line, from: Int, merged: FormerPlace, after: [FormerPlace]) {
+  require 0 <= from < line.former.size
+
+  spec household = merged.place.household
+  spec newer = line.former[from + 1..]
+  spec kept = newer.filter(former => former.place.household != household)
+
+  require after == line.former[..from] + [merged] + kept
+  require every day: Date {
+    times_on(merged.place.refusals, day)
+      <= times_in(line.former[from].place, household, day)
+        + times_in_former(newer, household, day)
+        + times_in_present(line.places, household, day)
+  }
+
+  claim every other: HouseholdId {
+    every day: Date {
+      times_in_former(after, other, day)
+        <= times_in_former(line.former, other, day)
+          + if other == household { times_in_present(line.places, other, day) } else { 0 }
+    }
+  }
+
+  prove line.former == line.former[..from] + [line.former[from]] + newer
+  prove every other: HouseholdId {
+    every day: Date {
+      times_in_former(kept, other, day)
+        == if other == household { 0 } else { times_in_former(newer, other, day) }
+    }
+  }
 }
 
 fn strike(edit refusals: List<Date>, refused_on: Date) {
