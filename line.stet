@@ -329,12 +329,6 @@ proof fn merging_adds_no_refusal(line: Line, from: Int, merged: FormerPlace, aft
   }
 
   prove line.former == line.former[..from] + [line.former[from]] + newer
-  prove every other: HouseholdId {
-    every day: Date {
-      times_in_former(kept, other, day)
-        == if other == household { 0 } else { times_in_former(newer, other, day) }
-    }
-  }
 }
 
 fn strike(edit refusals: List<Date>, refused_on: Date) {
