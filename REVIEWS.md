@@ -54,3 +54,57 @@ Each of these slips was made in a scratch copy. Every claim was still proved, an
   "no more seniority than they once had" is only proved against that record.
 - A removal keeps no such place, so the refusal that brought it can't be given back.
 - Undoing a penalty suspends the household until 9999. No claim says that it's left no worse off.
+
+## 7 January 2027, a second review, of 98a1d02
+**No bug found.** Item 9 below comes closest.
+
+### What was tried
+This looked where the first review didn't. It all went through the Go package, on the README's release
+build, from callers that aren't committed.
+- 80,000 random histories with 900,000 refusals given back by hand, judged by the harm done and not by
+  a model of NOTES.md. They mixed all the penalties, with many ties, and half had backdated reports.
+  Once every refusal was given back, each line was in its order of joining. Item 12 came from these.
+- The same history with a true listing, a wrong one and a corrected one, carried on past the correction.
+- The library inside a busy Go program: 128,000 loads and closes from 16 goroutines, with level memory,
+  among signals, profiling, recovered panics and child processes. 20,000 lists open at once, and calls
+  from 20,000 short-lived threads.
+- A save as storage or an editor might return it. It loads the same with its keys reordered, CRLF or a
+  byte order mark. It's rejected if it's nil, in Latin-1, padded with zeros or nested 5 million deep.
+- Going back to four older versions. Each rejects a save that has a reservation, and none loses it.
+- Correcting a home that 4,000 households refused on one day, under each penalty. It took under a
+  second, and restored the whole line.
+
+### For the owner to decide
+Each of these follows a rule in NOTES.md, was seen, and could hurt a household. The worst is first, and
+the numbers go on from the first review's. The lines and the policy are the same, unless one is given.
+
+9. **Giving a refusal back can get a household suspended twice.** The second refusal brings 90 days'
+   suspension. Ann declines Oak on 2 February and Elm on 2 March, and is suspended until 31 May, so Fir
+   goes to Cy on 1 April. Once that's served, Elm's refusal is given back, in any of the three ways, and
+   her count rises from none to one. She declines Yew on 1 July and is suspended until 29 September, so
+   Box goes to Cy on 1 August. That's 180 days for two real refusals. With a true listing she'd have
+   served 90. With no correction she'd have served 90, and been offered Box.
+
+   It isn't called a bug because you settled that the other refusals count again. But that rule was
+   meant to ensure that a correction never punishes, and README.md's "is no worse off" isn't true here.
+   Should a suspension that has been served count toward the next?
+10. **No call can mend a place that was dropped or left out by mistake.** Ann's cottage preference is
+    dropped in error. Adding it again from 1 January 2020 gets `ErrDateOutOfOrder`, so she loses seven
+    years, unless a save is edited or an older one is loaded. The same goes for a form from 2020 that
+    turns up after someone has joined in 2027. Should the office be able to enter a place by its date?
+11. **A household that pauses can be penalized for silence.** Ann has one refusal, and is offered Elm on
+    1 March. She pauses, as she might for a stay in hospital. Lapsing the offer on 16 March counts, and
+    moves her to the back. The office has to notice, and give it back by hand.
+12. **Giving a refusal back can bring a mistyped date back.** The first refusal brings removal. Di's
+    cottage preference is dated 2072, and with the others paused she's offered Elm, declines and is
+    removed. She joins again on 3 March 2027, and Ed the next day. Correcting Elm's kind dates her 2072
+    again, which puts her behind Ed and stops anyone joining. She too is worse off. Should a household
+    keep its present place when that's the better one?
+13. **Offers dated in the past go to a junior, and can cost a refusal at once.** Ann's pause ended on
+    1 December 2026. On 7 January 2027 the offers are mistakenly dated 2026. Elm goes to Bob, with Ann
+    skipped as paused, and lapsing it that same day counts against him.
+14. **A suitable home can stand empty behind a run of unsuitable ones.** Ann needs step-free, and is
+    alone in the flat line. Three flats with stairs open, and then a step-free cottage. She's offered
+    each flat in turn, and doesn't reply. The cottage waits from 1 March to 15 April before she's offered it.
+15. **A household inherits the refused homes of an id that's used again.** Ann declines Elm and leaves.
+    A new household is registered as Ann, and is skipped for Elm as having turned it down.
