@@ -1,0 +1,108 @@
+// A household mustn't pay for the office's mistakes, or for the way that they're mended.
+
+import time { Date }
+import ../line { Place }
+import ../policy { Outcome, Policy }
+import ../waitlist { Village }
+
+fn on(month: Int, day: Int, year: Int = 2027) -> Date {
+  Date.of(year, month, day) else panic("a date")
+}
+
+const usual = Policy {
+  reply_days: 14,
+  refusal_limit: 2,
+  penalty: :back_of_line,
+  silence_counts: true,
+  skips_unmet_needs: false,
+}
+
+// Ann, Bob and Cy wait for a cottage, in that order. The flat line is empty.
+fn sample(policy: Policy = usual, paused: Str = "") -> Village {
+  var village = Village.new(policy)
+  for kind in ["cottage", "flat"] { village.add_kind(kind) }
+  for feature in ["step-free", "pets"] { village.add_feature(feature) }
+  for number, household in ["ann", "bob", "cy"] {
+    join(edit village, household, on(1, 1 + number, 2020))
+  }
+
+  for household in paused.words() { village.set_availability(household, :paused) }
+  village
+}
+
+fn join(edit village: Village, household: Str, since: Date) {
+  village.register(household, [])
+  village.add_preference(household, "cottage", since)
+}
+
+// Makes the day's offers, and returns the household that a home is then on offer to.
+fn offer(edit village: Village, home: Str, today: Date) -> Text? {
+  _ = village.make_offers(today)
+  village.open_vacancies().first_where(vacancy => vacancy.id == home)?.offer?.household
+}
+
+// A cottage opens, is offered to a household and is declined, all on one day.
+fn declines(
+  edit village: Village,
+  household: Str,
+  home: Str,
+  today: Date,
+  features: [Text] = [],
+) -> Outcome {
+  village.open_vacancy(home, "cottage", features)
+  expect offer(edit village, home, today) == household
+  village.decline(home, household, today)
+}
+
+fn order(village: Village) -> Text {
+  village.line("cottage").map(place => place.household).join(" ")
+}
+
+fn place_of(village: Village, household: Str) -> Place? {
+  village.line("cottage").first_where(place => place.household == household)
+}
+
+fn expect_ann_first(village: Village, refusals: [Date]) {
+  expect village.line("cottage")[0] == Place { household: "ann", since: on(1, 1, 2020), refusals }
+}
+
+fn expect_ann_last(village: Village, refusals: [Date]) {
+  expect village.line("cottage")[2] == Place { household: "ann", since: on(3, 2), refusals }
+}
+
+// Elm moves Ann to the back, and she declines Ash later that day. Each home has all that she needs.
+fn three_refusals(needs: [Text] = []) -> Village {
+  var village = sample(paused: "bob cy")
+  village.state_needs("ann", needs)
+  expect declines(edit village, "ann", "oak", on(2, 2), needs) == :counted
+  expect declines(edit village, "ann", "elm", on(3, 2), needs) == :moved_to_back
+  expect declines(edit village, "ann", "ash", on(3, 2), needs) == :counted
+  Village.load(village.save())
+}
+
+test "a correction gives back that home's own refusal, and not a later one of the same day" {
+  is_of_kind = each(true, false)
+  var village = if is_of_kind { three_refusals() } else { three_refusals(["step-free"]) }
+  if is_of_kind {
+    expect village.correct_kind("elm", "flat") == ["ann"]
+  } else {
+    expect village.correct_features("elm", []) == ["ann"]
+  }
+
+  expect_ann_first(village, [on(2, 2), on(3, 2)])
+  expect village.correct_kind("ash", "flat") == ["ann"]
+  expect_ann_first(village, [on(2, 2)])
+}
+
+test "giving back the day's last refusal leaves an earlier penalty, until its home is corrected" {
+  var village = three_refusals()
+  if each(true, false) {
+    expect village.correct_kind("ash", "flat") == ["ann"]
+  } else {
+    village.give_back_refusal("ann", "cottage", on(3, 2))
+  }
+
+  expect_ann_last(village, [])
+  expect village.correct_kind("elm", "flat") == ["ann"]
+  expect_ann_first(village, [on(2, 2)])
+}
