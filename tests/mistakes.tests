@@ -1,8 +1,9 @@
 // A household mustn't pay for the office's mistakes, or for the way that they're mended.
 
+import random
 import time { Date }
 import ../line { Place }
-import ../policy { Outcome, Policy }
+import ../policy { Outcome, Penalty, Policy }
 import ../waitlist { Village }
 
 fn on(month: Int, day: Int, year: Int = 2027) -> Date {
@@ -105,4 +106,42 @@ test "giving back the day's last refusal leaves an earlier penalty, until its ho
   expect_ann_last(village, [])
   expect village.correct_kind("elm", "flat") == ["ann"]
   expect_ann_first(village, [on(2, 2)])
+}
+
+fn draw_policy(edit rng: random.Rng) -> Policy {
+  penalties: List<Penalty> = [:no_penalty, :back_of_line, :removal, :suspension(rng.below(2))]
+  Policy { ..usual, refusal_limit: 1 + rng.below(3), penalty: penalties[rng.below(4)] }
+}
+
+fn standing(village: Village) -> List<(Text, Date, Date?)> {
+  village.line("cottage").map(place => (copy place.household, place.since, place.suspended_until))
+}
+
+// Standing any better would mean that an earlier refusal was given back in that home's place.
+test "whatever else was refused, a correction leaves a household as it stood before that home" (
+  seed: u32,
+) {
+  var rng = random.new(seed)
+  var village = sample(paused: "bob cy")
+  village.state_needs("ann", ["pets"])
+  var today = on(3, 1), stood = List<List<(Text, Date, Date?)>>()
+  for home in 0..8 {
+    village.set_policy(draw_policy(edit rng))
+    village.add_preference("ann", "cottage", today)
+    stood.push(standing(village))
+    outcome = declines(edit village, "ann", "{home}", today, ["pets"])
+    if outcome is :suspended_until(end) { today = end }
+    if rng.below(4) == 0 { village = Village.load(village.save()) }
+  }
+
+  for home, before in stood {
+    var corrected = copy village
+    if rng.below(2) == 0 {
+      expect corrected.correct_kind("{home}", "flat") == ["ann"]
+    } else {
+      expect corrected.correct_features("{home}", []) == ["ann"]
+    }
+
+    expect standing(corrected) == before
+  }
 }

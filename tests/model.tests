@@ -16,7 +16,7 @@ data Ticket {
   household: Text,
   kind: Text,
   since: Int,
-  refusals: List<Int> = [],
+  refusals: List<Charge> = [],
   barred_until: Int = 0,
 }
 
@@ -147,9 +147,10 @@ fn Model.refuse(edit self, household: Str, is_silent: Bool) -> Outcome {
 
   at = @tickets.find_where(ticket => ticket.household == household and ticket.kind == home.kind)
     else panic("a ticket")
-  @tickets[at].refusals.push(@today)
   needs = @people[household].needs
-  @charges.push(Charge { household, kind: home.kind, opening: home.opening, day: @today, needs })
+  charge = Charge { household, kind: home.kind, opening: home.opening, day: @today, needs }
+  @tickets[at].refusals.push(charge)
+  @charges.push(charge)
   if @tickets[at].refusals.size < @rules.refusal_limit { return :counted }
   if @rules.penalty is not :no_penalty { @forfeited.push(@tickets[at]) }
   match @rules.penalty {
@@ -177,10 +178,8 @@ fn Model.refund(edit self, charge: Charge) {
   @charges.retain(other => other != charge)
   var chain = @forfeited.filter(ticket => ticket.is_of(charge.household, kind))
   chain += @tickets.filter(ticket => ticket.is_of(charge.household, kind))
-  at = chain.find_last_where(ticket => ticket.refusals.has(charge.day)) else panic("a charge")
-  chain[at].refusals.remove(
-    chain[at].refusals.find_last_where(number => number == charge.day) else panic("its day")
-  )
+  at = chain.find_where(ticket => ticket.refusals.has(charge)) else panic("a charge")
+  chain[at].refusals.retain(other => other != charge)
   refunded = Ticket { ..chain[at], refusals: chain[at..].flat_map(ticket => ticket.refusals) }
   @forfeited = @forfeited.filter(ticket => not ticket.is_of(charge.household, kind)) + chain[..at]
   @tickets = @tickets.filter(ticket => not ticket.is_of(charge.household, kind)) + [refunded]
@@ -457,7 +456,7 @@ fn compare(village: Village, model: Model) {
     expect places.size == model.queue(kind).size
     for at, ticket in model.queue(kind) {
       expect places[at].household == ticket.household and places[at].since == day(ticket.since)
-      expect places[at].refusals == ticket.refusals.map(number => day(number))
+      expect places[at].refusals == ticket.refusals.map(charge => day(charge.day))
       expect (places[at].suspended_until else day(0)) == day(ticket.barred_until)
     }
   }
