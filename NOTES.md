@@ -34,6 +34,7 @@
 15. Correcting a home's kind never takes anyone out of a line, or adds a refusal. Those that an
     undone penalty had used up count again, but they aren't new.
 16. A corrected home keeps its age among the vacancies.
+17. A correction gives back the refusal of the home that was corrected, and no other in its place.
 
 ## Other rules
 - The policy on refusals is the caller's. They're counted for each kind of home separately, like
@@ -58,13 +59,14 @@
 - In each case, a refusal isn't given back if the household has since left or dropped that preference.
   Otherwise it returns to its old place, even among those who joined on the same day. Offers made
   meanwhile stand, and it isn't offered that vacancy again.
-- Of several refusals on one day in one line, it's the last that comes off the count, so a penalty
-  from earlier that day stands. Once it's given back by hand, correcting its home adds nothing.
+- Of several refusals on one day in one line, giving back by hand takes the last, so a penalty from
+  earlier that day stands. Correcting that refusal's home then gives nothing more back.
 - Giving a refusal back never brings a penalty. Every penalty since that refusal is undone and the
   others count again, so a household may be at or over the limit until it next refuses.
 - An older save may lack what's needed to give a refusal back. One from before `former` can't undo a
   penalty. If it doesn't show which of a day's refusals was last, one of an open vacancy is taken.
   If it doesn't show which home a refusal was of, no correction finds it, so give it back by hand.
+  If it lacks the record of one of a day's refusals, correcting another of them takes the day's last.
 - A vacancy remembers who turned it down by their id, so don't give an old id to another household.
 - A home that's withdrawn and opened again is a new vacancy, and turning it down again counts again.
 - Each pass starts from the top of the line, so someone who was skipped earlier may get the home.
@@ -105,5 +107,5 @@
   frees that home to be offered again, and deleting a `suspended_until` ends the suspension.
 - A saved list has to have every field that `Save` wrote, and null isn't an empty list. Only
   `offer`, `reservation`, `waiting_for`, `suspended_until`, `former`, `open_refusals` and a refusal's
-  `vacancy` may be absent, which means that there is none.
+  `vacancy` may be absent, which means that there is none. So may `shows_order`, as in older saves.
 - An older release may reject a newer one's save, or load it without its reservations.

@@ -245,6 +245,7 @@ spec fn Village.is_true_record(
         household: holder,
         refused_on: today,
         needs: household.needs,
+        shows_order: true,
       },
     ]
 }

@@ -24,6 +24,9 @@ data FormerPlace {
   ahead: Int,
 }
 
+// Where a counted refusal is kept: the position of its place, and then its own in that place.
+type Spot = present(Int, Int) | former(Int, Int)
+
 pub type Line {
   // The most senior household comes first. Ties on a day stay in the order they were reported.
   pub readonly places: List<Place>,
@@ -256,27 +259,84 @@ pub fn Line.count_refusal(edit self, household: HouseholdId, policy: Policy, tod
   }
 }
 
-// Takes the refusal of one day off a household's count. If it helped to bring a penalty, the
-// household returns to the place that it had before that, and its other refusals since count again.
-// Returns false if it has no such refusal.
-pub fn Line.give_back(edit self, household: HouseholdId, refused_on: Date) -> Bool {
+// How many counted refusals of this day a household has, with those that a penalty has used up.
+pub fn Line.refusal_count(self, household: HouseholdId, day: Date) -> Int {
+  @find_refusals(household, day).size
+}
+
+// Takes one refusal off a household's count, which is the one that has `later` more of that day
+// after it. If it helped to bring a penalty, the household returns to the place that it had before
+// that, and its other refusals since count again. Returns false if it has none of that day.
+pub fn Line.give_back(edit self, household: HouseholdId, refused_on: Date, later: Int) -> Bool {
+  proved require later == 0 or 0 < later < @refusal_count(household, refused_on)
   claim result == (old self).is_on_record(household, refused_on)
   claim if result { @has(household) } else { self == old self }
   claim @without(household) == (old self).without(household)
   claim @borrows_nothing(old self)
   claim @adds_no_refusal_to(old self)
 
-  present = @places.find_where(place => place.household == household)
-  if present is some(at) and @places[at].refusals.has(refused_on) {
-    strike(edit @places[at].refusals, refused_on)
-    return true
+  spots = @find_refusals(household, refused_on)
+  if spots.is_empty() { return false }
+  match spots[spots.size - 1 - later] {
+    :present(at, which) => strike(edit @places[at].refusals, which)
+    :former(undone, which) => {
+      strike(edit @former[undone].place.refusals, which)
+      @undo_penalties(undone)
+    }
   }
 
-  undone = @former.find_last_where(
-    former => former.place.household == household and former.place.refusals.has(refused_on)
-  ) else return false
+  true
+}
+
+// Finds a household's counted refusals of one day, in the order that they were reported.
+fn Line.find_refusals(self, household: HouseholdId, day: Date) -> List<Spot> {
+  claim result.is_empty() == not @is_on_record(household, day)
+  claim every spot in result { @is_spot_of(household, spot) }
+
+  var spots = List<Spot>()
+  for at, former in @former {
+    invariant spots.is_empty() == every seen in @former[..at] {
+      not (seen.place.household == household and seen.place.refusals.has(day))
+    }
+
+    if former.place.household == household {
+      spots += positions_of(day, former.place.refusals).map(which => Spot.former(at, which))
+    }
+  }
+
+  at = @places.find_where(place => place.household == household) else return spots
+  spots + positions_of(day, @places[at].refusals).map(which => Spot.present(at, which))
+}
+
+fn positions_of(day: Date, days: [Date]) -> List<Int> {
+  claim result.is_empty() == not days.has(day)
+  claim every at in result { 0 <= at < days.size }
+
+  List.filled_by(days.size, at => at).filter(at => days[at] == day)
+}
+
+spec fn Line.is_spot_of(self, household: HouseholdId, spot: Spot) -> Bool {
+  match spot {
+    :present(at, which) => 0 <= at < @places.size
+      and @places[at].household == household
+      and 0 <= which < @places[at].refusals.size
+    :former(at, which) => 0 <= at < @former.size
+      and @former[at].place.household == household
+      and 0 <= which < @former[at].place.refusals.size
+  }
+}
+
+// Returns a household to one of its former places, with all the refusals that it has had since.
+fn Line.undo_penalties(edit self, undone: Int) {
+  proved require 0 <= undone < @former.size
+  spec returning = (old @former)[undone].place.household
+  claim @has(returning) and @without(returning) == (old self).without(returning)
+  claim @borrows_nothing(old self)
+  claim @adds_no_refusal_to(old self)
+
+  household = @former[undone].place.household
+  present = @places.find_where(place => place.household == household)
   var refusals = @former[undone].place.refusals
-  strike(edit refusals, refused_on)
   spec struck = refusals
   newer = @former.split_off(undone + 1)
   for done, former in newer {
@@ -300,7 +360,6 @@ pub fn Line.give_back(edit self, household: HouseholdId, refused_on: Date) -> Bo
   prove @borrows_nothing(old self)
   prove @adds_no_refusal_to(old self)
   @restore(undone)
-  true
 }
 
 // Merging a household's places, from a former one on, gives its former places no more refusals than
@@ -331,11 +390,11 @@ proof fn merging_adds_no_refusal(line: Line, from: Int, merged: FormerPlace, aft
   prove line.former == line.former[..from] + [line.former[from]] + newer
 }
 
-fn strike(edit refusals: List<Date>, refused_on: Date) {
-  proved require refusals.has(refused_on)
+fn strike(edit refusals: List<Date>, which: Int) {
+  proved require 0 <= which < refusals.size
   claim every day: Date { times_on(refusals, day) <= times_on(old refusals, day) }
 
-  refusals.remove(refusals.find_last_where(day => day == refused_on) else never)
+  refusals.remove(which)
 }
 
 // Keeps a copy of a place whose refusal today brings a penalty.

@@ -65,7 +65,7 @@ export fn Village.correct_features(
 
   // This keeps the proof of the result quick.
   prove owed == excused
-  give_back(owed, edit @lines[@vacancies[at].kind])
+  give_back(owed, @refusals, edit @lines[@vacancies[at].kind])
   @refusals.retain(refusal => not refusal.is_owed(id, features))
   @vacancies[at].features = features
   owed.map(refusal => refusal.household)
@@ -131,24 +131,42 @@ export fn Village.correct_kind(edit self, id: VacancyId, kind: Kind) -> List<Hou
   // Its holder was chosen from the wrong line, and a correction doesn't take a home from anyone.
   if not @vacancies[at].is_free() { fail :vacancy_held }
   owed = @refusals.filter(refusal => refusal.vacancy == id)
-  give_back(owed, edit @lines[@vacancies[at].kind])
+  give_back(owed, @refusals, edit @lines[@vacancies[at].kind])
   @refusals.retain(refusal => refusal.vacancy != id)
   @vacancies[at].kind = kind
   owed.map(refusal => refusal.household)
 }
 
-fn give_back(refusals: [Refusal], edit line: Line) {
-  claim only_gives_back(refusals, old line, line) and line.borrows_nothing(old line)
+fn give_back(owed: [Refusal], refusals: [Refusal], edit line: Line) {
+  proved require every refusal in owed { refusals.has(refusal) }
+  claim only_gives_back(owed, old line, line) and line.borrows_nothing(old line)
   claim line.adds_no_refusal_to(old line)
 
-  for refusal in refusals {
-    invariant only_gives_back(refusals, old line, line) and line.borrows_nothing(old line)
+  for refusal in owed {
+    invariant only_gives_back(owed, old line, line) and line.borrows_nothing(old line)
 
     spec before = line
-    _ = line.give_back(refusal.household, refusal.refused_on)
-    proof same_bystanders(refusals, refusal, before.places)
-    proof same_bystanders(refusals, refusal, line.places)
+    later = refusal.later_that_day(refusals, line)
+    _ = line.give_back(refusal.household, refusal.refused_on, later)
+    proof same_bystanders(owed, refusal, before.places)
+    proof same_bystanders(owed, refusal, line.places)
   }
+}
+
+// Returns how many refusals the household made after this one, on the same day and in that line.
+// If an older save can't show that, this one is taken to be the last.
+fn Refusal.later_that_day(self, refusals: [Refusal], line: Line) -> Int {
+  proved require refusals.has(self)
+  claim result == 0 or 0 < result < line.refusal_count(@household, @refused_on)
+
+  that_day = refusals.filter(
+    other => other.household == @household
+      and other.kind == @kind
+      and other.refused_on == @refused_on
+  )
+  at = that_day.find(self) else never
+  unrecorded = line.refusal_count(@household, @refused_on) - that_day.size
+  if unrecorded == 0 or (unrecorded > 0 and @shows_order) { that_day.size - 1 - at } else { 0 }
 }
 
 // Leaving out a household that made one of the refusals doesn't change who the bystanders are.

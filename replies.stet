@@ -135,7 +135,7 @@ export fn Village.give_back_refusal(edit self, household: HouseholdId, kind: Kin
 
   if not @households.has(household) { fail :unknown_household }
   edit line = @lines.get(kind) else fail :unknown_kind
-  if not line.give_back(household, refused_on) { fail :no_such_refusal }
+  if not line.give_back(household, refused_on, later: 0) { fail :no_such_refusal }
   last = @refusals.find_last_where(
     refusal => refusal.household == household
       and refusal.kind == kind
@@ -203,6 +203,7 @@ fn Village.pass_on(edit self, at: Int, hold: Hold, today: Date, is_silent: Bool)
       household: hold.household,
       refused_on: today,
       needs: @households[hold.household].needs,
+      shows_order: true,
     })
 
     cost

@@ -8,6 +8,8 @@ Village is Json {
   refusals as "open_refusals"  // Older saves have it under this name.
 }
 
+Refusal is Json { omits_defaults = true }
+
 export fn Village.save(self) -> Text {
   claim json.spells(result, self)
 

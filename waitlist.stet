@@ -15,14 +15,16 @@ import ./vacancy { Hold, Offer, Reservation, Skip, SkipReason, Vacancy }
 
 // A refusal that was counted, and hasn't been given back.
 data Refusal {
-  // This is none once the vacancy has closed. The record stays, to show which refusal of a day was
-  // the last.
+  // This is none once the vacancy has closed. The record stays, to show the order of a day's
+  // refusals.
   vacancy: VacancyId? = none,
   kind: Kind,
   household: HouseholdId,
   refused_on: Date,
   // The household's stated needs on that day.
   needs: List<Feature>,
+  // Whether every later refusal is sure to have a record too, which older saves can't promise.
+  shows_order: Bool = false,
 }
 
 // Only give a default to an optional field, or to one that older saves lack, here or at any depth.

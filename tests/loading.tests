@@ -3,7 +3,8 @@
 
 import json
 import time { Date }
-import ../policy { Policy }
+import ../line { Place }
+import ../policy { Outcome, Policy }
 import ../waitlist { Village }
 
 const first_release: [u8] = embed "first-release.json"
@@ -181,4 +182,51 @@ test "a saved reservation that has lost a field is rejected" {
   var tree = json.parse(save).tree()
   expect tree.remove_at(["vacancies", "0", "reservation", field]) is not none
   expect Village.load(tree.json()) fails json.Error { .. }
+}
+
+// From the last release whose corrections took the day's last refusal. On 2 March Ann declined Oak,
+// then Elm, which moved her to the back, and then Ash.
+const busy_day_file: [u8] = embed "with-a-busy-day.json"
+const joined = Date { year: 2020, month: 1, day: 1 }
+const busy_day = Date { year: 2027, month: 3, day: 2 }
+
+// Releases before that one kept no record of a refusal once its home had closed.
+fn without_record(number: Int) -> Village {
+  var tree = json.parse(busy_day_file).tree()
+  expect tree.remove_at(["open_refusals", "{number}"]) is not none
+  expect tree.remove_at(["vacancies", "{number}"]) is not none
+  Village.load(tree.json())
+}
+
+test "an older save that has a record of each of a day's refusals shows which was which" {
+  (home, since, left) = each(("oak", joined, 2), ("elm", joined, 2), ("ash", busy_day, 0))
+  var village = Village.load(busy_day_file)
+  expect village.save() == busy_day_file.utf8_lossy().trim()
+  expect village.correct_kind(home, "flat") == ["ann"]
+  expect village.line("cottage")
+    == [Place { household: "ann", since, refusals: List.filled(left, busy_day) }]
+}
+
+test "a correction takes the day's last refusal if an older save can't show which was which" {
+  (closed, home) = each((0, "elm"), (1, "oak"), (2, "oak"), (2, "elm"))
+  var village = without_record(closed)
+  expect village.correct_kind(home, "flat") == ["ann"]
+  expect village.line("cottage") == [Place { household: "ann", since: busy_day, refusals: [] }]
+}
+
+test "a new refusal is told from the others of its day, even if an older save lacks one of them" {
+  var village = without_record(0)
+  for (home, outcome) in [
+    ("fir", Outcome.moved_to_back),
+    ("yew", :counted),
+    ("box", :moved_to_back),
+  ] {
+    village.open_vacancy(home, "cottage", [])
+    _ = village.make_offers(busy_day)
+    expect village.decline(home, "ann", busy_day) == outcome
+  }
+
+  village = Village.load(village.save())
+  expect village.correct_kind("fir", "flat") == ["ann"]
+  expect village.line("cottage")[0].refusals == [busy_day, busy_day, busy_day]
 }
