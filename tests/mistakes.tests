@@ -145,3 +145,74 @@ test "whatever else was refused, a correction leaves a household as it stood bef
     expect standing(corrected) == before
   }
 }
+
+// Elm is listed without the features that Ann needs, and she turns it down.
+fn ann_is_excused(needs: [Text] = ["step-free"]) -> Village {
+  var village = sample()
+  village.state_needs("ann", needs)
+  expect declines(edit village, "ann", "elm", on(3, 2)) == :excused_unmet_need
+  village
+}
+
+test "a home that turns out to suit a household is offered to it again, once" {
+  var village = ann_is_excused()
+  expect village.correct_features("elm", ["step-free"]) == ["ann"]
+  village = Village.load(village.save())
+  expect offer(edit village, "elm", on(3, 3)) == "ann"
+  expect village.decline("elm", "ann", on(3, 3)) == :counted
+  expect village.correct_features("elm", ["step-free"]).is_empty()
+  expect offer(edit village, "elm", on(3, 3)) == "bob"
+}
+
+test "an offer or a reservation that was made before that correction stands" {
+  var village = ann_is_excused()
+  expect offer(edit village, "elm", on(3, 2)) == "bob"
+  if each(false, true) { village.reserve("elm", "bob", on(3, 2), on(5, 31)) }
+  before = village.open_vacancies()[0]
+  expect village.correct_features("elm", ["step-free"]) == ["ann"]
+  expect village.make_offers(on(3, 3)).is_empty()
+  expect village.open_vacancies()[0].hold() == before.hold()
+  _ = village.decline("elm", "bob", on(3, 3))
+  expect offer(edit village, "elm", on(3, 3)) == "ann"
+}
+
+test "a home isn't offered again if it still lacks a need, or the household has left its line" {
+  has_left = each(false, true)
+  var village = if has_left { ann_is_excused() } else { ann_is_excused(["step-free", "pets"]) }
+  if has_left { village.drop_preference("ann", "cottage") }
+  expect village.correct_features("elm", ["step-free"]).is_empty()
+  expect village.open_vacancies()[0].turned_down_by == ["ann"]
+  expect offer(edit village, "elm", on(3, 3)) == "bob"
+}
+
+test "a home isn't offered again to a household whose refusal of it could be given back" {
+  var village = sample()
+  expect declines(edit village, "ann", "elm", on(3, 2)) == :counted
+  village.state_needs("ann", ["step-free"])
+
+  var given_back = copy village
+  given_back.give_back_refusal("ann", "cottage", on(3, 2))
+  expect given_back.correct_features("elm", ["step-free"]) == ["ann"]
+  expect offer(edit given_back, "elm", on(3, 3)) == "ann"
+
+  expect village.correct_features("elm", ["step-free"]).is_empty()
+  expect offer(edit village, "elm", on(3, 3)) == "bob"
+  expect_ann_first(village, [on(3, 2)])
+}
+
+test "a correction returns both kinds of household, in the order that they turned the home down" {
+  var village = sample(paused: "ann")
+  for household in ["ann", "bob"] { village.state_needs(household, ["step-free"]) }
+  village.state_needs("cy", ["pets"])
+  expect declines(edit village, "bob", "elm", on(3, 2), ["pets"]) == :excused_unmet_need
+  expect offer(edit village, "elm", on(3, 2)) == "cy"
+  expect village.decline("elm", "cy", on(3, 2)) == :counted
+  village.set_availability("ann", :ready)
+  expect offer(edit village, "elm", on(3, 2)) == "ann"
+  expect village.lapse("elm", "ann", on(3, 17)) == :excused_unmet_need
+
+  // The home will suit Cy too, but this correction is what gives her refusal back.
+  village.state_needs("cy", ["step-free"])
+  expect village.correct_features("elm", ["step-free"]) == ["bob", "cy", "ann"]
+  expect village.open_vacancies()[0].turned_down_by == ["cy"]
+}
