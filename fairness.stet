@@ -254,6 +254,22 @@ spec fn Refusal.is_excused_by(self, id: VacancyId, features: [Feature]) -> Bool 
   @vacancy == id and any need in @needs { not features.has(need) }
 }
 
+// Whether giving a vacancy these features makes it suit a household in its line that it doesn't
+// suit now, and that has no refusal of it to be given back.
+spec fn Village.is_due_another_offer(
+  self,
+  id: HouseholdId,
+  vacancy: Vacancy,
+  features: [Feature],
+) -> Bool {
+  household = @households.get(id) else return false
+  line = @lines.get(vacancy.kind) else return false
+  (any place in line.places { place.household == id })
+    and lacks_a_need(household, vacancy)
+    and (every need in household.needs { features.has(need) })
+    and every refusal in @refusals { refusal.vacancy != vacancy.id or refusal.household != id }
+}
+
 // The same refusals, once a vacancy has closed and its id is free to be used again.
 spec fn once_closed(id: VacancyId, refusals: [Refusal]) -> [Refusal] {
   refusals.map(refusal => if refusal.vacancy == id {

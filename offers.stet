@@ -43,6 +43,17 @@ export fn Village.correct_features(
     }
   }
 
+  // A feature that the listing left out never keeps a household from a home that suits it.
+  claim if succeeds {
+    every at, before in old @vacancies {
+      every household in before.turned_down_by {
+        if before.id == id and (old self).is_due_another_offer(household, before, features) {
+          not @vacancies[at].turned_down_by.has(household) and result.has(household)
+        }
+      }
+    }
+  }
+
   spec excused = (old @refusals).filter(refusal => refusal.is_excused_by(id, features))
   claim if succeeds { result == excused.map(refusal => refusal.household) }
 

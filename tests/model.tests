@@ -186,13 +186,26 @@ fn Model.refund(edit self, charge: Charge) {
 }
 
 fn Model.correct(edit self, at: Int, present: List<Text>) -> List<Text> {
+  listed = copy @homes[at]
   @homes[at].features = present
-  owed = @charges.filter(
-    charge => charge.opening == @homes[at].opening
-      and not Set.of(present).has_all(Set.of(charge.needs))
-  )
-  for charge in owed { @refund(charge) }
-  owed.map(charge => charge.household)
+  var written_to = List<Text>()
+  for household in listed.refusers {
+    charged = copy @charges.first_where(
+      charge => charge.opening == listed.opening and charge.household == household
+    )
+    if charged is some(charge) {
+      if Set.of(present).has_all(Set.of(charge.needs)) { continue }
+      @refund(charge)
+    } else {
+      if not @tickets.any(ticket => ticket.is_of(household, listed.kind)) { continue }
+      if @lacks(household, listed).is_empty() or @lacks(household, @homes[at]).size > 0 { continue }
+      @homes[at].refusers.retain(refuser => refuser != household)
+    }
+
+    written_to.push(household)
+  }
+
+  written_to
 }
 
 fn Model.correct_kind(edit self, at: Int, kind: Str) -> List<Text> {
