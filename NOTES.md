@@ -21,7 +21,9 @@
 5. Nobody loses their place unless they give it up, take a home or reach the refusal limit.
 6. A report that is rejected changes nothing.
 7. A list that is saved and loaded is the same list.
-8. Whoever declines a vacancy or lets it lapse isn't offered it again, even if that was excused.
+8. Whoever declines a vacancy or lets it lapse isn't offered it again, even if that was excused. The
+   one exception is when a correction of its features makes it suit a household in its line that it
+   didn't suit just before, and that had no refusal of it that could be given back.
 9. A refusal costs what the policy says and no more, and never gives a better place.
 10. A report changes only what it's about.
 11. While a household holds an offer that doesn't suit it, that offer never causes a home that does
@@ -58,7 +60,7 @@
   reserved. A home whose kind is corrected keeps its name, its features and who turned it down.
 - In each case, a refusal isn't given back if the household has since left or dropped that preference.
   Otherwise it returns to its old place, even among those who joined on the same day. Offers made
-  meanwhile stand, and it isn't offered that vacancy again.
+  meanwhile stand, and giving back doesn't itself get it that vacancy again.
 - Of several refusals on one day in one line, giving back by hand takes the last, so a penalty from
   earlier that day stands. Correcting that refusal's home then gives nothing more back.
 - Giving a refusal back never brings a penalty. Every penalty since that refusal is undone and the
@@ -66,6 +68,7 @@
 - An older save may lack what's needed to give a refusal back. One from before `former` can't undo a
   penalty. If it doesn't show which of a day's refusals was last, one of an open vacancy is taken.
   If it doesn't show which home a refusal was of, no correction finds it, so give it back by hand.
+  Nor does that refusal stop a home that turns out to suit the household from being offered again.
   If it lacks the record of one of a day's refusals, correcting another of them takes the day's last.
 - A vacancy remembers who turned it down by their id, so don't give an old id to another household.
 - A home that's withdrawn and opened again is a new vacancy, and turning it down again counts again.

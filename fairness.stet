@@ -270,6 +270,23 @@ spec fn Village.is_due_another_offer(
     and every refusal in @refusals { refusal.vacancy != vacancy.id or refusal.household != id }
 }
 
+// Those who count as having turned a vacancy down, once it's corrected to have these features.
+spec fn Village.refusers_left(self, vacancy: Vacancy, features: [Feature]) -> [HouseholdId] {
+  vacancy.turned_down_by.filter(id => not @is_due_another_offer(id, vacancy, features))
+}
+
+// Those who get a refusal back or are due another offer, in the order that they turned it down.
+spec fn Village.owed_a_letter(
+  self,
+  vacancy: Vacancy,
+  features: [Feature],
+  refunded: [HouseholdId],
+) -> [HouseholdId] {
+  vacancy.turned_down_by.filter(
+    id => refunded.has(id) or @is_due_another_offer(id, vacancy, features)
+  ) + refunded.filter(id => not vacancy.turned_down_by.has(id))
+}
+
 // The same refusals, once a vacancy has closed and its id is free to be used again.
 spec fn once_closed(id: VacancyId, refusals: [Refusal]) -> [Refusal] {
   refusals.map(refusal => if refusal.vacancy == id {

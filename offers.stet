@@ -22,7 +22,8 @@ export fn Village.open_vacancy(edit self, id: VacancyId, kind: Kind, features: [
 
 // Replaces a vacancy's features, as when a viewing finds a step that the listing left out. A
 // refusal of it is given back if the home now lacks a need that the household had stated by then.
-// Returns those households, in the order that they refused.
+// A household that it now suits, and didn't, may be offered it again. Returns the households of
+// both sorts, in the order that they turned it down.
 export fn Village.correct_features(
   edit self,
   id: VacancyId,
@@ -39,7 +40,12 @@ export fn Village.correct_features(
   claim @vacancies.size == old @vacancies.size
   claim if succeeds {
     every at, before in old @vacancies {
-      @vacancies[at] == if before.id == id { Vacancy { ..before, features } } else { before }
+      @vacancies[at]
+        == if before.id == id {
+          Vacancy { ..before, features, turned_down_by: (old self).refusers_left(before, features) }
+        } else {
+          before
+        }
     }
   }
 
@@ -55,7 +61,14 @@ export fn Village.correct_features(
   }
 
   spec excused = (old @refusals).filter(refusal => refusal.is_excused_by(id, features))
-  claim if succeeds { result == excused.map(refusal => refusal.household) }
+  spec refunded = excused.map(refusal => refusal.household)
+  claim if succeeds {
+    every before in old @vacancies {
+      if before.id == id {
+        result == (old self).owed_a_letter(before, features, refunded)
+      }
+    }
+  }
 
   claim if succeeds {
     @refusals == (old @refusals).filter(refusal => not refusal.is_excused_by(id, features))
@@ -76,10 +89,59 @@ export fn Village.correct_features(
 
   // This keeps the proof of the result quick.
   prove owed == excused
+  given_back = owed.map(refusal => refusal.household)
+  (refusers, affected) = @review_refusers(at, features, given_back)
   give_back(owed, @refusals, edit @lines[@vacancies[at].kind])
   @refusals.retain(refusal => not refusal.is_owed(id, features))
   @vacancies[at].features = features
-  owed.map(refusal => refusal.household)
+  @vacancies[at].turned_down_by = refusers
+  affected
+}
+
+// Returns who still counts as having turned a home down once it has these features, and whom that
+// correction affects.
+fn Village.review_refusers(
+  self,
+  at: Int,
+  features: [Feature],
+  given_back: [HouseholdId],
+) -> (List<HouseholdId>, List<HouseholdId>) {
+  proved require 0 <= at < @vacancies.size
+  claim result.0 == @refusers_left(@vacancies[at], features)
+  claim result.1 == @owed_a_letter(@vacancies[at], features, given_back)
+
+  refusers = @vacancies[at].turned_down_by
+  var left = List<HouseholdId>(), affected = List<HouseholdId>()
+  for done, household in refusers {
+    invariant left
+      == refusers[..done].filter(id => not @is_due_another_offer(id, @vacancies[at], features))
+    invariant affected == refusers[..done].filter(
+      id => given_back.has(id) or @is_due_another_offer(id, @vacancies[at], features)
+    )
+
+    is_suited = @is_newly_suited(household, at, features)
+    if not is_suited { left.push(household) }
+    if is_suited or given_back.has(household) { affected.push(household) }
+  }
+
+  // A save that was mended by hand may have a refusal whose household isn't among the refusers.
+  (left, affected + given_back.filter(household => not refusers.has(household)))
+}
+
+// Whether new features would make a home suit a household in its line. One that still has a refusal
+// of it doesn't count, since it turned down a home that had all it needed then.
+fn Village.is_newly_suited(self, household: HouseholdId, at: Int, features: [Feature]) -> Bool {
+  proved require 0 <= at < @vacancies.size
+  claim result == @is_due_another_offer(household, @vacancies[at], features)
+
+  vacancy = @vacancies[at]
+  details = @households.get(household) else return false
+  not vacancy.suits(details)
+    and details.unmet_needs(features).is_empty()
+    and @lines[vacancy.kind].has(household)
+    and not @refusals.any(
+      refusal => refusal.vacancy == vacancy.id and refusal.household == household
+    )
 }
 
 fn Refusal.is_owed(self, id: VacancyId, features: [Feature]) -> Bool {

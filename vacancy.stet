@@ -10,7 +10,8 @@ pub data Vacancy {
   id: VacancyId,
   kind: Kind,
   features: List<Feature>,
-  // Those who declined this vacancy or let it lapse, and so won't be offered it again.
+  // Those who declined this vacancy or let it lapse, and so won't be offered it again. A correction
+  // that makes it suit one of them may take that one off.
   turned_down_by: List<HouseholdId>,
   offer: Offer? = none,
   // This takes the place of the offer while a sale goes through.

@@ -127,8 +127,8 @@ pub type Village {
   claim every pub method {
     if fails { identical(self, old self) }
   }
-  // Whoever has turned a vacancy down is never forgotten.
-  claim every pub method { @remembers_refusers_of(old self) }
+  // Whoever has turned a vacancy down is only forgotten if a correction makes it suit them.
+  claim every pub method except [correct_features] { @remembers_refusers_of(old self) }
   // Only a new preference, or undoing a penalty, puts anyone in a line or adds to their seniority.
   claim every pub method except [
     add_preference,

@@ -304,7 +304,7 @@ test "whoever turned a home down isn't offered it again, even after joining afre
     village.decline("c1", "ann", day(25))
   }
 
-  _ = village.correct_features("c1", ["step-free"])
+  _ = village.correct_features("c1", ["pets"])
   village.leave("ann")
   village.register("ann", [])
   village.add_preference("ann", "cottage", day(26))

@@ -82,6 +82,12 @@ test "a saved penalty is undone by a later correction" {
   expect village.line("flat").map(place => place.household) == ["ann"]
 }
 
+test "a correction returns a household whose name was deleted from those who turned the home down" {
+  var village =
+    Village.load(with_a_penalty().replace(`"turned_down_by":["ann"]`, `"turned_down_by":[]`))
+  expect village.correct_features("c1", []) == ["ann"]
+}
+
 test "a refusal in an older save is given back by hand, if the save has its day" {
   var village = Village.load(first_release)
   village.give_back_refusal("cy", "cottage", Date { year: 2020, month: 1, day: 12 })

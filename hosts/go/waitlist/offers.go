@@ -80,7 +80,9 @@ func (v *Village) OpenVacancy(id, kind string, features ...string) error {
 
 // CorrectFeatures replaces a vacancy's features. Anyone who turned the home down while they had a
 // need that it now lacks gets that refusal back, and any penalty since then is undone.
-// It returns those households, in the order that they refused, since they're owed a letter.
+// A household in its line that it now suits, and didn't, no longer counts as having turned it down,
+// unless it had a refusal of it that could be given back.
+// It returns both sorts, in the order that they turned it down, since they're owed a letter.
 // Once the vacancy is accepted or withdrawn, use GiveBackRefusal.
 func (v *Village) CorrectFeatures(id string, features ...string) (households []string, err error) {
 	return v.correct(func(c *call, result *C.waitlist_TextListOrProblem) C.waitlist_TryStatus {

@@ -111,6 +111,17 @@ func TestALateCorrectionUndoesAPenalty(t *testing.T) {
 	equal(t, must(loaded.Line("cottage")), before)
 }
 
+func TestAHomeThatTurnsOutToSuitIsOfferedAgain(t *testing.T) {
+	v := sample(t)
+	ok(v.OpenVacancy("c1", "cottage"))
+	must(v.MakeOffers(day(10)))
+	equal(t, must(v.Decline("c1", "ann", day(10))).Cost, ExcusedUnmetNeed)
+	equal(t, must(v.CorrectFeatures("c1", "step-free")), []string{"ann"})
+	vacancy := must(v.MakeOffers(day(11)))[0]
+	equal(t, vacancy.Offer.Household, "ann")
+	equal(t, vacancy.TurnedDownBy, nil)
+}
+
 func TestAHomesKindIsCorrected(t *testing.T) {
 	v := sample(t)
 	before := must(v.Line("cottage"))
