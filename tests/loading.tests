@@ -236,3 +236,14 @@ test "a new refusal is told from the others of its day, even if an older save la
   expect village.correct_kind("fir", "flat") == ["ann"]
   expect village.line("cottage")[0].refusals == [busy_day, busy_day, busy_day]
 }
+
+// From that same release. Ann declined Oak and then Elm, which suspended her.
+const suspension_file: [u8] = embed "with-a-suspension.json"
+
+test "undoing a suspension in an older save wipes the refusals that brought it" {
+  var village = Village.load(suspension_file)
+  expect village.save() == suspension_file.utf8_lossy().trim()
+  expect village.correct_kind("elm", "flat") == ["ann"]
+  expect village.line("cottage") == [Place { household: "ann", since: joined, refusals: [] }]
+  expect village.correct_kind("oak", "flat").is_empty()
+}

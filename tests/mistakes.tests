@@ -216,3 +216,53 @@ test "a correction returns both kinds of household, in the order that they turne
   expect village.correct_features("elm", ["step-free"]) == ["bob", "cy", "ann"]
   expect village.open_vacancies()[0].turned_down_by == ["cy"]
 }
+
+fn ann_is_suspended() -> Village {
+  var village = sample(Policy { ..usual, penalty: :suspension(90) }, paused: "bob cy")
+  expect declines(edit village, "ann", "oak", on(2, 2)) == :counted
+  expect declines(edit village, "ann", "elm", on(3, 2)) == :suspended_until(on(5, 31))
+  village
+}
+
+test "undoing a suspension wipes all the refusals that brought it" {
+  var village = ann_is_suspended()
+  expect village.correct_kind("elm", "flat") == ["ann"]
+  expect_ann_first(village, [])
+  expect village.correct_kind("oak", "flat").is_empty()
+  expect village.give_back_refusal("ann", "cottage", on(2, 2)) fails :no_such_refusal
+  expect declines(edit village, "ann", "yew", on(7, 1)) == :counted
+}
+
+test "a refusal that came after an undone suspension still counts" {
+  var village = ann_is_suspended()
+  expect declines(edit village, "ann", "yew", on(7, 1)) == :counted
+  village.give_back_refusal("ann", "cottage", on(3, 2))
+  expect_ann_first(village, [on(7, 1)])
+}
+
+test "of several undone penalties, only the suspension's refusals are wiped, even on one day" {
+  var village = sample(paused: "bob cy")
+  for (penalty, homes) in [
+    (Penalty.back_of_line, "oak elm"),
+    (:suspension(0), "ash yew"),
+    (:removal, "fir box"),
+  ] {
+    village.set_policy(Policy { ..usual, penalty })
+    for home in homes.words() { _ = declines(edit village, "ann", home, on(3, 2)) }
+  }
+
+  expect village.correct_kind("oak", "flat") == ["ann"]
+  expect_ann_first(village, [on(3, 2), on(3, 2), on(3, 2)])
+  for home in ["ash", "yew"] { expect village.correct_kind(home, "flat").is_empty() }
+  for home in ["elm", "fir", "box"] { expect village.correct_kind(home, "flat") == ["ann"] }
+  expect_ann_first(village, [])
+}
+
+test "a suspension's refusals are wiped even if the office has ended it by editing the save" {
+  saved = ann_is_suspended().save()
+  suspension = `,"suspended_until":"2027-05-31"`
+  expect saved.count(suspension) == 1
+  var village = Village.load(saved.replace(suspension, ""))
+  village.give_back_refusal("ann", "cottage", on(3, 2))
+  expect_ann_first(village, [])
+}
