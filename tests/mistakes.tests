@@ -266,3 +266,31 @@ test "a suspension's refusals are wiped even if the office has ended it by editi
   village.give_back_refusal("ann", "cottage", on(3, 2))
   expect_ann_first(village, [])
 }
+
+// Each refusal has a day of its own, so the count before a suspension says which ones brought it.
+test "no refusal helps to bring two suspensions, however others are given back" (seed: u32) {
+  var rng = random.new(seed)
+  var village = sample(paused: "bob cy")
+  village.state_needs("ann", ["pets"])
+  var days = List<Date>(), served_for = List<Date>()
+  for home in 0..12 {
+    today = on(3, 1 + home)
+    days.push(today)
+    village.set_policy(draw_policy(edit rng))
+    village.add_preference("ann", "cottage", today)
+    counted = (place_of(village, "ann")?.refusals else []) + [today]
+    if declines(edit village, "ann", "{home}", today, ["pets"]) is :suspended_until(_) {
+      expect not counted.any(day => served_for.has(day))
+      served_for += counted
+    }
+
+    mended = rng.below(days.size)
+    match rng.below(8) {
+      0 => _ = village.correct_kind("{mended}", "flat")
+      1 => _ = village.correct_features("{mended}", [])
+      2 => village.give_back_refusal("ann", "cottage", days[mended]) catch :no_such_refusal {}
+      3 => village = Village.load(village.save())
+      else => {}
+    }
+  }
+}

@@ -18,6 +18,7 @@ data Ticket {
   since: Int,
   refusals: List<Charge> = [],
   barred_until: Int = 0,
+  is_wiped_if_undone: Bool = false,  // Only for a ticket that was forfeited for a suspension.
 }
 
 data Person { needs: List<Text>, paused_until: Int? = 0 }  // None is a pause with no end.
@@ -152,7 +153,10 @@ fn Model.refuse(edit self, household: Str, is_silent: Bool) -> Outcome {
   @tickets[at].refusals.push(charge)
   @charges.push(charge)
   if @tickets[at].refusals.size < @rules.refusal_limit { return :counted }
-  if @rules.penalty is not :no_penalty { @forfeited.push(@tickets[at]) }
+  if @rules.penalty is not :no_penalty {
+    @forfeited.push(Ticket { ..@tickets[at], is_wiped_if_undone: @rules.penalty is :suspension(_) })
+  }
+
   match @rules.penalty {
     :no_penalty => :counted
     :removal => {
@@ -175,12 +179,14 @@ fn Model.refuse(edit self, household: Str, is_silent: Bool) -> Outcome {
 // Lays a household's tickets out in order, and goes back to the one that was charged.
 fn Model.refund(edit self, charge: Charge) {
   kind = charge.kind
-  @charges.retain(other => other != charge)
   var chain = @forfeited.filter(ticket => ticket.is_of(charge.household, kind))
   chain += @tickets.filter(ticket => ticket.is_of(charge.household, kind))
   at = chain.find_where(ticket => ticket.refusals.has(charge)) else panic("a charge")
-  chain[at].refusals.retain(other => other != charge)
-  refunded = Ticket { ..chain[at], refusals: chain[at..].flat_map(ticket => ticket.refusals) }
+  wiped =
+    chain[at..].filter(ticket => ticket.is_wiped_if_undone).flat_map(ticket => ticket.refusals)
+  @charges.retain(other => other != charge and not wiped.has(other))
+  refusals = chain[at..].flat_map(ticket => ticket.refusals).filter(other => @charges.has(other))
+  refunded = Ticket { ..chain[at], refusals, is_wiped_if_undone: false }
   @forfeited = @forfeited.filter(ticket => not ticket.is_of(charge.household, kind)) + chain[..at]
   @tickets = @tickets.filter(ticket => not ticket.is_of(charge.household, kind)) + [refunded]
 }
