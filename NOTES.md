@@ -34,9 +34,10 @@
 13. A refusal is given back only once, whether by hand or by a correction.
 14. Reserving a home, or a sale falling through, never changes anyone's place, seniority or refusals.
 15. Correcting a home's kind never takes anyone out of a line, or adds a refusal. Those that an
-    undone penalty had used up count again, but they aren't new.
+    undone penalty had used up may count again, but they aren't new.
 16. A corrected home keeps its age among the vacancies.
 17. A correction gives back the refusal of the home that was corrected, and no other in its place.
+18. No refusal helps to bring two suspensions.
 
 ## Other rules
 - The policy on refusals is the caller's. They're counted for each kind of home separately, like
@@ -63,8 +64,9 @@
   meanwhile stand, and giving back doesn't itself get it that vacancy again.
 - Of several refusals on one day in one line, giving back by hand takes the last, so a penalty from
   earlier that day stands. Correcting that refusal's home then gives nothing more back.
-- Giving a refusal back never brings a penalty. Every penalty since that refusal is undone and the
-  others count again, so a household may be at or over the limit until it next refuses.
+- Giving a refusal back never brings a penalty. Every penalty since that refusal is undone. All the
+  refusals that brought an undone suspension are wiped, and can't be given back later. The others
+  count again, so a household may be at or over the limit until it next refuses.
 - An older save may lack what's needed to give a refusal back. One from before `former` can't undo a
   penalty. If it doesn't show which of a day's refusals was last, one of an open vacancy is taken.
   If it doesn't show which home a refusal was of, no correction finds it, so give it back by hand.
@@ -110,5 +112,6 @@
   frees that home to be offered again, and deleting a `suspended_until` ends the suspension.
 - A saved list has to have every field that `Save` wrote, and null isn't an empty list. Only
   `offer`, `reservation`, `waiting_for`, `suspended_until`, `former`, `open_refusals` and a refusal's
-  `vacancy` may be absent, which means that there is none. So may `shows_order`, as in older saves.
+  `vacancy` may be absent, which means that there is none. So may `shows_order` and
+  `brought_suspension`, which older saves lack.
 - An older release may reject a newer one's save, or load it without its reservations.

@@ -316,6 +316,28 @@ spec fn is_without_last_of(
   }
 }
 
+// The refusals of other households, or in other lines, in the same order.
+spec fn of_others(refusals: [Refusal], household: HouseholdId, kind: Kind) -> [Refusal] {
+  refusals.filter(refusal => refusal.household != household or refusal.kind != kind)
+}
+
+// Whether the refusals have lost those that were owed and gained none, and have kept the rest in
+// order, apart from any that an undone suspension could have wiped.
+spec fn only_loses(owed: [Refusal], line: Line, before: [Refusal], after: [Refusal]) -> Bool {
+  (every refusal in after { before.has(refusal) and not owed.has(refusal) })
+    and untouched(owed, line, after) == untouched(owed, line, before)
+}
+
+spec fn untouched(owed: [Refusal], line: Line, refusals: [Refusal]) -> [Refusal] {
+  refusals.filter(refusal => not owed.has(refusal) and not may_be_wiped(refusal, owed, line))
+}
+
+spec fn may_be_wiped(refusal: Refusal, owed: [Refusal], line: Line) -> Bool {
+  line.has_suspended(refusal.household) and any given in owed {
+    given.household == refusal.household and given.kind == refusal.kind
+  }
+}
+
 // The places of the households that made none of these refusals, in the same order.
 spec fn bystanders(refusals: [Refusal], places: [Place]) -> [Place] {
   places.filter(place => not refusals.any(refusal => refusal.household == place.household))

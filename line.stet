@@ -22,6 +22,17 @@ data FormerPlace {
   place: Place,
   // How many of the line's present places would be ahead of it.
   ahead: Int,
+  // Whether the penalty was a suspension. An older save only shows that in the next place.
+  brought_suspension: Bool = false,
+}
+
+FormerPlace is Json { omits_defaults = true }
+
+// A refusal that had helped to bring a suspension, which has been undone.
+pub data Wiped {
+  refused_on: Date,
+  // How many of the household's later refusals of that day still count.
+  later: Int,
 }
 
 // Where a counted refusal is kept: the position of its place, and then its own in that place.
@@ -112,6 +123,24 @@ pub spec fn Line.adds_no_refusal_to(self, before: Line) -> Bool {
     every day: Date {
       @times_on_record(household, day) <= before.times_on_record(household, day)
     }
+  }
+}
+
+// Whether the line shows that a household has had a suspension.
+pub spec fn Line.has_suspended(self, household: HouseholdId) -> Bool {
+  (any place in @places {
+    place.household == household and place.suspended_until is not none
+  })
+    or any former in @former {
+      former.place.household == household
+        and (former.brought_suspension or former.place.suspended_until is not none)
+    }
+}
+
+// Whether the line shows no suspension of a household that had none in the line before.
+pub spec fn Line.suspends_nobody_new(self, before: Line) -> Bool {
+  every household: HouseholdId {
+    before.has_suspended(household) or not @has_suspended(household)
   }
 }
 
@@ -252,7 +281,7 @@ pub fn Line.count_refusal(edit self, household: HouseholdId, policy: Policy, tod
     }
     :suspension(days) => {
       end = today.plus_days(days) else fail :date_out_of_range
-      @remember(at, today)
+      @remember(at, today, brought_suspension: true)
       @places[at] = Place { ..@places[at], refusals: [], suspended_until: end }
       :suspended_until(end)
     }
@@ -266,26 +295,39 @@ pub fn Line.refusal_count(self, household: HouseholdId, day: Date) -> Int {
 
 // Takes one refusal off a household's count, which is the one that has `later` more of that day
 // after it. If it helped to bring a penalty, the household returns to the place that it had before
-// that, and its other refusals since count again. Returns false if it has none of that day.
-pub fn Line.give_back(edit self, household: HouseholdId, refused_on: Date, later: Int) -> Bool {
+// that, and every penalty since is undone. Returns the other refusals that this wipes, newest
+// first, or none if it has no refusal of that day.
+pub fn Line.give_back(
+  edit self,
+  household: HouseholdId,
+  refused_on: Date,
+  later: Int,
+) -> List<Wiped>? {
   proved require later == 0 or 0 < later < @refusal_count(household, refused_on)
-  claim result == (old self).is_on_record(household, refused_on)
-  claim if result { @has(household) } else { self == old self }
+  claim (result is not none) == (old self).is_on_record(household, refused_on)
+  claim if result is some(wiped) {
+    @has(household) and (wiped.is_empty() or (old self).has_suspended(household))
+  } else {
+    self == old self
+  }
+
   claim @without(household) == (old self).without(household)
   claim @borrows_nothing(old self)
   claim @adds_no_refusal_to(old self)
+  claim @suspends_nobody_new(old self)
 
   spots = @find_refusals(household, refused_on)
-  if spots.is_empty() { return false }
+  if spots.is_empty() { return none }
   match spots[spots.size - 1 - later] {
-    :present(at, which) => strike(edit @places[at].refusals, which)
+    :present(at, which) => {
+      strike(edit @places[at].refusals, which)
+      List<Wiped>()
+    }
     :former(undone, which) => {
       strike(edit @former[undone].place.refusals, which)
       @undo_penalties(undone)
     }
   }
-
-  true
 }
 
 // Finds a household's counted refusals of one day, in the order that they were reported.
@@ -326,29 +368,19 @@ spec fn Line.is_spot_of(self, household: HouseholdId, spot: Spot) -> Bool {
   }
 }
 
-// Returns a household to one of its former places, with all the refusals that it has had since.
-fn Line.undo_penalties(edit self, undone: Int) {
+// Returns a household to one of its former places. Returns the refusals that this wipes.
+fn Line.undo_penalties(edit self, undone: Int) -> List<Wiped> {
   proved require 0 <= undone < @former.size
   spec returning = (old @former)[undone].place.household
   claim @has(returning) and @without(returning) == (old self).without(returning)
+  claim result.is_empty() or (old self).has_suspended(returning)
   claim @borrows_nothing(old self)
   claim @adds_no_refusal_to(old self)
+  claim @suspends_nobody_new(old self)
 
   household = @former[undone].place.household
-  present = @places.find_where(place => place.household == household)
-  var refusals = @former[undone].place.refusals
-  spec struck = refusals
+  (refusals, wiped) = @recount(household, undone)
   newer = @former.split_off(undone + 1)
-  for done, former in newer {
-    invariant every day: Date {
-      times_on(refusals, day)
-        == times_on(struck, day) + times_in_former(newer[..done], household, day)
-    }
-
-    if former.place.household == household { refusals += former.place.refusals }
-  }
-
-  if present is some(at) { refusals += @places[at].refusals }
   @former[undone].place.refusals = refusals
   spec merged = @former[undone]
   @former += newer.filter(former => former.place.household != household)
@@ -360,6 +392,48 @@ fn Line.undo_penalties(edit self, undone: Int) {
   prove @borrows_nothing(old self)
   prove @adds_no_refusal_to(old self)
   @restore(undone)
+  wiped
+}
+
+// Goes back through a household's places as far as a former one. Returns the refusals that count
+// once those penalties are undone, and the ones that are wiped because they brought a suspension.
+fn Line.recount(self, household: HouseholdId, undone: Int) -> (List<Date>, List<Wiped>) {
+  proved require 0 <= undone < @former.size
+  claim result.1.is_empty() or @has_suspended(household)
+  claim every day: Date {
+    times_on(result.0, day)
+      <= times_in_former(@former[undone..], household, day)
+        + times_in_present(@places, household, day)
+  }
+
+  var refusals = List<Date>(), wiped = List<Wiped>(), is_next_suspended = false
+  if @places.find_where(place => place.household == household) is some(at) {
+    refusals = @places[at].refusals
+    is_next_suspended = @places[at].suspended_until is not none
+  }
+
+  for at in reverse undone..@former.size {
+    invariant @has_suspended(household) or (wiped.is_empty() and not is_next_suspended)
+    invariant every day: Date {
+      times_on(refusals, day)
+        <= times_in_former(@former[at..], household, day)
+          + times_in_present(@places, household, day)
+    }
+
+    former = @former[at]
+    if former.place.household != household { continue }
+    if former.brought_suspension or is_next_suspended {
+      for refused_on in reverse former.place.refusals {
+        wiped.push(Wiped { refused_on, later: refusals.count(day => day == refused_on) })
+      }
+    } else {
+      refusals = former.place.refusals + refusals
+    }
+
+    is_next_suspended = former.place.suspended_until is not none
+  }
+
+  (refusals, wiped)
 }
 
 // Merging a household's places, from a former one on, gives its former places no more refusals than
@@ -374,8 +448,7 @@ proof fn merging_adds_no_refusal(line: Line, from: Int, merged: FormerPlace, aft
   require after == line.former[..from] + [merged] + kept
   require every day: Date {
     times_on(merged.place.refusals, day)
-      <= times_in(line.former[from].place, household, day)
-        + times_in_former(newer, household, day)
+      <= times_in_former(line.former[from..], household, day)
         + times_in_present(line.places, household, day)
   }
 
@@ -387,6 +460,7 @@ proof fn merging_adds_no_refusal(line: Line, from: Int, merged: FormerPlace, aft
     }
   }
 
+  prove line.former[from..] == [line.former[from]] + newer
   prove line.former == line.former[..from] + [line.former[from]] + newer
 }
 
@@ -398,13 +472,13 @@ fn strike(edit refusals: List<Date>, which: Int) {
 }
 
 // Keeps a copy of a place whose refusal today brings a penalty.
-fn Line.remember(edit self, at: Int, today: Date) {
+fn Line.remember(edit self, at: Int, today: Date, brought_suspension: Bool = false) {
   proved require 0 <= at < @places.size
   claim @places == old @places
 
   place = Place { ..@places[at], refusals: @places[at].refusals + [today] }
   behind = @former.find_where(former => former.place.since == place.since and former.ahead > at)
-  @former.insert(behind else @former.size, FormerPlace { place, ahead: at })
+  @former.insert(behind else @former.size, FormerPlace { place, ahead: at, brought_suspension })
 }
 
 fn Line.step_out(edit self, household: HouseholdId) {
@@ -435,8 +509,9 @@ fn Line.restore(edit self, which: Int) {
   spec household = (old @former)[which].place.household
   claim @without(household) == old @places and @has(household)
   claim @borrows_nothing(old self) and @adds_no_refusal_to(old self)
+  claim @suspends_nobody_new(old self)
 
-  FormerPlace { place, ahead } = @former.remove(which)
+  FormerPlace { place, ahead, .. } = @former.remove(which)
 
   // Its date decides, and `ahead` settles a tie.
   at = ahead.clamp(

@@ -71,13 +71,10 @@ export fn Village.correct_features(
   }
 
   claim if succeeds {
-    @refusals == (old @refusals).filter(refusal => not refusal.is_excused_by(id, features))
-  }
-
-  claim if succeeds {
     every vacancy in old @vacancies {
       if vacancy.id == id {
         is_same_except(@lines, old @lines, vacancy.kind)
+          and only_loses(excused, (old @lines)[vacancy.kind], old @refusals, @refusals)
           and only_gives_back(excused, (old @lines)[vacancy.kind], @lines[vacancy.kind])
       }
     }
@@ -91,8 +88,7 @@ export fn Village.correct_features(
   prove owed == excused
   given_back = owed.map(refusal => refusal.household)
   (refusers, affected) = @review_refusers(at, features, given_back)
-  give_back(owed, @refusals, edit @lines[@vacancies[at].kind])
-  @refusals.retain(refusal => not refusal.is_owed(id, features))
+  give_back(owed, edit @refusals, edit @lines[@vacancies[at].kind])
   @vacancies[at].features = features
   @vacancies[at].turned_down_by = refusers
   affected
@@ -183,7 +179,7 @@ export fn Village.correct_kind(edit self, id: VacancyId, kind: Kind) -> List<Hou
     every open in old @vacancies {
       if open.id == id and open.kind != kind {
         result == counted.map(refusal => refusal.household)
-          and @refusals == (old @refusals).filter(refusal => refusal.vacancy != id)
+          and only_loses(counted, (old @lines)[open.kind], old @refusals, @refusals)
           and is_same_except(@lines, old @lines, open.kind)
           and only_gives_back(counted, (old @lines)[open.kind], @lines[open.kind])
       }
@@ -204,23 +200,34 @@ export fn Village.correct_kind(edit self, id: VacancyId, kind: Kind) -> List<Hou
   // Its holder was chosen from the wrong line, and a correction doesn't take a home from anyone.
   if not @vacancies[at].is_free() { fail :vacancy_held }
   owed = @refusals.filter(refusal => refusal.vacancy == id)
-  give_back(owed, @refusals, edit @lines[@vacancies[at].kind])
-  @refusals.retain(refusal => refusal.vacancy != id)
+  give_back(owed, edit @refusals, edit @lines[@vacancies[at].kind])
   @vacancies[at].kind = kind
   owed.map(refusal => refusal.household)
 }
 
-fn give_back(owed: [Refusal], refusals: [Refusal], edit line: Line) {
-  proved require every refusal in owed { refusals.has(refusal) }
+fn give_back(owed: [Refusal], edit refusals: List<Refusal>, edit line: Line) {
   claim only_gives_back(owed, old line, line) and line.borrows_nothing(old line)
   claim line.adds_no_refusal_to(old line)
+  claim only_loses(owed, old line, old refusals, refusals)
 
-  for refusal in owed {
+  for done, refusal in owed {
     invariant only_gives_back(owed, old line, line) and line.borrows_nothing(old line)
+    invariant line.suspends_nobody_new(old line)
+    invariant untouched(owed, old line, refusals) == untouched(owed, old line, old refusals)
+    invariant every kept in refusals { (old refusals).has(kept) and not owed[..done].has(kept) }
 
+    // An edited save may owe one household two, and giving back the first may wipe the second.
+    if not refusals.has(refusal) { continue }
     spec before = line
     later = refusal.later_that_day(refusals, line)
-    _ = line.give_back(refusal.household, refusal.refused_on, later)
+    proof same_untouched(owed, refusal, old line, refusals)
+    refusals.retain(other => other != refusal)
+    proof same_untouched(owed, refusal, old line, refusals)
+    if line.give_back(refusal.household, refusal.refused_on, later) is some(wiped) {
+      wipe(edit refusals, refusal.household, refusal.kind, wiped)
+      proof same_untouched(owed, refusal, old line, refusals)
+    }
+
     proof same_bystanders(owed, refusal, before.places)
     proof same_bystanders(owed, refusal, line.places)
   }
@@ -232,11 +239,7 @@ fn Refusal.later_that_day(self, refusals: [Refusal], line: Line) -> Int {
   proved require refusals.has(self)
   claim result == 0 or 0 < result < line.refusal_count(@household, @refused_on)
 
-  that_day = refusals.filter(
-    other => other.household == @household
-      and other.kind == @kind
-      and other.refused_on == @refused_on
-  )
+  that_day = refusals.filter(other => other.is_on(@household, @kind, @refused_on))
   at = that_day.find(self) else never
   unrecorded = line.refusal_count(@household, @refused_on) - that_day.size
   if unrecorded == 0 or (unrecorded > 0 and @shows_order) { that_day.size - 1 - at } else { 0 }
@@ -250,6 +253,21 @@ proof fn same_bystanders(refusals: [Refusal], refusal: Refusal, places: [Place])
 
   if places.size > 0 {
     same_bystanders(refusals, refusal, places[..places.size - 1])
+  }
+}
+
+// Leaving out an owed refusal, or any that it may wipe, doesn't change which are untouched.
+proof fn same_untouched(owed: [Refusal], refusal: Refusal, line: Line, refusals: [Refusal]) {
+  require owed.has(refusal)
+  claim untouched(owed, line, refusals.filter(other => other != refusal))
+    == untouched(owed, line, refusals)
+  claim if line.has_suspended(refusal.household) {
+    untouched(owed, line, of_others(refusals, refusal.household, refusal.kind))
+      == untouched(owed, line, refusals)
+  }
+
+  if refusals.size > 0 {
+    same_untouched(owed, refusal, line, refusals[..refusals.size - 1])
   }
 }
 

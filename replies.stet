@@ -128,20 +128,45 @@ export fn Village.give_back_refusal(edit self, household: HouseholdId, kind: Kin
     @lines[kind].has(household) and @lines[kind].without(household) == before.without(household)
   }
 
-  // The day's last refusal loses its record, so that no correction can give it back again.
-  claim if succeeds {
-    is_without_last_of(household, kind, refused_on, old @refusals, @refusals)
+  // The day's last refusal loses its record, so that no correction can give it back again. Others
+  // only lose theirs if a suspension is undone.
+  claim every refusal in @refusals { (old @refusals).has(refusal) }
+  claim if succeeds and (old @lines).get(kind) is some(before) {
+    if before.has_suspended(household) {
+      of_others(@refusals, household, kind) == of_others(old @refusals, household, kind)
+    } else {
+      is_without_last_of(household, kind, refused_on, old @refusals, @refusals)
+    }
   }
 
   if not @households.has(household) { fail :unknown_household }
   edit line = @lines.get(kind) else fail :unknown_kind
-  if not line.give_back(household, refused_on, later: 0) { fail :no_such_refusal }
-  last = @refusals.find_last_where(
-    refusal => refusal.household == household
-      and refusal.kind == kind
-      and refusal.refused_on == refused_on
-  )
+  wiped = line.give_back(household, refused_on, later: 0) else fail :no_such_refusal
+  last = @refusals.find_last_where(refusal => refusal.is_on(household, kind, refused_on))
   if last is some(at) { _ = @refusals.remove(at) }
+  wipe(edit @refusals, household, kind, wiped)
+}
+
+// Removes the records of a household's wiped refusals, so that no correction can give them back.
+fn wipe(edit refusals: List<Refusal>, household: HouseholdId, kind: Kind, wiped: [Wiped]) {
+  claim of_others(refusals, household, kind) == of_others(old refusals, household, kind)
+  claim every refusal in refusals { (old refusals).has(refusal) }
+  claim if wiped.is_empty() { refusals == old refusals }
+
+  for gone in wiped {
+    that_day = List
+      .filled_by(refusals.size, at => at)
+      .filter(at => refusals[at].is_on(household, kind, gone.refused_on))
+
+    // An older save may have no record of it.
+    if 0 <= gone.later < that_day.size {
+      _ = refusals.remove(that_day[that_day.size - 1 - gone.later])
+    }
+  }
+}
+
+fn Refusal.is_on(self, household: HouseholdId, kind: Kind, day: Date) -> Bool {
+  @household == household and @kind == kind and @refused_on == day
 }
 
 // Takes a household off the whole list. If it holds an offer or a reservation, that home is free to

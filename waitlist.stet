@@ -7,13 +7,13 @@ part fairness, offers, replies, reservations, saving
 import json { Json }
 import time { Date }
 import ./household { Availability, Household }
-import ./line { Line, Place }
+import ./line { Line, Place, Wiped }
 import ./names { Feature, HouseholdId, Kind, VacancyId }
 import ./policy { Outcome, Policy }
 import ./problem { Problem }
 import ./vacancy { Hold, Offer, Reservation, Skip, SkipReason, Vacancy }
 
-// A refusal that was counted, and hasn't been given back.
+// A refusal that was counted, and hasn't been given back or wiped.
 data Refusal {
   // This is none once the vacancy has closed. The record stays, to show the order of a day's
   // refusals.

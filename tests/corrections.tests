@@ -3,6 +3,7 @@
 
 import random
 import time { Date }
+import ../line { Place }
 import ../policy { Penalty, Policy }
 import ../waitlist { Village }
 
@@ -92,6 +93,18 @@ fn carry_on(edit village: Village, seed: u32) -> List<(Text, Date)> {
   excused
 }
 
+// The line that mending a wrong listing has to leave. It's that of the true listing, except that a
+// household that was wrongly suspended has its count wiped.
+fn due_line(kind: Str, listed_rightly: Village, listed_wrongly: Village) -> List<Place> {
+  wrong = listed_wrongly.line(kind)
+  listed_rightly.line(kind).map(place => {
+    was_suspended = wrong.any(
+      other => other.household == place.household and other.suspended_until != place.suspended_until
+    )
+    if was_suspended { Place { ..place, refusals: [] } } else { place }
+  })
+}
+
 test "a late correction leaves the lines as a true listing would have" (seed: u32) {
   var rng = random.new(seed)
   var listed_rightly = draw_village(edit rng)
@@ -103,9 +116,12 @@ test "a late correction leaves the lines as a true listing would have" (seed: u3
 
   corrected.open_vacancy("home", "cottage", features)
   _ = carry_on(edit corrected, seed)
+  listed_wrongly = copy corrected
   for _ in 0..2 {
     _ = corrected.correct_features("home", truth)
-    for kind in kinds { expect corrected.line(kind) == listed_rightly.line(kind) }
+    for kind in kinds {
+      expect corrected.line(kind) == due_line(kind, listed_rightly, listed_wrongly)
+    }
   }
 }
 
@@ -123,6 +139,7 @@ test "giving refusals back by hand, in any order, leaves the lines as a true lis
   mended.open_vacancy("home", "cottage", features)
   _ = carry_on(edit mended, seed)
   mended.withdraw_vacancy("home")
+  listed_wrongly = copy mended
   mended = Village.load(mended.save())
   for (household, refused_on) in excused {
     // It isn't on record if it was a silence that didn't count, or the place has been given up.
@@ -130,7 +147,9 @@ test "giving refusals back by hand, in any order, leaves the lines as a true lis
     expect mended.give_back_refusal(household, "cottage", refused_on) fails :no_such_refusal
   }
 
-  for kind in kinds { expect mended.line(kind) == listed_rightly.line(kind) }
+  for kind in kinds {
+    expect mended.line(kind) == due_line(kind, listed_rightly, listed_wrongly)
+  }
 }
 
 // Only the days and the order of joining say where each household belongs.

@@ -184,7 +184,8 @@ func (v *Village) passOn(body func(*call, *C.waitlist_OutcomeOrProblem) C.waitli
 }
 
 // GiveBackRefusal takes the last refusal that a household made on a day in one line off its count,
-// and undoes any penalty since then. It works whether or not that vacancy is still open.
+// and undoes any penalty since then. It works whether or not that vacancy is still open. Here and
+// in a correction, undoing a suspension wipes all the refusals that brought it.
 func (v *Village) GiveBackRefusal(household, kind string, refusedOn Date) error {
 	return v.report(func(c *call, result *C.waitlist_NothingOrProblem) C.waitlist_TryStatus {
 		return C.waitlist_try_Village_give_back_refusal(c.heap, c.village, c.text(household), c.text(kind), c.date(refusedOn), result)
