@@ -294,3 +294,42 @@ test "no refusal helps to bring two suspensions, however others are given back" 
     }
   }
 }
+
+// Ann has one refusal, and is offered Elm on 1 March. Di joins the next day, and then Ed.
+fn ann_has_yet_to_reply(ed_since: Date) -> Village {
+  var village = sample()
+  expect declines(edit village, "ann", "oak", on(2, 2)) == :counted
+  village.withdraw_vacancy("oak")
+  village.open_vacancy("elm", "cottage", [])
+  expect offer(edit village, "elm", on(3, 1)) == "ann"
+  join(edit village, "di", on(3, 2))
+  join(edit village, "ed", ed_since)
+  village
+}
+
+test "a decline that's entered late moves a household back only as far as its date" {
+  var village = ann_has_yet_to_reply(on(3, 3, each(2027, 2072)))
+  expect village.decline("elm", "ann", on(3, 2)) == :moved_to_back
+  expect order(village) == "bob cy di ann ed" and place_of(village, "ann")?.since == on(3, 2)
+  expect join(edit village, "flo", on(3, 2)) fails :date_out_of_order
+
+  village = Village.load(village.save())
+  village.give_back_refusal("ann", "cottage", on(3, 2))
+  expect order(village) == "ann bob cy di ed"
+}
+
+test "a mistyped year doesn't stop an offer or a reservation from lapsing" {
+  var village = ann_has_yet_to_reply(on(3, 3, 2072))
+  if each(false, true) { village.reserve("elm", "ann", on(3, 5), on(3, 15)) }
+  expect village.lapse("elm", "ann", on(3, 16)) == :moved_to_back
+  expect order(village) == "bob cy di ann ed" and place_of(village, "ann")?.since == on(3, 16)
+}
+
+test "a household that's moved back keeps its own date if that's later than the refusal's" {
+  var village = sample(Policy { ..usual, refusal_limit: 1 }, paused: "ann bob cy")
+  for household in ["di", "ed"] { join(edit village, household, on(2, 1, 2072)) }
+  join(edit village, "flo", on(2, 2, 2072))
+  expect declines(edit village, "di", "elm", on(3, 2)) == :moved_to_back
+  expect order(village) == "ann bob cy ed di flo"
+  expect place_of(village, "di")?.since == on(2, 1, 2072)
+}
