@@ -197,7 +197,7 @@ spec fn Village.is_counted(self, vacancy: Vacancy, is_silent: Bool) -> Bool {
 spec fn Village.can_pass_on(self, vacancy: Vacancy, today: Date, is_silent: Bool) -> Bool {
   holder = holder_of(vacancy) else return false
   line = @lines.get(vacancy.kind) else return false
-  not @is_counted(vacancy, is_silent) or line.can_give(line.penalty_due(holder, @policy), today)
+  not @is_counted(vacancy, is_silent) or can_give(line.penalty_due(holder, @policy), today)
 }
 
 // Whether the outcome of turning a vacancy down, and the lines that follow, are what the policy

@@ -173,13 +173,17 @@ pub spec fn Line.penalty_due(self, household: HouseholdId, policy: Policy) -> Pe
   if @is_last_chance(household, policy) { policy.penalty } else { :no_penalty }
 }
 
-// Whether a penalty can be given on this day: it keeps the line in order, and ends by the year
-// 9999.
-pub spec fn Line.can_give(self, penalty: Penalty, today: Date) -> Bool {
-  match penalty {
-    :no_penalty | :removal => true
-    :back_of_line => every place in @places { place.since <= today }
-    :suspension(days) => today.plus_days(days) is not none
+// Whether a penalty that's given on this day ends by the year 9999. No date in the line can stop one.
+pub spec fn can_give(penalty: Penalty, today: Date) -> Bool {
+  if penalty is :suspension(days) { today.plus_days(days) is not none } else { true }
+}
+
+// Whether a household has a fresh place with this date, behind everyone with that date or an earlier
+// one, and ahead of the rest.
+spec fn Line.is_last_of_day(self, household: HouseholdId, since: Date) -> Bool {
+  any at, place in @places {
+    place == Place { household, since, refusals: [], suspended_until: none }
+      and every position, other in @places { (position <= at) == (other.since <= since) }
   }
 }
 
@@ -200,9 +204,10 @@ pub spec fn Line.follows_refusal(
           == if place.household == household { place.refusals + [today] } else { place.refusals }
       }
     :back_of_line => outcome is :moved_to_back
-      and @places
-        == before.without(household)
-          + [Place { household, since: today, refusals: [], suspended_until: none }]
+      and @without(household) == before.without(household)
+      and every was in before.places {
+        if was.household == household { @is_last_of_day(household, max(today, was.since)) }
+      }
     :removal => outcome is :removed_from_line and @places == before.without(household)
     :suspension(days) => outcome is :suspended_until(end)
       and today.plus_days(days) == end
@@ -253,7 +258,7 @@ pub fn Line.count_refusal(edit self, household: HouseholdId, policy: Policy, tod
   claim not @has_moved_up(household, old self)
   claim @borrows_nothing(old self)
   spec penalty = (old self).penalty_due(household, policy)
-  claim succeeds == (old self).can_give(penalty, today)
+  claim succeeds == can_give(penalty, today)
   claim if succeeds {
     @follows_refusal(old self, household, penalty, today, result)
   } else {

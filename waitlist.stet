@@ -7,7 +7,7 @@ part fairness, offers, replies, reservations, saving
 import json { Json }
 import time { Date }
 import ./household { Availability, Household }
-import ./line { Line, Place, Wiped }
+import ./line { Line, Place, Wiped, can_give }
 import ./names { Feature, HouseholdId, Kind, VacancyId }
 import ./policy { Outcome, Policy }
 import ./problem { Problem }

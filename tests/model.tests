@@ -138,7 +138,7 @@ fn Model.make_offers(edit self) -> List<(Text, Text?, Text?, List<(Text, SkipRea
   decisions
 }
 
-fn Model.refuse(edit self, household: Str, is_silent: Bool) -> Outcome {
+fn Model.refuse(edit self, household: Str, dated: Int, is_silent: Bool) -> Outcome {
   letter = @letters.swap_remove(household) else panic("an offer")
   home_at = @homes.find_where(home => home.id == letter.home) else panic("a home")
   @homes[home_at].refusers.push(household)
@@ -149,7 +149,7 @@ fn Model.refuse(edit self, household: Str, is_silent: Bool) -> Outcome {
   at = @tickets.find_where(ticket => ticket.household == household and ticket.kind == home.kind)
     else panic("a ticket")
   needs = @people[household].needs
-  charge = Charge { household, kind: home.kind, opening: home.opening, day: @today, needs }
+  charge = Charge { household, kind: home.kind, opening: home.opening, day: dated, needs }
   @tickets[at].refusals.push(charge)
   @charges.push(charge)
   if @tickets[at].refusals.size < @rules.refusal_limit { return :counted }
@@ -165,13 +165,13 @@ fn Model.refuse(edit self, household: Str, is_silent: Bool) -> Outcome {
     }
     :back_of_line => {
       old_ticket = @tickets.remove(at)
-      @issue(household, old_ticket.kind, @today)
+      @issue(household, old_ticket.kind, max(dated, old_ticket.since))
       :moved_to_back
     }
     :suspension(days) => {
       @tickets[at].refusals = []
-      @tickets[at].barred_until = @today + days
-      :suspended_until(day(@today + days))
+      @tickets[at].barred_until = dated + days
+      :suspended_until(day(dated + days))
     }
   }
 }
@@ -233,27 +233,34 @@ fn draw_policy(edit rng: random.Rng) -> Policy {
   }
 }
 
+fn draw_delay(most: Int, edit rng: random.Rng) -> Int {
+  if rng.below(3) == 0 { rng.below(most + 1) } else { 0 }
+}
+
 // Answers a household's offer or reservation in one of the three ways, if it has one.
 fn reply(edit village: Village, edit model: Model, household: Str, edit rng: random.Rng) {
-  today = day(model.today)
   letter = model.letters.get(household) else {
     for home in model.homes {
-      expect village.decline(home.id, household, today) fails :no_such_offer
+      expect village.decline(home.id, household, day(model.today)) fails :no_such_offer
     }
 
     return
   }
 
+  // Some are entered late, with any date since the offer or the reservation.
+  dated = model.today - draw_delay(model.today - (letter.sale?.began else letter.sent), edit rng)
   match rng.below(10) {
     0 => {
       village.accept(letter.home, household)
       model.homes.retain(home => home.id != letter.home)
       model.forget(household)
     }
-    1..=3 if model.today <= (letter.sale?.last_day else letter.last_day) =>
-      expect village.lapse(letter.home, household, today) fails :not_overdue
-    1..=3 => expect village.lapse(letter.home, household, today) == model.refuse(household, true)
-    else => expect village.decline(letter.home, household, today) == model.refuse(household, false)
+    1..=3 if dated <= (letter.sale?.last_day else letter.last_day) =>
+      expect village.lapse(letter.home, household, day(dated)) fails :not_overdue
+    1..=3 => expect village.lapse(letter.home, household, day(dated))
+      == model.refuse(household, dated, true)
+    else => expect village.decline(letter.home, household, day(dated))
+      == model.refuse(household, dated, false)
   }
 }
 
@@ -359,8 +366,7 @@ fn report(edit village: Village, edit model: Model, edit rng: random.Rng) {
     0..=3 => {
       // Some are entered late, with any date that the line allows.
       earliest = model.queue(kind).last()?.since else 0
-      since = model.today
-        - if rng.below(3) == 0 { rng.below(model.today - earliest + 1) } else { 0 }
+      since = model.today - draw_delay(model.today - earliest, edit rng)
       village.add_preference(household, kind, day(since))
       if not model.queue(kind).any(ticket => ticket.household == household) {
         model.issue(household, kind, since)
