@@ -24,7 +24,8 @@
 8. Whoever declines a vacancy or lets it lapse isn't offered it again, even if that was excused. The
    one exception is when a correction of its features makes it suit a household in its line that it
    didn't suit just before, and that had no refusal of it that could be given back.
-9. A refusal costs what the policy says and no more, and never gives a better place.
+9. A refusal costs what the policy says and no more, and never moves a household up a line or gives
+   it an earlier date.
 10. A report changes only what it's about.
 11. While a household holds an offer that doesn't suit it, that offer never causes a home that does
     suit it to go to someone junior. A home suits a household if it now has every need that the
@@ -44,8 +45,10 @@
   seniority, and don't expire.
 - Kinds of home and features are declared before they're used. All names are compared byte for byte.
 - Households that join a line on the same day stand in the order they were reported.
-- Nobody joins a line, or is moved to its back, with a date before that of its last place. So enter
-  an existing list oldest first. A preference dated far ahead by mistake is mended by dropping it.
+- Nobody joins a line with a date before that of its last place. So enter an existing list oldest
+  first. A preference dated far ahead by mistake is mended by dropping it.
+- A household that's moved to the back takes the refusal's date, or keeps its own if that's later. It
+  goes behind everyone with that date or an earlier one, and ahead of the rest.
 - Repeating a preference keeps its place. Dropping one forgets its seniority, refusals and suspension.
 - A pause covers every line and has no limit, and seniority keeps growing during it.
 - A pause or a suspension "until" a day is over on that day.
@@ -98,11 +101,11 @@
 - A penalty starts the count of refusals again. A lower limit only applies from the next refusal.
 - Accepting a home takes the household off every line for good, so until the sale is firm, reserve it.
 - Withdrawing a vacancy costs nothing to the household that was offered it or has reserved it.
-- A refusal is rejected, and its offer or reservation stands, if its penalty can't be dated: a move to
-  the back before the date of the line's last place, or a suspension that would end after 9999.
+- A refusal is rejected, and its offer or reservation stands, if it would bring a suspension that
+  ends after 9999.
 - Each date is taken as given, and checking it against a clock is the sales program's job.
   - A preference dated in the future can be offered a home today. Until it's dropped, nobody can
-    join that line, and a refusal that would move someone to its back is rejected.
+    join that line.
   - An offer dated in the future can't be reserved, declined or lapsed before then, and a reservation
     can't be declined or lapsed before its day. Withdrawing the vacancy and opening it again mends that.
   - Offers dated in the past skip households whose pause or suspension has since ended, and may be

@@ -173,13 +173,13 @@ pub spec fn Line.penalty_due(self, household: HouseholdId, policy: Policy) -> Pe
   if @is_last_chance(household, policy) { policy.penalty } else { :no_penalty }
 }
 
-// Whether a penalty that's given on this day ends by the year 9999. No date in the line can stop one.
+// Whether a penalty that's given on this day ends by the year 9999. Nothing else can stop one.
 pub spec fn can_give(penalty: Penalty, today: Date) -> Bool {
   if penalty is :suspension(days) { today.plus_days(days) is not none } else { true }
 }
 
-// Whether a household has a fresh place with this date, behind everyone with that date or an earlier
-// one, and ahead of the rest.
+// Whether a household has a fresh place with this date, behind everyone with that date or an
+// earlier one, and ahead of the rest.
 spec fn Line.is_last_of_day(self, household: HouseholdId, since: Date) -> Bool {
   any at, place in @places {
     place == Place { household, since, refusals: [], suspended_until: none }
@@ -233,10 +233,20 @@ pub fn Line.join(edit self, household: HouseholdId, today: Date) fails Problem {
       old @places
     }
 
-  @check_date(today)
-  @places.push(Place { household, since: today, refusals: [] })
+  // An earlier date would put a newcomer ahead of a household that's already waiting.
+  if @places.last() is some(last) and today < last.since { fail :date_out_of_order }
+  @enter(household, today)
+}
+
+// Gives a household a place behind everyone with that date or an earlier one.
+fn Line.enter(edit self, household: HouseholdId, since: Date) {
+  proved require not @has(household)
+  claim @without(household) == old @places and @is_last_of_day(household, since)
+
+  at = @places.partition_point(place => place.since <= since)
+  @places.insert(at, Place { household, since, refusals: [] })
   for edit former in @former {
-    if today < former.place.since { former.ahead += 1 }
+    if since < former.place.since { former.ahead += 1 }
   }
 }
 
@@ -254,8 +264,15 @@ pub fn Line.count_refusal(edit self, household: HouseholdId, policy: Policy, tod
     fails Problem {
   proved require @has(household)
   claim @without(household) == (old self).without(household)
+  claim every place in old @places { place.household == household or @has(place.household) }
   claim (old self).is_last_chance(household, policy) or @has_standing_of(old self)
   claim not @has_moved_up(household, old self)
+  claim every place in @places {
+    any was in old @places {
+      was.household == place.household and was.since <= place.since
+    }
+  }
+
   claim @borrows_nothing(old self)
   spec penalty = (old self).penalty_due(household, policy)
   claim succeeds == can_give(penalty, today)
@@ -273,10 +290,8 @@ pub fn Line.count_refusal(edit self, household: HouseholdId, policy: Policy, tod
       :counted
     }
     :back_of_line => {
-      @check_date(today)
       @remember(at, today)
-      @step_out(household)
-      @join(household, today)
+      @move_back(at, today)
       :moved_to_back
     }
     :removal => {
@@ -291,6 +306,23 @@ pub fn Line.count_refusal(edit self, household: HouseholdId, policy: Policy, tod
       :suspended_until(end)
     }
   }
+}
+
+// Moves a household back as far as the day of its refusal, or its own date if that's later.
+fn Line.move_back(edit self, at: Int, today: Date) {
+  proved require 0 <= at < @places.size
+  spec was = (old @places)[at]
+  claim @without(was.household) == (old self).without(was.household)
+  claim @is_last_of_day(was.household, max(today, was.since))
+  claim not @has_moved_up(was.household, old self)
+  claim @borrows_nothing(old self)
+
+  household = copy @places[at].household
+  since = max(today, @places[at].since)
+  @step_out(household)
+  prove @places == (old @places).without(at)
+  prove every ahead in 0..at { @places[ahead].since <= since }
+  @enter(household, since)
 }
 
 // How many counted refusals of this day a household has, with those that a penalty has used up.
@@ -527,9 +559,4 @@ fn Line.restore(edit self, which: Int) {
   for position, edit former in @former {
     if (former.place.since, position) >= (place.since, which) { former.ahead += 1 }
   }
-}
-
-// An earlier date would put a household behind one that it is senior to.
-fn Line.check_date(self, today: Date) fails Problem {
-  if @places.last() is some(last) and today < last.since { fail :date_out_of_order }
 }

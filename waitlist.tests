@@ -346,21 +346,11 @@ test "a suspension ends on its day, and the count starts again" {
 }
 
 test "a refusal whose penalty can't be dated is rejected, and the offer stands" {
-  (penalty, problem) = each(
-    (Penalty.back_of_line, Problem.date_out_of_order),
-    (:suspension(Int.max_value()), :date_out_of_range),
-  )
   var village = sample()
-  village.set_policy(Policy { ..usual, refusal_limit: 1, penalty })
+  village.set_policy(Policy { ..usual, refusal_limit: 1, penalty: :suspension(Int.max_value()) })
   _ = village.offer_cottage("c1", day(10))
-  village.register("di", [])
-  village.add_preference("di", "cottage", day(12))
   before = copy village
-  _ = village.decline("c1", "ann", day(11)) catch e {
-    expect e == problem
-    Outcome.counted
-  }
-
+  expect village.decline("c1", "ann", day(11)) fails :date_out_of_range
   expect village == before
 }
 

@@ -91,6 +91,15 @@ func TestAnOfferPassesDownTheLine(t *testing.T) {
 	equal(t, must(v.Vacancies()), nil)
 }
 
+func TestAReplyIsEnteredLate(t *testing.T) {
+	v := sample(t)
+	ok(errors.Join(v.SetPolicy(Policy{RefusalLimit: 1, Penalty: BackOfLine}), v.OpenVacancy("c1", "cottage", "step-free")))
+	must(v.MakeOffers(day(10)))
+	ok(errors.Join(v.Register("di"), v.AddPreference("di", "cottage", day(12))))
+	equal(t, must(v.Decline("c1", "ann", day(11))).Cost, MovedToBack)
+	equal(t, must(v.Line("cottage"))[2:], []Place{{Household: "ann", Since: day(11)}, {Household: "di", Since: day(12)}})
+}
+
 func TestACorrectionReplacesTheFeatures(t *testing.T) {
 	v := sample(t)
 	ok(v.OpenVacancy("c1", "cottage", "step-free"))
