@@ -333,3 +333,29 @@ test "a household that's moved back keeps its own date if that's later than the 
   expect order(village) == "ann bob cy ed di flo"
   expect place_of(village, "di")?.since == on(2, 1, 2072)
 }
+
+test "a household keeps its present place if the one that it would return to has a later date" {
+  policy = Policy { ..usual, refusal_limit: 1, penalty: :removal }
+  var village = sample(policy, paused: "ann bob cy")
+  join(edit village, "di", on(2, 1, 2072))
+  village.state_needs("di", ["pets"])
+  expect declines(edit village, "di", "elm", on(3, 2), ["pets"]) == :removed_from_line
+  village.add_preference("di", "cottage", on(3, 3))
+  join(edit village, "ed", on(3, each(4, 3)))
+
+  // A second refusal suspends her, and that's undone as usual.
+  if each(false, true) {
+    village.set_policy(Policy { ..policy, penalty: :suspension(90) })
+    expect declines(edit village, "di", "oak", on(3, 5), ["pets"]) is :suspended_until(_)
+  }
+
+  match each("kind", "features", "by hand") {
+    "kind" => expect village.correct_kind("elm", "flat") == ["di"]
+    "features" => expect village.correct_features("elm", []) == ["di"]
+    else => village.give_back_refusal("di", "cottage", on(3, 2))
+  }
+
+  expect order(village) == "ann bob cy di ed"
+  expect place_of(village, "di") == Place { household: "di", since: on(3, 3), refusals: [] }
+  expect village.give_back_refusal("di", "cottage", on(3, 2)) fails :no_such_refusal
+}
