@@ -343,10 +343,12 @@ spec fn bystanders(refusals: [Refusal], places: [Place]) -> [Place] {
   places.filter(place => not refusals.any(refusal => refusal.household == place.household))
 }
 
-// Whether a line has only changed for those who made these refusals, and has lost nobody.
+// Whether a line has only changed for those who made these refusals, and nobody has lost their
+// place or any seniority.
 spec fn only_gives_back(refusals: [Refusal], before: Line, after: Line) -> Bool {
   bystanders(refusals, after.places) == bystanders(refusals, before.places)
-    and every place in before.places { after.has(place.household) }
+    and (every place in before.places { after.has(place.household) })
+    and after.takes_nothing_from(before)
 }
 
 // Whether one vacancy is free again and remembers who turned it down, while the others are

@@ -168,6 +168,18 @@ pub spec fn Line.has_moved_up(self, household: HouseholdId, before: Line) -> Boo
   }
 }
 
+// Whether a household is further from the front of this line than it was before.
+pub spec fn Line.has_moved_down(self, household: HouseholdId, before: Line) -> Bool {
+  before.has_moved_up(household, self)
+}
+
+// Whether everyone who was in the line before is still in it, with at least as much seniority.
+pub spec fn Line.takes_nothing_from(self, before: Line) -> Bool {
+  every was in before.places {
+    any place in @places { place.household == was.household and place.since <= was.since }
+  }
+}
+
 // The penalty that a household's next refusal brings.
 pub spec fn Line.penalty_due(self, household: HouseholdId, policy: Policy) -> Penalty {
   if @is_last_chance(household, policy) { policy.penalty } else { :no_penalty }
@@ -352,6 +364,7 @@ pub fn Line.give_back(
   claim @borrows_nothing(old self)
   claim @adds_no_refusal_to(old self)
   claim @suspends_nobody_new(old self)
+  claim not @has_moved_down(household, old self) and @takes_nothing_from(old self)
 
   spots = @find_refusals(household, refused_on)
   if spots.is_empty() { return none }

@@ -128,6 +128,11 @@ export fn Village.give_back_refusal(edit self, household: HouseholdId, kind: Kin
     @lines[kind].has(household) and @lines[kind].without(household) == before.without(household)
   }
 
+  // It never leaves the household further down the line, or with a later date.
+  claim if succeeds and (old @lines).get(kind) is some(before) {
+    not @lines[kind].has_moved_down(household, before) and @lines[kind].takes_nothing_from(before)
+  }
+
   // The day's last refusal loses its record, so that no correction can give it back again. Others
   // only lose theirs if a suspension is undone.
   claim every refusal in @refusals { (old @refusals).has(refusal) }

@@ -186,7 +186,13 @@ fn Model.refund(edit self, charge: Charge) {
     chain[at..].filter(ticket => ticket.is_wiped_if_undone).flat_map(ticket => ticket.refusals)
   @charges.retain(other => other != charge and not wiped.has(other))
   refusals = chain[at..].flat_map(ticket => ticket.refusals).filter(other => @charges.has(other))
-  refunded = Ticket { ..chain[at], refusals, is_wiped_if_undone: false }
+  var refunded = Ticket { ..chain[at], refusals, is_wiped_if_undone: false }
+  for held in @tickets {
+    if held.is_of(charge.household, kind) and held.since < refunded.since {
+      refunded = Ticket { ..refunded, number: held.number, since: held.since }
+    }
+  }
+
   @forfeited = @forfeited.filter(ticket => not ticket.is_of(charge.household, kind)) + chain[..at]
   @tickets = @tickets.filter(ticket => not ticket.is_of(charge.household, kind)) + [refunded]
 }
@@ -364,11 +370,20 @@ fn report(edit village: Village, edit model: Model, edit rng: random.Rng) {
 
   match rng.below(31) {
     0..=3 => {
-      // Some are entered late, with any date that the line allows.
+      // Some are entered late, with any date that the line allows, and some are dated ahead.
       earliest = model.queue(kind).last()?.since else 0
-      since = model.today - draw_delay(model.today - earliest, edit rng)
-      village.add_preference(household, kind, day(since))
-      if not model.queue(kind).any(ticket => ticket.household == household) {
+      since = if rng.below(8) == 0 {
+        model.today + rng.below(9)
+      } else {
+        model.today - draw_delay(max(model.today - earliest, 0), edit rng)
+      }
+
+      if model.queue(kind).any(ticket => ticket.household == household) {
+        village.add_preference(household, kind, day(since))
+      } else if since < earliest {
+        expect village.add_preference(household, kind, day(since)) fails :date_out_of_order
+      } else {
+        village.add_preference(household, kind, day(since))
         model.issue(household, kind, since)
       }
     }
