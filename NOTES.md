@@ -30,8 +30,8 @@
 11. While a household holds an offer that doesn't suit it, that offer never causes a home that does
     suit it to go to someone junior. A home suits a household if it now has every need that the
     household now states.
-12. Giving a refusal back never gives a household more seniority than it once had in that line, and
-    never changes the order of the others.
+12. Giving a refusal back never gives a household more seniority than it once had in that line,
+    never moves it down the line, and never changes the order of the others.
 13. A refusal is given back only once, whether by hand or by a correction.
 14. Reserving a home, or a sale falling through, never changes anyone's place, seniority or refusals.
 15. Correcting a home's kind never takes anyone out of a line, or adds a refusal. Those that an
@@ -63,8 +63,9 @@
 - Naming the kind that a home already has changes nothing, and is taken even while it's on offer or
   reserved. A home whose kind is corrected keeps its name, its features and who turned it down.
 - In each case, a refusal isn't given back if the household has since left or dropped that preference.
-  Otherwise it returns to its old place, even among those who joined on the same day. Offers made
-  meanwhile stand, and giving back doesn't itself get it that vacancy again.
+  Otherwise it returns to its old place, even among those who joined on the same day. But if its
+  present place has an earlier date than that one, it keeps its present date and position. Offers
+  made meanwhile stand, and giving back doesn't itself get it that vacancy again.
 - Of several refusals on one day in one line, giving back by hand takes the last, so a penalty from
   earlier that day stands. Correcting that refusal's home then gives nothing more back.
 - Giving a refusal back never brings a penalty. Every penalty since that refusal is undone. All the

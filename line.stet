@@ -173,10 +173,12 @@ pub spec fn Line.has_moved_down(self, household: HouseholdId, before: Line) -> B
   before.has_moved_up(household, self)
 }
 
-// Whether everyone who was in the line before is still in it, with at least as much seniority.
+// Whether everyone who was in the line before still is, with at least as much seniority.
 pub spec fn Line.takes_nothing_from(self, before: Line) -> Bool {
   every was in before.places {
-    any place in @places { place.household == was.household and place.since <= was.since }
+    any place in @places {
+      place.household == was.household and place.since <= was.since
+    }
   }
 }
 
@@ -343,9 +345,8 @@ pub fn Line.refusal_count(self, household: HouseholdId, day: Date) -> Int {
 }
 
 // Takes one refusal off a household's count, which is the one that has `later` more of that day
-// after it. If it helped to bring a penalty, the household returns to the place that it had before
-// that, and every penalty since is undone. Returns the other refusals that this wipes, newest
-// first, or none if it has no refusal of that day.
+// after it. If it helped to bring a penalty, that and every penalty since are undone. Returns the
+// other refusals that this wipes, newest first, or none if it has no refusal of that day.
 pub fn Line.give_back(
   edit self,
   household: HouseholdId,
@@ -427,6 +428,7 @@ fn Line.undo_penalties(edit self, undone: Int) -> List<Wiped> {
   claim @borrows_nothing(old self)
   claim @adds_no_refusal_to(old self)
   claim @suspends_nobody_new(old self)
+  claim not @has_moved_down(returning, old self) and @takes_nothing_from(old self)
 
   household = @former[undone].place.household
   (refusals, wiped) = @recount(household, undone)
@@ -438,11 +440,37 @@ fn Line.undo_penalties(edit self, undone: Int) -> List<Wiped> {
 
   // This keeps the proof quick: so far, only refusals have changed and former places have gone.
   prove @borrows_nothing(old self)
-  @step_out(household)
-  prove @borrows_nothing(old self)
-  prove @adds_no_refusal_to(old self)
-  @restore(undone)
+  @return_to(undone)
   wiped
+}
+
+// Gives a household a former place in exchange for any that it has. If the present one is further
+// ahead, as when the former's year was mistyped, it keeps that date and position.
+fn Line.return_to(edit self, which: Int) {
+  proved require 0 <= which < @former.size
+  spec returning = (old @former)[which].place.household
+  claim @has(returning) and @without(returning) == (old self).without(returning)
+  claim not @has_moved_down(returning, old self) and @takes_nothing_from(old self)
+  claim @borrows_nothing(old self) and @suspends_nobody_new(old self)
+  claim every household: HouseholdId {
+    every day: Date {
+      @times_on_record(household, day)
+        <= times_in_former(old @former, household, day)
+          + if household == returning { 0 } else { times_in_present(old @places, household, day) }
+    }
+  }
+
+  FormerPlace { place, ahead, .. } = copy @former[which]
+  present = @places.find_where(other => other.household == place.household)
+  if present is some(at) and (@places[at].since, at) < (place.since, ahead) {
+    @places[at] = Place { ..place, since: @places[at].since }
+    _ = @former.remove(which)
+  } else {
+    @step_out(place.household)
+    prove @former[which].place == place and @former[which].ahead <= ahead
+    prove if present is some(at) { @places == (old @places).without(at) }
+    @restore(which)
+  }
 }
 
 // Goes back through a household's places as far as a former one. Returns the refusals that count
@@ -558,6 +586,17 @@ fn Line.restore(edit self, which: Int) {
   proved require 0 <= which < @former.size and not @has(@former[which].place.household)
   spec household = (old @former)[which].place.household
   claim @without(household) == old @places and @has(household)
+  claim @takes_nothing_from(old self)
+  spec was = (old @former)[which]
+  claim every at, now in @places {
+    if now.household == household {
+      now.since == was.place.since and every i in 0..at {
+        (old @places)[i].since < now.since
+          or ((old @places)[i].since == now.since and i < was.ahead)
+      }
+    }
+  }
+
   claim @borrows_nothing(old self) and @adds_no_refusal_to(old self)
   claim @suspends_nobody_new(old self)
 

@@ -345,6 +345,7 @@ test "a household keeps its present place if the one that it would return to has
 
   // A second refusal suspends her, and that's undone as usual.
   if each(false, true) {
+    village.set_availability("ed", :paused)
     village.set_policy(Policy { ..policy, penalty: :suspension(90) })
     expect declines(edit village, "di", "oak", on(3, 5), ["pets"]) is :suspended_until(_)
   }
