@@ -1,14 +1,7 @@
 # Notes
 
 ## Open questions for the owner
-1. **Should correcting a home's kind end an offer or a reservation of it?** The ticket doesn't say.
-   Left standing, either would give the home away by seniority in the wrong line, against rule 1,
-   and so far no correction ends one. So for now it's rejected until the home is free.
-   - If the holder declines or is lapsed, the correction then gives that refusal back. But they
-     have turned the home down, and won't be offered it in the right line either.
-   - If they still want it in their turn, an offer can only be taken back by withdrawing the home.
-   - The other choice is to end it at no cost, as withdrawing does. The holder would then be owed a
-     letter too, and a correction could call off a sale.
+None.
 
 ## Rules that must always hold
 1. A vacancy goes to the most senior eligible household, or waits for it, and everyone ahead of it

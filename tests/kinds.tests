@@ -178,6 +178,23 @@ test "a home that's on offer or reserved keeps its kind and its holder until it'
   expect decide(edit village, on(3, 4)) == "elm to cy"
 }
 
+// This is the way that README.md gives. Ann is first for a flat, since Cy is paused.
+test "a home is freed for a change of kind at no cost, by reserving it and letting that fall through" {
+  var village = sample()
+  village.set_availability("cy", :paused)
+  offer_ann_elm(edit village)
+  village.open_vacancy("loft", "flat", [])
+  expect village.correct_kind("elm", "flat") fails :vacancy_held
+
+  village.reserve("elm", "ann", on(3, 2), on(3, 2))
+  village.fall_through("elm", "ann")
+  village.set_availability("ann", :ready)
+  expect village.correct_kind("elm", "flat").is_empty()
+  expect_lines_as_at_first(village)
+  expect decide(edit village, on(3, 2))
+    == `elm to ann (cy paused), loft to di (cy paused) (ann holds_offer("elm"))`
+}
+
 test "a home that was waiting goes down its new line at the next offers" {
   var village = sample()
   village.state_needs("ann", ["step-free"])
