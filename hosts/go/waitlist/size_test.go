@@ -117,6 +117,48 @@ func TestManyRefusalsOfTheWrongKind(t *testing.T) {
 	equal(t, must(v.MakeOffers(day(100)))[0].Offer.Household, ids[1000])
 }
 
+// Of 10,000 households, 1,000 turn down a home whose listing left out a feature. Once that's corrected
+// they refuse it after all, and then another, which brings a penalty. Half the line joined later.
+func TestManyMistakes(t *testing.T) {
+	for _, penalty := range []Penalty{BackOfLine, Suspension} {
+		lap := stopwatch(t)
+		v := empty(t)
+		ok(v.SetPolicy(Policy{RefusalLimit: 2, Penalty: penalty}))
+		var ids []string
+		for i := range 10_000 {
+			ids = append(ids, fmt.Sprintf("h%05d", i))
+			ok(v.Register(ids[i], "step-free"))
+			ok(v.AddPreference(ids[i], "cottage", day(i/50)))
+		}
+		want := must(v.Line("cottage"))
+		allDecline := func(home string) {
+			for _, id := range ids[:1000] {
+				must(v.MakeOffers(day(100)))
+				must(v.Decline(home, id, day(100)))
+			}
+		}
+		ok(v.OpenVacancy("oak", "cottage"))
+		allDecline("oak")
+		lap("all the reports")
+		equal(t, must(v.CorrectFeatures("oak", "step-free")), ids[:1000])
+		lap("offering a home to 1,000 again")
+
+		allDecline("oak")
+		ok(v.WithdrawVacancy("oak"))
+		ok(v.OpenVacancy("elm", "cottage", "step-free"))
+		allDecline("elm")
+		lap("2,000 refusals")
+		equal(t, must(v.CorrectKind("elm", "flat")), ids[:1000])
+		lap("undoing 1,000 penalties")
+		if penalty == BackOfLine {
+			for i := range 1000 {
+				want[i].Refusals = []Date{day(100)}
+			}
+		}
+		equal(t, must(v.Line("cottage")), want)
+	}
+}
+
 // Of 10,000 households, 200 reserve a home and are skipped for 200 more. Then their sales all end.
 func TestManyReservations(t *testing.T) {
 	lap := stopwatch(t)
