@@ -1,7 +1,12 @@
 # Notes
 
 ## Open questions for the owner
-None.
+1. **When a mistyped place is passed over, should a penalty that came after it still be undone?** Di
+   is dated 2072, is removed, joins again on 3 March, and is moved to the back on 1 April. Giving her
+   first refusal back would return her to 2072, so she keeps her present date, as the ticket says.
+   That's 1 April. The refusals that moved her back count again, and giving one of them back no longer
+   returns her to 3 March. If she had been removed on 1 April instead, she'd return dated 2072.
+   The other choice is the earliest place that she has held since that refusal.
 
 ## Rules that must always hold
 1. A vacancy goes to the most senior eligible household, or waits for it, and everyone ahead of it
