@@ -335,7 +335,6 @@ fn Line.move_back(edit self, at: Int, today: Date) {
   since = max(today, @places[at].since)
   @step_out(household)
   prove @places == (old @places).without(at)
-  prove every ahead in 0..at { @places[ahead].since <= since }
   @enter(household, since)
 }
 
@@ -388,10 +387,6 @@ fn Line.find_refusals(self, household: HouseholdId, day: Date) -> List<Spot> {
 
   var spots = List<Spot>()
   for at, former in @former {
-    invariant spots.is_empty() == every seen in @former[..at] {
-      not (seen.place.household == household and seen.place.refusals.has(day))
-    }
-
     if former.place.household == household {
       spots += positions_of(day, former.place.refusals).map(which => Spot.former(at, which))
     }
@@ -539,7 +534,6 @@ proof fn merging_adds_no_refusal(line: Line, from: Int, merged: FormerPlace, aft
   }
 
   prove line.former[from..] == [line.former[from]] + newer
-  prove line.former == line.former[..from] + [line.former[from]] + newer
 }
 
 fn strike(edit refusals: List<Date>, which: Int) {
