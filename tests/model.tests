@@ -447,6 +447,12 @@ fn report(edit village: Village, edit model: Model, edit rng: random.Rng) {
       village.set_policy(model.rules)
     }
     16 if rng.below(4) == 0 => village = Village.load(village.save())
+    16 if rng.below(4) == 0 => {
+      // A save from the release before these two fields has to carry on just the same.
+      older =
+        village.save().replace(`,"shows_order":true`, "").replace(`,"brought_suspension":true`, "")
+      village = Village.load(older)
+    }
     17 if rng.below(4) == 0 => {
       late = "late {rng.below(3)}"
       village.add_kind(late)
