@@ -4,15 +4,9 @@
 import random
 import time { Date }
 import ../line { Place }
-import ../policy { Penalty, Policy }
+import ../policy { Policy }
 import ../waitlist { Village }
-
-const kinds: List<Text> = ["cottage", "flat"]
-const features: List<Text> = ["step-free", "pets"]
-
-fn day(number: Int) -> Date {
-  Date { year: 2020, month: 1, day: 1 }.plus_days(number) else panic("a date")
-}
+import ./helpers { day, draw_penalty, empty_village, features, join, kinds, usual }
 
 fn draw_features(edit rng: random.Rng) -> List<Text> {
   var drawn = List<Text>()
@@ -39,17 +33,14 @@ fn pass_on(edit village: Village, today: Int, edit rng: random.Rng) -> Text? {
 
 // Six households, many of which joined on the same day, and some of which have refused homes.
 fn draw_village(edit rng: random.Rng) -> Village {
-  penalties: List<Penalty> = [:no_penalty, :back_of_line, :removal, :suspension(rng.below(9))]
-  var village = Village.new(Policy {
+  var village = empty_village(Policy {
     reply_days: 0,
     refusal_limit: 1 + rng.below(3),
-    penalty: penalties[rng.below(4)],
+    penalty: draw_penalty(edit rng, suspension_under: 9),
     silence_counts: rng.below(4) > 0,
     skips_unmet_needs: false,
   })
 
-  for feature in features { village.add_feature(feature) }
-  for kind in kinds { village.add_kind(kind) }
   for number in 0..6 {
     village.register("h{number}", draw_features(edit rng))
     for kind in kinds { village.add_preference("h{number}", kind, day(number / 4)) }
@@ -157,22 +148,14 @@ test "however late preferences are entered, a line is in order once all are give
   seed: u32,
 ) {
   var rng = random.new(seed)
-  var village = Village.new(Policy {
-    reply_days: 0,
-    refusal_limit: 1,
-    penalty: :removal,
-    silence_counts: true,
-    skips_unmet_needs: false,
-  })
-
-  village.add_kind("cottage")
+  var village =
+    empty_village(Policy { ..usual, reply_days: 0, refusal_limit: 1, penalty: :removal })
   var joined = List<(Text, Date)>(), removed = List<Text>()
   for step in 0..40 {
     match rng.below(4) {
       0 => {
         since = max(day(rng.below(3)), village.line("cottage").last()?.since else day(0))
-        village.register("h{step}", [])
-        village.add_preference("h{step}", "cottage", since)
+        join(edit village, "h{step}", since)
         joined.push(("h{step}", since))
       }
       1 if not removed.is_empty() =>

@@ -2,10 +2,10 @@
 // since villages have lists like them.
 
 import json
-import time { Date }
 import ../line { Place }
 import ../policy { Outcome, Policy }
 import ../waitlist { Village }
+import ./helpers { join, on, order, usual }
 
 const first_release: [u8] = embed "first-release.json"
 
@@ -56,14 +56,7 @@ test "a list that has lost a field is rejected" {
 // With nothing else in the list, no other rule can be what rejects it.
 test "an empty list that has lost a field, or has null for it, is rejected" {
   field = each("features", "households", "lines", "vacancies")
-  policy = Policy {
-    reply_days: 14,
-    refusal_limit: 2,
-    penalty: :removal,
-    silence_counts: true,
-    skips_unmet_needs: true,
-  }
-
+  policy = Policy { ..usual, penalty: :removal, skips_unmet_needs: true }
   var tree = json.parse(Village.new(policy).save()).tree()
   expect Village.load(tree.json()) succeeds
   if each(false, true) { _ = tree.remove(field) } else { _ = tree.put(field, :null) }
@@ -79,7 +72,7 @@ test "a saved penalty is undone by a later correction" {
   var village = Village.load(with_a_penalty())
   expect village.save() == with_a_penalty()
   _ = village.correct_features("c1", [])
-  expect village.line("flat").map(place => place.household) == ["ann"]
+  expect order(village, "flat") == "ann"
 }
 
 test "a correction returns a household whose name was deleted from those who turned the home down" {
@@ -90,16 +83,16 @@ test "a correction returns a household whose name was deleted from those who tur
 
 test "a refusal in an older save is given back by hand, if the save has its day" {
   var village = Village.load(first_release)
-  village.give_back_refusal("cy", "cottage", Date { year: 2020, month: 1, day: 12 })
+  village.give_back_refusal("cy", "cottage", on(1, 12, 2020))
   expect village.line("cottage")[2].refusals.is_empty()
 
   // The first release kept nothing of the refusals that brought Ann's suspension.
-  tenth = Date { year: 2020, month: 1, day: 10 }
+  tenth = on(1, 10, 2020)
   expect village.give_back_refusal("ann", "cottage", tenth) fails :no_such_refusal
 
   village = Village.load(with_a_penalty())
   village.give_back_refusal("ann", "flat", tenth)
-  expect village.line("flat").map(place => place.household) == ["ann"]
+  expect order(village, "flat") == "ann"
   expect not village.save().contains("former") and not village.save().contains("open_refusals")
 }
 
@@ -107,7 +100,7 @@ test "correcting a kind gives back a refusal in an older save, if the save says 
   var village = Village.load(with_a_penalty())
   village.add_kind("cottage")
   expect village.correct_kind("c1", "cottage") == ["ann"]
-  expect village.line("flat").map(place => place.household) == ["ann"]
+  expect order(village, "flat") == "ann"
 
   // The first release kept only the day of Cy's refusal.
   village = Village.load(first_release)
@@ -142,11 +135,10 @@ const wait_file: [u8] = embed "with-a-wait.json"
 // the line, and Di hasn't.
 fn with_a_reservation() -> Text {
   var village = Village.load(wait_file)
-  fifth = Date { year: 2027, month: 3, day: 5 }
-  village.reserve("stairs", "ann", fifth, Date { year: 2027, month: 5, day: 31 })
+  fifth = on(3, 5)
+  village.reserve("stairs", "ann", fifth, on(5, 31))
   _ = village.make_offers(fifth)
-  village.register("cy", [])
-  village.add_preference("cy", "cottage", fifth)
+  join(edit village, "cy", fifth)
   village.register("di", [])
   village.open_vacancy("elm", "cottage", [])
   village.save()
@@ -193,8 +185,8 @@ test "a saved reservation that has lost a field is rejected" {
 // From the last release whose corrections took the day's last refusal. On 2 March Ann declined Oak,
 // then Elm, which moved her to the back, and then Ash.
 const busy_day_file: [u8] = embed "with-a-busy-day.json"
-const joined = Date { year: 2020, month: 1, day: 1 }
-const busy_day = Date { year: 2027, month: 3, day: 2 }
+const joined = on(1, 1, 2020)
+const busy_day = on(3, 2)
 
 // Releases before that one kept no record of a refusal once its home had closed.
 fn without_record(number: Int) -> Village {

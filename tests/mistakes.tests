@@ -3,68 +3,10 @@
 import random
 import time { Date }
 import ../line { Place }
-import ../policy { Outcome, Penalty, Policy }
+import ../policy { Penalty, Policy }
 import ../waitlist { Village }
-
-fn on(month: Int, day: Int, year: Int = 2027) -> Date {
-  Date.of(year, month, day) else panic("a date")
-}
-
-const usual = Policy {
-  reply_days: 14,
-  refusal_limit: 2,
-  penalty: :back_of_line,
-  silence_counts: true,
-  skips_unmet_needs: false,
-}
-
-// Ann, Bob and Cy wait for a cottage, in that order. The flat line is empty.
-fn sample(policy: Policy = usual, paused: Str = "") -> Village {
-  var village = Village.new(policy)
-  for kind in ["cottage", "flat"] { village.add_kind(kind) }
-  for feature in ["step-free", "pets"] { village.add_feature(feature) }
-  for number, household in ["ann", "bob", "cy"] {
-    join(edit village, household, on(1, 1 + number, 2020))
-  }
-
-  for household in paused.words() { village.set_availability(household, :paused) }
-  village
-}
-
-fn join(edit village: Village, household: Str, since: Date) {
-  village.register(household, [])
-  village.add_preference(household, "cottage", since)
-}
-
-// Makes the day's offers, and returns the household that a home is then on offer to.
-fn offer(edit village: Village, home: Str, today: Date) -> Text? {
-  _ = village.make_offers(today)
-  village.open_vacancies().first_where(vacancy => vacancy.id == home)?.offer?.household
-}
-
-// A cottage opens, is offered to a household and is declined, all on one day.
-fn declines(
-  edit village: Village,
-  household: Str,
-  home: Str,
-  today: Date,
-  features: [Text] = [],
-) -> Outcome {
-  village.open_vacancy(home, "cottage", features)
-  expect offer(edit village, home, today) == household
-  village.decline(home, household, today)
-}
-
-fn order(village: Village) -> Text {
-  village.line("cottage").map(place => place.household).join(" ")
-}
-
-fn place_of(village: Village, household: Str) -> Place? {
-  village.line("cottage").first_where(place => place.household == household)
-}
-
-fn expect_ann_first(village: Village, refusals: [Date]) {
-  expect village.line("cottage")[0] == Place { household: "ann", since: on(1, 1, 2020), refusals }
+import ./helpers {
+  declines, draw_penalty, expect_ann_first, join, offer, on, order, place_of, sample, usual,
 }
 
 fn expect_ann_last(village: Village, refusals: [Date]) {
@@ -109,8 +51,11 @@ test "giving back the day's last refusal leaves an earlier penalty, until its ho
 }
 
 fn draw_policy(edit rng: random.Rng) -> Policy {
-  penalties: List<Penalty> = [:no_penalty, :back_of_line, :removal, :suspension(rng.below(2))]
-  Policy { ..usual, refusal_limit: 1 + rng.below(3), penalty: penalties[rng.below(4)] }
+  Policy {
+    ..usual,
+    refusal_limit: 1 + rng.below(3),
+    penalty: draw_penalty(edit rng, suspension_under: 2),
+  }
 }
 
 fn standing(village: Village) -> List<(Text, Date, Date?)> {

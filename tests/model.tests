@@ -2,14 +2,11 @@
 // from the rules and shares no logic with it. The model keeps one table of numbered tickets.
 
 import random
-import time { Date }
 import ../household { Availability }
-import ../policy { Outcome, Penalty, Policy }
+import ../policy { Outcome, Policy }
 import ../vacancy { Offer, Reservation, SkipReason }
 import ../waitlist { Village }
-
-const kinds: List<Text> = ["cottage", "flat"]
-const features: List<Text> = ["step-free", "pets"]
+import ./helpers { day, draw_penalty, empty_village, features, kinds }
 
 data Ticket {
   number: Int,
@@ -54,10 +51,6 @@ data Model {
   people: Map<Text, Person> = Map(),
   homes: List<Home> = [],
   letters: Map<Text, Letter> = Map(),  // By household.
-}
-
-fn day(number: Int) -> Date {
-  Date { year: 2020, month: 1, day: 1 }.plus_days(number) else panic("a date")
 }
 
 fn Model.queue(self, kind: Str) -> List<Ticket> {
@@ -229,11 +222,10 @@ fn Model.correct_kind(edit self, at: Int, kind: Str) -> List<Text> {
 }
 
 fn draw_policy(edit rng: random.Rng) -> Policy {
-  penalties: List<Penalty> = [:no_penalty, :back_of_line, :removal, :suspension(rng.below(30))]
   Policy {
     reply_days: rng.below(4),
     refusal_limit: 1 + rng.below(3),
-    penalty: penalties[rng.below(4)],
+    penalty: draw_penalty(edit rng, suspension_under: 30),
     silence_counts: rng.below(2) == 0,
     skips_unmet_needs: rng.below(2) == 0,
   }
@@ -527,9 +519,7 @@ fn compare(village: Village, model: Model) {
 test "the library agrees with a plain model" (seed: u32) {
   var rng = random.new(seed)
   var model = Model { rules: draw_policy(edit rng) }
-  var village = Village.new(model.rules)
-  for kind in kinds { village.add_kind(kind) }
-  for feature in features { village.add_feature(feature) }
+  var village = empty_village(model.rules)
 
   // In a busy village, a household often turns down several homes on one day.
   is_busy = rng.below(2) == 0

@@ -1,78 +1,15 @@
 // Reserving a home while its sale goes through, and each way that a reservation ends.
 
-import time { Date }
 import ../line { Place }
 import ../policy { Policy }
-import ../vacancy { Reservation, Vacancy }
+import ../vacancy { Reservation }
 import ../waitlist { Village }
+import ./helpers { decide, expect_same_lines, homes, offer_ann_elm, on, open, order, sample, usual }
 
-fn on(month: Int, day: Int, year: Int = 2027) -> Date {
-  Date.of(year, month, day) else panic("a date")
-}
+fn two_lines() -> Village { sample(flat: "ann cy", needs_step_free: "ann") }
 
-const usual = Policy {
-  reply_days: 14,
-  refusal_limit: 2,
-  penalty: :back_of_line,
-  silence_counts: true,
-  skips_unmet_needs: false,
-}
-
-// Ann, Bob and Cy wait for a cottage, and Ann and Cy for a flat. Ann needs it to be step-free.
-fn sample() -> Village {
-  var village = Village.new(usual)
-  for kind in ["cottage", "flat"] { village.add_kind(kind) }
-  village.add_feature("step-free")
-  for number, household in ["ann", "bob", "cy"] {
-    village.register(household, [])
-    village.add_preference(household, "cottage", on(1, 1 + number, 2020))
-  }
-
-  for number, household in ["ann", "cy"] {
-    village.add_preference(household, "flat", on(6, 1 + number, 2020))
-  }
-
-  village.state_needs("ann", ["step-free"])
-  village
-}
-
-// Loft is a flat and the rest are cottages. All but Stairs are step-free.
-fn open(edit village: Village, ids: Str) {
-  for id in ids.words() {
-    features: List<Text> = if id == "stairs" { [] } else { ["step-free"] }
-    village.open_vacancy(id, if id == "loft" { "flat" } else { "cottage" }, features)
-  }
-}
-
-fn describe(vacancy: Vacancy) -> Text {
-  skips = vacancy.skipped.map(skip => " ({skip.household} {skip.reason})").join("")
-  if vacancy.waiting_for is some(awaited) { return "{vacancy.id} waits for {awaited}{skips}" }
-  if vacancy.reservation is some(held) { return "{vacancy.id} reserved by {held.household}{skips}" }
-  "{vacancy.id} to {vacancy.offer?.household else "nobody"}{skips}"
-}
-
-// Makes the day's offers, and says what became of each free vacancy.
-fn decide(edit village: Village, today: Date) -> Text {
-  village.make_offers(today).map(describe).join(", ")
-}
-
-fn homes(village: Village) -> Text { village.open_vacancies().map(describe).join(", ") }
-
-fn order(village: Village, kind: Str) -> Text {
-  village.line(kind).map(place => place.household).join(" ")
-}
-
-fn expect_no_place_changed(village: Village) {
-  for kind in ["cottage", "flat"] { expect village.line(kind) == sample().line(kind) }
-}
-
-fn offer_ann_elm(edit village: Village) {
-  open(edit village, "elm")
-  expect decide(edit village, on(3, 1)) == "elm to ann"
-}
-
-fn ann_reserves_elm(take village: Village = sample()) -> Village {
-  offer_ann_elm(edit village)
+fn ann_reserves_elm(take village: Village = two_lines()) -> Village {
+  offer_ann_elm(edit village, ["step-free"])
   village.reserve("elm", "ann", on(3, 5), on(5, 31))
   village
 }
@@ -95,16 +32,16 @@ test "a household that has reserved a home is skipped for every other, until its
   expect decide(edit village, on(3, 6)) == offers
   if is_reloaded { village = Village.load(village.save()) }
   expect village.open_vacancies()[0] == elm and homes(village) == "elm reserved by ann, {offers}"
-  expect_no_place_changed(village)
+  expect_same_lines(village, two_lines())
 
   village.accept("elm", "ann")
   expect homes(village) == offers
-  expect order(village, "cottage") == "bob cy" and order(village, "flat") == "cy"
+  expect order(village) == "bob cy" and order(village, "flat") == "cy"
 }
 
 test "only an offer's holder reserves a home, just once, and with its days in order" {
-  var village = sample()
-  offer_ann_elm(edit village)
+  var village = two_lines()
+  offer_ann_elm(edit village, ["step-free"])
   expect village.reserve("oak", "ann", on(3, 5), on(5, 31)) fails :unknown_vacancy
   expect village.reserve("elm", "bob", on(3, 5), on(5, 31)) fails :no_such_offer
   expect village.reserve("elm", "ann", on(2, 28), on(5, 31)) fails :date_out_of_order
@@ -130,8 +67,8 @@ test "only an offer's holder reserves a home, just once, and with its days in or
 }
 
 test "a paused household reserves on the day of its offer, to complete that same day" {
-  var village = sample()
-  offer_ann_elm(edit village)
+  var village = two_lines()
+  offer_ann_elm(edit village, ["step-free"])
   village.set_availability("ann", :paused)
   village.reserve("elm", "ann", on(3, 1), on(3, 1))
   expect decide(edit village, on(12, 31)) == ""
@@ -139,7 +76,7 @@ test "a paused household reserves on the day of its offer, to complete that same
 }
 
 test "no home waits for a household that has reserved one, even one that doesn't suit it" {
-  var village = sample()
+  var village = two_lines()
   open(edit village, "stairs oak")
   expect decide(edit village, on(3, 1)) == "stairs to ann, oak waits for ann"
   village.reserve("stairs", "ann", on(3, 5), on(5, 31))
@@ -150,7 +87,7 @@ test "no home waits for a household that has reserved one, even one that doesn't
   // It lacked her need when it was offered, so backing out is excused whatever it has now.
   expect village.correct_features("stairs", ["step-free"]).is_empty()
   expect village.decline("stairs", "ann", on(4, 1)) == :excused_unmet_need
-  expect_no_place_changed(village)
+  expect_same_lines(village, two_lines())
 }
 
 test "a reservation outlasts a correction and a pause, and is the last reason for a skip" {
@@ -164,7 +101,7 @@ test "a reservation outlasts a correction and a pause, and is the last reason fo
   expect village.open_vacancies()[0].reservation
     == ann_reserves_elm().open_vacancies()[0].reservation
   expect village.decline("elm", "ann", on(3, 8)) == :excused_unmet_need
-  expect_no_place_changed(village)
+  expect_same_lines(village, two_lines())
 }
 
 test "a reservation ends at no cost if its home is withdrawn, or its household leaves" {
@@ -173,7 +110,7 @@ test "a reservation ends at no cost if its home is withdrawn, or its household l
 
   var withdrawn = copy village
   withdrawn.withdraw_vacancy("elm")
-  expect_no_place_changed(withdrawn)
+  expect_same_lines(withdrawn, two_lines())
   expect withdrawn.household("ann").availability == :ready
   expect decide(edit withdrawn, on(3, 6)) == "oak to ann"
 
@@ -182,7 +119,7 @@ test "a reservation ends at no cost if its home is withdrawn, or its household l
 }
 
 test "backing out is a refusal, and giving it back doesn't restore the reservation" {
-  var village = sample()
+  var village = two_lines()
   open(edit village, "oak")
   expect decide(edit village, on(2, 1)) == "oak to ann"
   expect village.decline("oak", "ann", on(2, 2)) == :counted
@@ -190,7 +127,7 @@ test "backing out is a refusal, and giving it back doesn't restore the reservati
 
   village = ann_reserves_elm(village)
   expect village.decline("elm", "ann", on(4, 1)) == :moved_to_back
-  expect order(village, "cottage") == "bob cy ann" and order(village, "flat") == "ann cy"
+  expect order(village) == "bob cy ann" and order(village, "flat") == "ann cy"
   expect decide(edit village, on(4, 1)) == "elm to bob"
   village.reserve("elm", "bob", on(4, 2), on(6, 30))
   bobs = village.open_vacancies()[0].reservation
@@ -201,7 +138,7 @@ test "backing out is a refusal, and giving it back doesn't restore the reservati
     village.give_back_refusal("ann", "cottage", on(4, 1))
   }
 
-  expect order(village, "cottage") == "ann bob cy"
+  expect order(village) == "ann bob cy"
   expect village.line("cottage")[0]
     == Place { household: "ann", since: on(1, 1, 2020), refusals: [on(2, 2)] }
   expect homes(village) == "elm reserved by bob" and village.open_vacancies()[0].reservation == bobs
@@ -224,8 +161,8 @@ test "a reservation only lapses after its own last day, and the policy says whet
 }
 
 test "a reservation can lapse before its offer would have" {
-  var village = sample()
-  offer_ann_elm(edit village)
+  var village = two_lines()
+  offer_ann_elm(edit village, ["step-free"])
   village.reserve("elm", "ann", on(3, 2), on(3, 3))
   expect village.lapse("elm", "ann", on(3, 4)) == :counted
 }
@@ -246,8 +183,8 @@ test "backing out is rejected if its penalty can't be dated, and the reservation
 }
 
 test "a sale that falls through costs nothing, and pauses the household until it resumes" {
-  var village = sample()
-  offer_ann_elm(edit village)
+  var village = two_lines()
+  offer_ann_elm(edit village, ["step-free"])
   _ = village.decline("elm", "ann", on(3, 2))
   expect decide(edit village, on(3, 2)) == "elm to bob (ann turned_down)"
   village.reserve("elm", "bob", on(3, 5), on(5, 31))
@@ -275,7 +212,7 @@ test "a home whose sale falls through keeps its age, and offers made meanwhile s
   oak = village.make_offers(on(3, 6))[0]
   open(edit village, "stairs")
   village.fall_through("elm", "ann")
-  expect_no_place_changed(village)
+  expect_same_lines(village, two_lines())
   expect village.make_offers(on(3, 7)).map(vacancy => vacancy.offer?.household else "")
     == ["cy", ""]
   expect village.open_vacancies()[1] == oak
