@@ -1,66 +1,43 @@
+import json
 import ./policy { Penalty }
-
-fn day(number: Int) -> Date {
-  Date { year: 2020, month: 1, day: 1 }.plus_days(number) else panic("a date")
+import ./tests/helpers {
+  ann_declines_elm, ann_refuses, day, decide, declines, describe, join, offer, offer_cottage, on,
+  open, order, sample, usual,
 }
-
-const usual = Policy {
-  reply_days: 14,
-  refusal_limit: 2,
-  penalty: :back_of_line,
-  silence_counts: false,
-  skips_unmet_needs: false,
-}
-
-// Ann, Bob and Cy wait for a cottage, in that order. Ann needs it to be step-free.
-fn sample() -> Village {
-  var village = Village.new(usual)
-  for kind in ["cottage", "flat"] { village.add_kind(kind) }
-  for feature in ["step-free", "pets"] { village.add_feature(feature) }
-  for number, household in ["ann", "bob", "cy"] {
-    village.register(household, [])
-    village.add_preference(household, "cottage", day(number))
-  }
-
-  village.state_needs("ann", ["step-free"])
-  village
-}
-
-fn Village.order(self, kind: Kind) -> List<Text> { @line(kind).map(place => place.household) }
 
 test "a new preference starts at the back, however long the household has waited elsewhere" {
-  var village = sample()
+  var village = sample(needs_step_free: "ann")
   village.add_preference("cy", "flat", day(10))
   village.add_preference("ann", "flat", day(10))
-  expect village.order("flat") == ["cy", "ann"]
+  expect order(village, "flat") == "cy ann"
   expect village.line("flat")[1].since == day(10)
-  expect village.line("cottage") == sample().line("cottage")
+  expect village.line("cottage") == sample(needs_step_free: "ann").line("cottage")
 }
 
 test "repeating a preference, a kind or a feature changes nothing" {
-  var village = sample()
+  var village = sample(needs_step_free: "ann")
   village.add_preference("ann", "cottage", day(10))
   village.add_kind("cottage")
   village.add_feature("pets")
-  expect village == sample()
+  expect village == sample(needs_step_free: "ann")
 }
 
 test "a dropped preference starts again from nothing" {
-  var village = sample()
+  var village = sample(needs_step_free: "ann")
   village.drop_preference("ann", "cottage")
   village.add_preference("ann", "cottage", day(10))
-  expect village.order("cottage") == ["bob", "cy", "ann"]
+  expect order(village) == "bob cy ann"
 }
 
 test "a preference can't be dated before the last one in its own line" {
-  var village = sample()
+  var village = sample(needs_step_free: "ann")
   village.register("di", [])
   expect village.add_preference("di", "cottage", day(1)) fails :date_out_of_order
   village.add_preference("di", "flat", day(1))
 }
 
 test "a date mistyped far in the future is undone by dropping that preference" {
-  var village = sample()
+  var village = sample(needs_step_free: "ann")
   village.add_preference("ann", "flat", day(70_000))
   expect village.add_preference("bob", "flat", day(10)) fails :date_out_of_order
   village.drop_preference("ann", "flat")
@@ -68,7 +45,7 @@ test "a date mistyped far in the future is undone by dropping that preference" {
 }
 
 test "unknown and repeated names are rejected" {
-  var village = sample()
+  var village = sample(needs_step_free: "ann")
   expect village.register("ann", []) fails :household_exists
   expect village.register("di", ["stepfree"]) fails :unknown_feature
   expect village.state_needs("ann", ["stepfree"]) fails :unknown_feature
@@ -80,29 +57,12 @@ test "unknown and repeated names are rejected" {
   expect village.drop_preference("ann", "villa") fails :unknown_kind
   expect village.line("villa") fails :unknown_kind
   expect village.household("di") fails :unknown_household
-  expect village == sample()
-}
-
-fn Vacancy.holder(self) -> Text? { @offer?.household }
-
-fn Vacancy.reasons(self) -> List<(Text, SkipReason)> {
-  @skipped.map(skip => (skip.household, skip.reason))
-}
-
-// Opens a cottage, and makes the day's offers.
-fn Village.offer_cottage(
-  edit self,
-  id: VacancyId,
-  today: Date,
-  features: [Feature] = ["step-free"],
-) -> Vacancy {
-  @open_vacancy(id, "cottage", features)
-  @make_offers(today).last() else panic("the new vacancy is considered")
+  expect village == sample(needs_step_free: "ann")
 }
 
 test "a vacancy goes to the most senior household, and only once" {
-  var village = sample()
-  vacancy = village.offer_cottage("c1", day(10))
+  var village = sample(needs_step_free: "ann")
+  vacancy = offer_cottage(edit village, "c1", day(10))
   expect vacancy.offer
     == Offer { household: "ann", made_on: day(10), reply_by: day(24), unmet_needs: [] }
   expect vacancy.skipped.is_empty()
@@ -111,156 +71,129 @@ test "a vacancy goes to the most senior household, and only once" {
 }
 
 test "a kind or a feature that's declared late starts empty, and disturbs nothing" {
-  var village = sample()
-  vacancy = village.offer_cottage("c1", day(10))
+  var village = sample(needs_step_free: "ann")
+  vacancy = offer_cottage(edit village, "c1", day(10))
   village.add_kind("villa")
   village.add_feature("garden")
   expect village.line("villa").is_empty()
-  expect village.line("cottage") == sample().line("cottage")
+  expect village.line("cottage") == sample(needs_step_free: "ann").line("cottage")
   expect village.open_vacancies() == [vacancy]
 }
 
 test "a household that holds an offer is skipped, even for another kind of home" {
-  var village = sample()
+  var village = sample(needs_step_free: "ann")
   village.add_preference("ann", "flat", day(5))
   village.open_vacancy("f1", "flat", [])
   village.open_vacancy("c1", "cottage", [])
-  vacancies = village.make_offers(day(10))
-  expect vacancies.map(vacancy => vacancy.holder() else "") == ["ann", "bob"]
-  expect vacancies[1].reasons() == [("ann", :holds_offer("f1"))]
+  expect decide(edit village, day(10)) == `f1 to ann, c1 to bob (ann holds_offer("f1"))`
 }
 
 test "a pause keeps a household's place, and ends on its day" {
-  var village = sample()
+  var village = sample(needs_step_free: "ann")
   village.set_availability("ann", :paused_until(day(20)))
   village.set_availability("bob", :paused)
   village.set_availability("cy", :paused)
-  vacancy = village.offer_cottage("c1", day(19))
-  expect vacancy.offer is none
-  expect vacancy.reasons() == [("ann", :paused_until(day(20))), ("bob", :paused), ("cy", :paused)]
-  expect village.make_offers(day(20))[0].holder() == "ann"
+  expect describe(offer_cottage(edit village, "c1", day(19)))
+    == "c1 to nobody (ann paused_until(2020-01-21)) (bob paused) (cy paused)"
+  expect village.make_offers(day(20))[0].offer?.household == "ann"
   village.set_availability("bob", :ready)
-  expect village.offer_cottage("c2", day(21)).holder() == "bob"
+  expect offer_cottage(edit village, "c2", day(21)).offer?.household == "bob"
 }
 
 test "the policy says whether a home that lacks a need is offered" {
-  var village = sample()
-  expect village.offer_cottage("c1", day(10), ["pets"]).offer?.unmet_needs == ["step-free"]
+  var village = sample(needs_step_free: "ann")
+  expect offer_cottage(edit village, "c1", day(10), ["pets"]).offer?.unmet_needs == ["step-free"]
   village.withdraw_vacancy("c1")
   village.set_policy(Policy { ..usual, skips_unmet_needs: true })
-  vacancy = village.offer_cottage("c2", day(10), ["pets"])
-  expect vacancy.holder() == "bob"
-  expect vacancy.reasons() == [("ann", :unmet_needs(["step-free"]))]
-}
-
-fn march(number: Int) -> Date { Date { year: 2027, month: 3, day: number } }
-
-// Opens cottages in this order. They're listed as step-free, unless they're named for their stairs.
-fn Village.open_cottages(edit self, ids: Str) {
-  for id in ids.words() {
-    features: List<Feature> = if id.starts_with("stairs") { [] } else { ["step-free"] }
-    @open_vacancy(id, "cottage", features)
-  }
-}
-
-// Makes the day's offers, and says what became of each vacancy.
-fn Village.decide(edit self, today: Date) -> Text {
-  @make_offers(today)
-    .map(vacancy => if vacancy.waiting_for is some(awaited) {
-      "{vacancy.id} waits for {awaited}"
-    } else {
-      "{vacancy.id} to {vacancy.holder() else "nobody"}"
-    })
-    .join(", ")
+  vacancy = offer_cottage(edit village, "c2", day(10), ["pets"])
+  expect describe(vacancy) == `c2 to bob (ann unmet_needs(["step-free"]))`
 }
 
 test "a home that suits a household doesn't go to a junior while it holds one that doesn't" {
-  var village = sample()
-  village.open_cottages("stairs level")
-  vacancies = village.make_offers(march(1))
-  expect vacancies.map(vacancy => vacancy.holder() else "") == ["ann", ""]
-  expect vacancies[1].waiting_for == "ann" and vacancies[1].skipped.is_empty()
+  var village = sample(needs_step_free: "ann")
+  open(edit village, "stairs level")
+  vacancies = village.make_offers(on(3, 1))
+  expect vacancies.map(describe) == ["stairs to ann", "level waits for ann"]
 
   village = Village.load(village.save())
   expect village.open_vacancies() == vacancies
-  expect village.decline("stairs", "ann", march(3)) == :excused_unmet_need
-  expect village.decide(march(3)) == "stairs to bob, level to ann"
+  expect village.decline("stairs", "ann", on(3, 3)) == :excused_unmet_need
+  expect decide(edit village, on(3, 3)) == "stairs to bob (ann turned_down), level to ann"
   for vacancy in village.open_vacancies() {
-    expect vacancy.offer?.reply_by == march(17) and vacancy.waiting_for is none
+    expect vacancy.offer?.reply_by == on(3, 17) and vacancy.waiting_for is none
   }
 }
 
 test "a home stops waiting for a household that takes the other one, or pauses" {
-  var village = sample()
-  village.open_cottages("stairs level")
-  stairs = village.make_offers(march(1))[0]
+  var village = sample(needs_step_free: "ann")
+  open(edit village, "stairs level")
+  stairs = village.make_offers(on(3, 1))[0]
 
   var accepted = copy village
   accepted.accept("stairs", "ann")
-  expect accepted.decide(march(2)) == "level to bob"
+  expect decide(edit accepted, on(3, 2)) == "level to bob"
 
   village.set_availability("ann", :paused)
-  expect village.decide(march(2)) == "level to bob"
+  expect decide(edit village, on(3, 2)) == "level to bob (ann paused)"
   expect village.open_vacancies()[0] == stairs
-  expect village.open_vacancies()[1].reasons() == [("ann", :paused)]
 }
 
 test "several homes wait for one household, and the oldest goes to it" {
-  var village = sample()
-  village.open_cottages("stairs level elm")
-  expect village.decide(march(1)) == "stairs to ann, level waits for ann, elm waits for ann"
-  _ = village.decline("stairs", "ann", march(3))
-  expect village.decide(march(3)) == "stairs to bob, level to ann, elm to cy"
-  expect village.open_vacancies()[2].reasons()
-    == [("ann", :holds_offer("level")), ("bob", :holds_offer("stairs"))]
+  var village = sample(needs_step_free: "ann")
+  open(edit village, "stairs level elm")
+  expect decide(edit village, on(3, 1)) == "stairs to ann, level waits for ann, elm waits for ann"
+  _ = village.decline("stairs", "ann", on(3, 3))
+  expect decide(edit village, on(3, 3))
+    == "stairs to bob (ann turned_down), level to ann, "
+      + `elm to cy (ann holds_offer("level")) (bob holds_offer("stairs"))`
 }
 
 test "a home doesn't wait for a household that it doesn't suit either" {
-  var village = sample()
-  village.open_cottages("stairs1 stairs2")
-  expect village.decide(march(1)) == "stairs1 to ann, stairs2 to bob"
+  var village = sample(needs_step_free: "ann")
+  open(edit village, "stairs1 stairs2")
+  expect decide(edit village, on(3, 1))
+    == `stairs1 to ann, stairs2 to bob (ann holds_offer("stairs1"))`
 }
 
 test "a home waits behind an offer of another kind, even if the policy skips unsuitable homes" {
-  var village = sample()
+  var village = sample(needs_step_free: "ann")
   village.set_policy(Policy { ..usual, skips_unmet_needs: true })
   village.add_preference("ann", "flat", day(5))
   village.open_vacancy("f1", "flat", ["step-free"])
-  expect village.decide(march(1)) == "f1 to ann"
+  expect decide(edit village, on(3, 1)) == "f1 to ann"
   expect village.correct_features("f1", []).is_empty()
-  village.open_cottages("level")
-  expect village.decide(march(2)) == "level waits for ann"
+  open(edit village, "level")
+  expect decide(edit village, on(3, 2)) == "level waits for ann"
   village.withdraw_vacancy("f1")
-  expect village.decide(march(3)) == "level to ann"
+  expect decide(edit village, on(3, 3)) == "level to ann"
 }
 
 test "a home waits by today's needs and features, and not by those that the offer lists" {
-  var village = sample()
-  village.open_cottages("stairs level")
-  expect village.decide(march(1)) == "stairs to ann, level waits for ann"
+  var village = sample(needs_step_free: "ann")
+  open(edit village, "stairs level")
+  expect decide(edit village, on(3, 1)) == "stairs to ann, level waits for ann"
   if each(false, true) {
     village.state_needs("ann", [])
   } else {
     _ = village.correct_features("stairs", ["step-free"])
   }
 
-  expect village.decide(march(2)) == "level to bob"
+  expect decide(edit village, on(3, 2)) == `level to bob (ann holds_offer("stairs"))`
   village.state_needs("bob", ["pets"])
   village.open_vacancy("kennel", "cottage", ["pets"])
-  expect village.decide(march(3)) == "kennel waits for bob"
-  expect village.open_vacancies()[2].reasons() == [("ann", :holds_offer("stairs"))]
+  expect decide(edit village, on(3, 3)) == `kennel waits for bob (ann holds_offer("stairs"))`
 }
 
 test "an offer has to be answered before its preference is dropped" {
-  var village = sample()
+  var village = sample(needs_step_free: "ann")
   village.add_preference("ann", "flat", day(5))
-  _ = village.offer_cottage("c1", day(10))
+  _ = offer_cottage(edit village, "c1", day(10))
   expect village.drop_preference("ann", "cottage") fails :reply_needed
   village.drop_preference("ann", "flat")
 }
 
 test "a bad vacancy or deadline is rejected" {
-  var village = sample()
+  var village = sample(needs_step_free: "ann")
   village.open_vacancy("f1", "flat", [])
   expect village.open_vacancy("f1", "cottage", []) fails :vacancy_exists
   expect village.open_vacancy("v1", "villa", []) fails :unknown_kind
@@ -272,32 +205,23 @@ test "a bad vacancy or deadline is rejected" {
   expect village.make_offers(day(10)) fails :date_out_of_range
 }
 
-// Offers Ann a cottage that suits her, has her turn it down, and takes it off the market.
-fn Village.ann_refuses(edit self, today: Date) -> Outcome {
-  expect @offer_cottage("refused", today).holder() == "ann"
-  outcome = @decline("refused", "ann", today)
-  @withdraw_vacancy("refused")
-  outcome
-}
-
 test "an offer passes down the line, and accepting it leaves every line" {
-  var village = sample()
+  var village = sample(needs_step_free: "ann")
   village.add_preference("bob", "flat", day(5))
-  _ = village.offer_cottage("c1", day(10))
+  _ = offer_cottage(edit village, "c1", day(10))
   expect village.decline("c1", "ann", day(11)) == :counted
-  vacancy = village.make_offers(day(11))[0]
-  expect vacancy.holder() == "bob" and vacancy.reasons() == [("ann", :turned_down)]
+  expect decide(edit village, day(11)) == "c1 to bob (ann turned_down)"
   expect village.decline("c1", "ann", day(11)) fails :no_such_offer
   expect village.accept("c1", "cy") fails :no_such_offer
   village.accept("c1", "bob")
-  expect village.order("cottage") == ["ann", "cy"] and village.order("flat").is_empty()
+  expect order(village) == "ann cy" and village.line("flat").is_empty()
   expect village.open_vacancies().is_empty()
 }
 
 test "whoever turned a home down isn't offered it again, even after joining afresh" {
-  var village = sample()
+  var village = sample(needs_step_free: "ann")
   for household in ["bob", "cy"] { village.leave(household) }
-  _ = village.offer_cottage("c1", day(10), [])
+  _ = offer_cottage(edit village, "c1", day(10), [])
   _ = if each(false, true) {
     village.lapse("c1", "ann", day(25))
   } else {
@@ -308,77 +232,77 @@ test "whoever turned a home down isn't offered it again, even after joining afre
   village.leave("ann")
   village.register("ann", [])
   village.add_preference("ann", "cottage", day(26))
-  vacancy = village.make_offers(day(26))[0]
-  expect vacancy.offer is none and vacancy.reasons() == [("ann", :turned_down)]
+  expect decide(edit village, day(26)) == "c1 to nobody (ann turned_down)"
 }
 
 test "a senior household that was busy is considered again when the home passes on" {
-  var village = sample()
-  _ = village.offer_cottage("c1", day(10))
-  _ = village.offer_cottage("c2", day(10))
+  var village = sample(needs_step_free: "ann")
+  _ = offer_cottage(edit village, "c1", day(10))
+  _ = offer_cottage(edit village, "c2", day(10))
   _ = village.decline("c1", "ann", day(11))
   _ = village.decline("c2", "bob", day(11))
-  expect village.make_offers(day(11)).map(vacancy => vacancy.holder() else "") == ["bob", "ann"]
+  expect decide(edit village, day(11)) == "c1 to bob (ann turned_down), c2 to ann"
 }
 
 test "the penalty comes at the limit, and only in that line" {
-  (penalty, outcome, order) = each(
+  (penalty, outcome, after) = each(
     (Penalty.no_penalty, Outcome.counted, "ann bob cy"),
     (:back_of_line, :moved_to_back, "bob cy ann"),
     (:removal, :removed_from_line, "bob cy"),
     (:suspension(30), :suspended_until(day(41)), "ann bob cy"),
   )
-  var village = sample()
-  village.set_policy(Policy { ..usual, penalty })
+  var village = sample(needs_step_free: "ann")
+  village.set_policy(Policy { ..usual, penalty, silence_counts: each(false, true) })
   village.add_preference("ann", "flat", day(5))
-  expect village.ann_refuses(day(10)) == :counted
-  expect village.ann_refuses(day(11)) == outcome
-  expect village.order("cottage").join(" ") == order
+  expect ann_refuses(edit village, day(10)) == :counted
+  expect ann_refuses(edit village, day(11)) == outcome
+  expect order(village) == after
   expect village.line("flat") == [Place { household: "ann", since: day(5), refusals: [] }]
 }
 
 test "a suspension ends on its day, and the count starts again" {
-  var village = sample()
+  var village = sample(needs_step_free: "ann")
   village.set_policy(Policy { ..usual, penalty: :suspension(30) })
-  for _ in 0..2 { _ = village.ann_refuses(day(10)) }
-  expect village.offer_cottage("c1", day(39)).reasons() == [("ann", :suspended_until(day(40)))]
-  expect village.ann_refuses(day(40)) == :counted
+  for _ in 0..2 { _ = ann_refuses(edit village, day(10)) }
+  expect describe(offer_cottage(edit village, "c1", day(39)))
+    == "c1 to bob (ann suspended_until(2020-02-10))"
+  expect ann_refuses(edit village, day(40)) == :counted
 }
 
 test "a refusal whose penalty can't be dated is rejected, and the offer stands" {
-  var village = sample()
+  var village = sample(needs_step_free: "ann")
   village.set_policy(Policy { ..usual, refusal_limit: 1, penalty: :suspension(Int.max_value()) })
-  _ = village.offer_cottage("c1", day(10))
+  _ = offer_cottage(edit village, "c1", day(10))
   before = copy village
   expect village.decline("c1", "ann", day(11)) fails :date_out_of_range
   expect village == before
 }
 
 test "a lower limit applies from the next refusal, even to a household that's past it" {
-  var village = sample()
+  var village = sample(needs_step_free: "ann")
   village.set_policy(Policy { ..usual, refusal_limit: 5 })
-  for number in 10..13 { expect village.ann_refuses(day(number)) == :counted }
+  for number in 10..13 { expect ann_refuses(edit village, day(number)) == :counted }
   village.set_policy(usual)
   expect village.line("cottage")[0].refusals == [day(10), day(11), day(12)]
-  expect village.ann_refuses(day(13)) == :moved_to_back
+  expect ann_refuses(edit village, day(13)) == :moved_to_back
   expect village.line("cottage")[2] == Place { household: "ann", since: day(13), refusals: [] }
 }
 
 test "a home that lacks a need is never a refusal, whenever that comes to light" {
-  var village = sample()
-  village.set_policy(Policy { ..usual, refusal_limit: 1, silence_counts: true })
+  var village = sample(needs_step_free: "ann")
+  village.set_policy(Policy { ..usual, refusal_limit: 1 })
   match each("known", "need dropped", "need added", "listing wrong") {
-    "known" => _ = village.offer_cottage("c1", day(10), [])
+    "known" => _ = offer_cottage(edit village, "c1", day(10), [])
     "need dropped" => {
-      _ = village.offer_cottage("c1", day(10), [])
+      _ = offer_cottage(edit village, "c1", day(10), [])
       village.state_needs("ann", [])
     }
     "need added" => {
-      _ = village.offer_cottage("c1", day(10))
+      _ = offer_cottage(edit village, "c1", day(10))
       village.state_needs("ann", ["step-free", "pets"])
     }
     else => {
-      _ = village.offer_cottage("c1", day(10))
+      _ = offer_cottage(edit village, "c1", day(10))
       _ = village.correct_features("c1", [])
     }
   }
@@ -390,111 +314,100 @@ test "a home that lacks a need is never a refusal, whenever that comes to light"
   }
 
   expect outcome == :excused_unmet_need
-  expect village.line("cottage") == sample().line("cottage")
+  expect village.line("cottage") == sample(needs_step_free: "ann").line("cottage")
 }
 
 test "a refusal is given back if the home then turns out to lack a need" {
   penalty = each(Penalty.no_penalty, :back_of_line, :removal, :suspension(30))
-  var village = sample()
+  var village = sample(needs_step_free: "ann")
   village.set_policy(Policy { ..usual, refusal_limit: each(1, 2), penalty })
-  _ = village.offer_cottage("c1", day(2000))
+  _ = offer_cottage(edit village, "c1", day(2000))
   expect village.decline("c1", "ann", day(2001)) != :excused_unmet_need
   _ = village.correct_features("c1", [])
-  expect village.line("cottage") == sample().line("cottage")
+  expect village.line("cottage") == sample(needs_step_free: "ann").line("cottage")
 }
 
 test "giving a refusal back undoes every penalty since, and wipes only a suspension's refusals" {
   later = each(1, 2, 3)
   penalty = each(Penalty.removal, :suspension(30))
-  var village = sample()
+  var village = sample(needs_step_free: "ann")
   for household in ["bob", "cy"] { village.set_availability(household, :paused) }
-  _ = village.offer_cottage("c1", day(10))
+  _ = offer_cottage(edit village, "c1", day(10))
   expect village.decline("c1", "ann", day(10)) == :counted
-  expect village.ann_refuses(day(11)) == :moved_to_back
+  expect ann_refuses(edit village, day(11)) == :moved_to_back
   village.set_policy(Policy { ..usual, penalty })
-  for number in 1..later { _ = village.ann_refuses(day(11 + number)) }
+  for number in 1..later { _ = ann_refuses(edit village, day(11 + number)) }
 
   _ = village.correct_features("c1", [])
   left = if later == 3 and penalty is :suspension(_) { 1 } else { later }
   refusals = List.filled_by(left, number => day(11 + number))
   expect village.line("cottage")[0] == Place { household: "ann", since: day(0), refusals }
-  expect village.ann_refuses(day(14)) != :counted
+  expect ann_refuses(edit village, day(14)) != :counted
 }
 
 test "an earlier penalty stands, even one from the same day" {
-  var village = sample()
+  var village = sample(needs_step_free: "ann")
   village.set_policy(Policy { ..usual, refusal_limit: 1 })
   for household in ["bob", "cy"] { village.set_availability(household, :paused) }
-  expect village.ann_refuses(day(10)) == :moved_to_back
-  _ = village.offer_cottage("c1", day(10))
+  expect ann_refuses(edit village, day(10)) == :moved_to_back
+  _ = offer_cottage(edit village, "c1", day(10))
   expect village.decline("c1", "ann", day(10)) == :moved_to_back
   _ = village.correct_features("c1", [])
   expect village.line("cottage")[2] == Place { household: "ann", since: day(10), refusals: [] }
 }
 
 test "a penalty is undone in order of date, and an offer that was made meanwhile stands" {
-  var village = sample()
+  var village = sample(needs_step_free: "ann")
   village.set_policy(Policy { ..usual, refusal_limit: 1, penalty: :removal })
   for household in ["ann", "bob"] { village.set_availability(household, :paused) }
   village.state_needs("cy", ["step-free"])
-  _ = village.offer_cottage("c1", day(10))
+  _ = offer_cottage(edit village, "c1", day(10))
   expect village.decline("c1", "cy", day(10)) == :removed_from_line
-  for (household, since) in [("di", day(1)), ("ed", day(2))] {
-    village.register(household, [])
-    village.add_preference(household, "cottage", since)
-  }
-
-  offer = village.make_offers(day(11))[0].offer
+  join(edit village, "di", day(1))
+  join(edit village, "ed", day(2))
+  made = village.make_offers(day(11))[0].offer
   _ = village.correct_features("c1", [])
-  expect village.order("cottage") == ["ann", "bob", "di", "cy", "ed"]
-  expect offer?.household == "di" and village.open_vacancies()[0].offer == offer
+  expect order(village) == "ann bob di cy ed"
+  expect made?.household == "di" and village.open_vacancies()[0].offer == made
 }
 
 test "a correction returns those that it gave a refusal back to, in the order that they refused" {
-  var village = sample()
+  var village = sample(needs_step_free: "ann")
   village.state_needs("cy", ["step-free"])
-  village.set_availability("ann", :paused_until(march(3)))
-  village.open_cottages("elm")
+  village.set_availability("ann", :paused_until(on(3, 3)))
+  open(edit village, "elm")
   for number, household in ["bob", "cy", "ann"] {
-    expect village.decide(march(1 + number)) == "elm to {household}"
-    _ = village.decline("elm", household, march(1 + number))
+    expect offer(edit village, "elm", on(3, 1 + number)) == household
+    _ = village.decline("elm", household, on(3, 1 + number))
   }
 
   expect village.correct_features("elm", []) == ["cy", "ann"]
   expect village.correct_features("elm", []).is_empty()
 }
 
-fn april(number: Int) -> Date { Date { year: 2027, month: 4, day: number } }
-
-// Offers Ann a cottage called Elm on 1 March, which she turns down the next day.
-fn Village.ann_declines_elm(edit self) -> Outcome {
-  expect @offer_cottage("elm", march(1)).holder() == "ann"
-  @decline("elm", "ann", march(2))
-}
-
 test "a refusal is given back by hand after its home has gone" {
-  var village = sample()
-  expect village.ann_declines_elm() == :counted
-  expect village.decide(march(2)) == "elm to bob"
+  var village = sample(needs_step_free: "ann")
+  expect ann_declines_elm(edit village, ["step-free"]) == :counted
+  expect decide(edit village, on(3, 2)) == "elm to bob (ann turned_down)"
   village.accept("elm", "bob")
-  expect village.offer_cottage("oak", april(1)).holder() == "ann"
-  expect village.decline("oak", "ann", april(2)) == :moved_to_back
-  expect village.order("cottage") == ["cy", "ann"]
+  expect offer_cottage(edit village, "oak", on(4, 1)).offer?.household == "ann"
+  expect village.decline("oak", "ann", on(4, 2)) == :moved_to_back
+  expect order(village) == "cy ann"
   expect village.correct_features("elm", []) fails :unknown_vacancy
 
-  expect village.give_back_refusal("ann", "cottage", march(3)) fails :no_such_refusal
-  expect village.give_back_refusal("ann", "cottage", march(2)) succeeds
-  expect village.order("cottage") == ["ann", "cy"]
+  expect village.give_back_refusal("ann", "cottage", on(3, 3)) fails :no_such_refusal
+  expect village.give_back_refusal("ann", "cottage", on(3, 2)) succeeds
+  expect order(village) == "ann cy"
   expect village.line("cottage")[0]
-    == Place { household: "ann", since: day(0), refusals: [april(2)] }
-  expect village.give_back_refusal("ann", "cottage", march(2)) fails :no_such_refusal
+    == Place { household: "ann", since: day(0), refusals: [on(4, 2)] }
+  expect village.give_back_refusal("ann", "cottage", on(3, 2)) fails :no_such_refusal
 }
 
 test "a removal is undone by hand, unless the household has since given up that line" {
-  var village = sample()
+  var village = sample(needs_step_free: "ann")
   village.set_policy(Policy { ..usual, refusal_limit: 1, penalty: :removal })
-  expect village.ann_declines_elm() == :removed_from_line
-  expect village.decide(march(2)) == "elm to bob"
+  expect ann_declines_elm(edit village, ["step-free"]) == :removed_from_line
+  expect decide(edit village, on(3, 2)) == "elm to bob"
 
   var given_up = copy village
   if each(false, true) {
@@ -504,53 +417,51 @@ test "a removal is undone by hand, unless the household has since given up that 
     given_up.register("ann", [])
   }
 
-  if each(false, true) { given_up.add_preference("ann", "cottage", march(2)) }
-  expect given_up.give_back_refusal("ann", "cottage", march(2)) fails :no_such_refusal
+  if each(false, true) { given_up.add_preference("ann", "cottage", on(3, 2)) }
+  expect given_up.give_back_refusal("ann", "cottage", on(3, 2)) fails :no_such_refusal
 
-  village.give_back_refusal("ann", "cottage", march(2))
-  expect village.line("cottage") == sample().line("cottage")
-  expect village.open_vacancies()[0].holder() == "bob"
+  village.give_back_refusal("ann", "cottage", on(3, 2))
+  expect village.line("cottage") == sample(needs_step_free: "ann").line("cottage")
+  expect village.open_vacancies()[0].offer?.household == "bob"
 }
 
 test "only a counted refusal, of a known household and kind, can be given back" {
-  var village = sample()
+  var village = sample(needs_step_free: "ann")
   village.add_preference("ann", "flat", day(5))
-  _ = village.offer_cottage("stairs", march(1), [])
-  expect village.decline("stairs", "ann", march(1)) == :excused_unmet_need
-  expect village.ann_declines_elm() == :counted
+  _ = offer_cottage(edit village, "stairs", on(3, 1), [])
+  expect village.decline("stairs", "ann", on(3, 1)) == :excused_unmet_need
+  expect declines(edit village, "ann", "elm", on(3, 2), ["step-free"]) == :counted
   before = copy village
-  expect village.give_back_refusal("di", "cottage", march(2)) fails :unknown_household
-  expect village.give_back_refusal("ann", "villa", march(2)) fails :unknown_kind
-  expect village.give_back_refusal("ann", "flat", march(2)) fails :no_such_refusal
-  expect village.give_back_refusal("bob", "cottage", march(2)) fails :no_such_refusal
-  expect village.give_back_refusal("ann", "cottage", march(1)) fails :no_such_refusal
+  expect village.give_back_refusal("di", "cottage", on(3, 2)) fails :unknown_household
+  expect village.give_back_refusal("ann", "villa", on(3, 2)) fails :unknown_kind
+  expect village.give_back_refusal("ann", "flat", on(3, 2)) fails :no_such_refusal
+  expect village.give_back_refusal("bob", "cottage", on(3, 2)) fails :no_such_refusal
+  expect village.give_back_refusal("ann", "cottage", on(3, 1)) fails :no_such_refusal
   expect village == before
 
   _ = village.correct_features("elm", [])
-  expect village.give_back_refusal("ann", "cottage", march(2)) fails :no_such_refusal
+  expect village.give_back_refusal("ann", "cottage", on(3, 2)) fails :no_such_refusal
 }
 
 // Ann turns down Elm and then Oak on 2 March, and the third refusal would bring the penalty.
 fn two_on_one_day() -> Village {
-  var village = sample()
+  var village = sample(needs_step_free: "ann")
   village.set_policy(Policy { ..usual, refusal_limit: 3 })
-  _ = village.ann_declines_elm()
-  village.open_cottages("oak")
-  expect village.decide(march(2)) == "elm to bob, oak to ann"
-  _ = village.decline("oak", "ann", march(2))
+  _ = ann_declines_elm(edit village, ["step-free"])
+  open(edit village, "oak")
+  expect decide(edit village, on(3, 2)) == "elm to bob (ann turned_down), oak to ann"
+  _ = village.decline("oak", "ann", on(3, 2))
   village
 }
 
-fn Village.anns_refusals(self) -> List<Date> { @line("cottage")[0].refusals }
-
 test "the day's last refusal is given back by hand, and a correction doesn't give it back again" {
   var village = two_on_one_day()
-  village.give_back_refusal("ann", "cottage", march(2))
-  expect village.anns_refusals() == [march(2)]
+  village.give_back_refusal("ann", "cottage", on(3, 2))
+  expect village.line("cottage")[0].refusals == [on(3, 2)]
   expect village.correct_features("oak", []).is_empty()
-  expect village.anns_refusals() == [march(2)]
+  expect village.line("cottage")[0].refusals == [on(3, 2)]
   expect village.correct_features("elm", []) == ["ann"]
-  expect village.anns_refusals().is_empty()
+  expect village.line("cottage")[0].refusals.is_empty()
 }
 
 test "the day's last refusal is still known when one of the two homes has gone" {
@@ -558,26 +469,26 @@ test "the day's last refusal is still known when one of the two homes has gone" 
   var village = two_on_one_day()
   village.withdraw_vacancy(gone)
   village = Village.load(village.save())
-  village.give_back_refusal("ann", "cottage", march(2))
+  village.give_back_refusal("ann", "cottage", on(3, 2))
   expect village.correct_features(corrected, []).size == 1 - left
-  expect village.anns_refusals().size == left
+  expect village.line("cottage")[0].refusals.size == left
 }
 
 test "a refusal that was entered late is given back without reordering the others" {
-  var village = sample()
+  var village = sample(needs_step_free: "ann")
   village.set_policy(Policy { ..usual, penalty: :no_penalty })
-  for number in [2, 9, 2] { _ = village.ann_refuses(march(number)) }
-  village.give_back_refusal("ann", "cottage", march(2))
-  expect village.anns_refusals() == [march(2), march(9)]
+  for number in [2, 9, 2] { _ = ann_refuses(edit village, on(3, number)) }
+  village.give_back_refusal("ann", "cottage", on(3, 2))
+  expect village.line("cottage")[0].refusals == [on(3, 2), on(3, 9)]
 }
 
 test "households of one day return in their old order, though an older preference came between" {
-  var village = sample()
+  var village = sample(needs_step_free: "ann")
   village.set_policy(Policy { ..usual, refusal_limit: 1, penalty: :removal })
   for household in ["ann", "bob"] { village.add_preference(household, "flat", day(10)) }
   village.open_vacancy("f1", "flat", ["step-free"])
   for household in ["ann", "bob"] {
-    expect village.decide(day(11)) == "f1 to {household}"
+    expect decide(edit village, day(11)) == "f1 to {household}"
     expect village.decline("f1", household, day(11)) == :removed_from_line
   }
 
@@ -586,45 +497,44 @@ test "households of one day return in their old order, though an older preferenc
     village.give_back_refusal(household, "flat", day(11))
   }
 
-  expect village.order("flat") == ["cy", "ann", "bob"]
+  expect order(village, "flat") == "cy ann bob"
 }
 
 test "an offer only lapses after its last day, and the policy says whether that counts" {
   silence_counts = each(false, true)
-  var village = sample()
+  var village = sample(needs_step_free: "ann")
   village.set_policy(Policy { ..usual, silence_counts })
-  _ = village.offer_cottage("c1", day(10))
+  _ = offer_cottage(edit village, "c1", day(10))
   expect village.decline("c1", "ann", day(9)) fails :date_out_of_order
   expect village.lapse("c1", "ann", day(24)) fails :not_overdue
   expect village.lapse("c1", "ann", day(25))
     == if silence_counts { :counted } else { :excused_silence }
-  expect village.make_offers(day(25))[0].holder() == "bob"
+  expect village.make_offers(day(25))[0].offer?.household == "bob"
 }
 
 test "a household that leaves frees its offer" {
-  var village = sample()
-  _ = village.offer_cottage("c1", day(10))
+  var village = sample(needs_step_free: "ann")
+  _ = offer_cottage(edit village, "c1", day(10))
   village.leave("ann")
   expect village.leave("ann") fails :unknown_household
-  vacancy = village.make_offers(day(11))[0]
-  expect vacancy.holder() == "bob" and vacancy.skipped.is_empty()
+  expect decide(edit village, day(11)) == "c1 to bob"
 }
 
 test "a list that is saved and loaded carries on as before" {
-  var village = sample()
+  var village = sample(needs_step_free: "ann")
   village.set_availability("bob", :paused_until(day(50)))
-  _ = village.ann_refuses(day(9))
-  _ = village.offer_cottage("c1", day(10))
-  _ = village.offer_cottage("c2", day(10))
+  _ = ann_refuses(edit village, day(9))
+  _ = offer_cottage(edit village, "c1", day(10))
+  _ = offer_cottage(edit village, "c2", day(10))
   var loaded = Village.load(village.save())
   expect loaded == village
   expect loaded.decline("c1", "ann", day(11)) == :moved_to_back
 }
 
 test "a saved list that is damaged or breaks a rule is rejected" {
-  var village = sample()
-  _ = village.offer_cottage("c1", day(10))
-  _ = village.offer_cottage("c2", day(10))
+  var village = sample(needs_step_free: "ann")
+  _ = offer_cottage(edit village, "c1", day(10))
+  _ = offer_cottage(edit village, "c2", day(10))
   saved = village.save()
   damaged = each(
     "",
