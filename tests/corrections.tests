@@ -1,183 +1,153 @@
-// A wrong listing mustn't cost anyone anything once it's corrected. This gives two villages the
-// same reports, except that one lists a home rightly from the start and the other corrects it last.
+// What correcting its kind or its features does to a home, and who is offered it next. The refusals
+// that a correction gives back are tested in giving_back/.
 
-import random
-import time { Date }
-import ../line { Place }
-import ../policy { Policy }
 import ../waitlist { Village }
-import ./helpers { day, draw_penalty, empty_village, features, join, kinds, usual }
-
-fn draw_features(edit rng: random.Rng) -> List<Text> {
-  var drawn = List<Text>()
-  for feature in features {
-    if rng.below(2) == 0 { drawn.push(feature) }
-  }
-
-  drawn
+import ./helpers {
+  ann_declines_elm, decide, declines, describe, expect_ann_first, expect_same_lines, offer,
+  offer_ann_elm, on, sample,
 }
 
-// Offers the one open vacancy to the next household, which turns it down or lets it lapse. Returns
-// that household if the home lacks one of its needs.
-fn pass_on(edit village: Village, today: Int, edit rng: random.Rng) -> Text? {
-  [vacancy] = village.make_offers(day(today)) else panic("one vacancy")
-  offer = try vacancy.offer
-  outcome = if rng.below(2) == 0 {
-    village.decline(vacancy.id, offer.household, day(today + 1))
+test "a corrected home goes down its new line, ahead of a newer vacancy" {
+  var village = sample(flat: "cy ann di")
+  village.open_vacancy("elm", "cottage", [])
+  village.open_vacancy("loft", "flat", [])
+  expect village.correct_kind("elm", "flat").is_empty()
+  village = Village.load(village.save())
+  expect decide(edit village, on(3, 1)) == `elm to cy, loft to ann (cy holds_offer("elm"))`
+}
+
+test "naming the same kind changes nothing, and an unknown kind or vacancy is rejected" {
+  var village = sample(flat: "cy ann di")
+  _ = ann_declines_elm(edit village)
+  before = village.save()
+  expect village.correct_kind("elm", "cottage").is_empty()
+  expect village.correct_kind("elm", "villa") fails :unknown_kind
+  expect village.correct_kind("oak", "flat") fails :unknown_vacancy
+  expect village.save() == before
+  expect village.open_vacancies()[0].kind == "cottage"
+  expect village.line("cottage")[0].refusals == [on(3, 2)]
+}
+
+// Ann is behind Cy in the flat line, and Bob isn't in it.
+test "a home that's on offer or reserved keeps its kind and its holder until it's free" {
+  holder = each("ann", "bob")
+  var village = sample(flat: "cy ann di")
+  if holder == "ann" {
+    village.open_vacancy("elm", "cottage", [])
   } else {
-    village.lapse(vacancy.id, offer.household, day(today + 1))
+    _ = ann_declines_elm(edit village)
   }
 
-  if outcome is :excused_unmet_need { offer.household } else { none }
+  expect village.make_offers(on(3, 2))[0].offer?.household == holder
+  if each(false, true) { village.reserve("elm", holder, on(3, 3), on(5, 31)) }
+
+  before = village.save()
+  expect village.correct_kind("elm", "flat") fails :vacancy_held
+  expect village.correct_kind("elm", "cottage").is_empty()
+  expect village.save() == before
+
+  expect village.decline("elm", holder, on(3, 4)) == :counted
+  expect village.correct_kind("elm", "flat").last() == holder
+  expect_same_lines(village, sample(flat: "cy ann di"))
+  expect decide(edit village, on(3, 4)) == "elm to cy"
 }
 
-// Six households, many of which joined on the same day, and some of which have refused homes.
-fn draw_village(edit rng: random.Rng) -> Village {
-  var village = empty_village(Policy {
-    reply_days: 0,
-    refusal_limit: 1 + rng.below(3),
-    penalty: draw_penalty(edit rng, suspension_under: 9),
-    silence_counts: rng.below(4) > 0,
-    skips_unmet_needs: false,
-  })
+// This is the way that README.md gives. Ann is first for a flat, since Cy is paused.
+test "a home is freed for a change of kind at no cost, by reserving it and letting that fall through" {
+  var village = sample(flat: "cy ann di")
+  village.set_availability("cy", :paused)
+  offer_ann_elm(edit village)
+  village.open_vacancy("loft", "flat", [])
+  expect village.correct_kind("elm", "flat") fails :vacancy_held
 
-  for number in 0..6 {
-    village.register("h{number}", draw_features(edit rng))
-    for kind in kinds { village.add_preference("h{number}", kind, day(number / 4)) }
-  }
+  village.reserve("elm", "ann", on(3, 2), on(3, 2))
+  village.fall_through("elm", "ann")
+  village.set_availability("ann", :ready)
+  expect village.correct_kind("elm", "flat").is_empty()
+  expect_same_lines(village, sample(flat: "cy ann di"))
+  expect decide(edit village, on(3, 2))
+    == `elm to ann (cy paused), loft to di (cy paused) (ann holds_offer("elm"))`
+}
 
-  for today in 1..=rng.below(3) {
-    village.open_vacancy("home", "cottage", features)
-    for _ in 0..rng.below(6) { _ = pass_on(edit village, today, edit rng) }
-    village.withdraw_vacancy("home")
-  }
+test "a home that was waiting goes down its new line at the next offers" {
+  var village = sample(flat: "cy ann di")
+  village.state_needs("ann", ["step-free"])
+  offer_ann_elm(edit village)
+  village.open_vacancy("oak", "cottage", ["step-free"])
+  expect decide(edit village, on(3, 1)) == "oak waits for ann"
+  expect village.correct_kind("oak", "flat").is_empty()
+  village = Village.load(village.save())
+  expect describe(village.open_vacancies()[1]) == "oak waits for ann"
+  expect decide(edit village, on(3, 2)) == "oak to cy"
+}
 
+// Elm is listed without the features that Ann needs, and she turns it down.
+fn ann_is_excused(needs: [Text] = ["step-free"]) -> Village {
+  var village = sample()
+  village.state_needs("ann", needs)
+  expect declines(edit village, "ann", "elm", on(3, 2)) == :excused_unmet_need
   village
 }
 
-// Passes the home down its line, while households come and go and change their minds. Returns
-// who turned it down for lacking a need, and when.
-fn carry_on(edit village: Village, seed: u32) -> List<(Text, Date)> {
-  var today = 3, excused = List<(Text, Date)>()
-  for step in 0..12 {
-    var rng = random.new(Int(seed) * 12 + step)
-    household = "h{rng.below(6)}"
-    match rng.below(12) {
-      0 | 1 => village.add_preference(household, "cottage", day(today))
-      2 => village.drop_preference(household, kinds[rng.below(2)])
-      3 => village.state_needs(household, draw_features(edit rng))
-      4 => {
-        village.leave(household)
-        village.register(household, draw_features(edit rng))
-      }
-      5 => village = Village.load(village.save())
-      else => {
-        if pass_on(edit village, today, edit rng) is some(refuser) {
-          excused.push((refuser, day(today + 1)))
-        }
-
-        today += 1
-      }
-    }
-  }
-
-  excused
+test "a home that turns out to suit a household is offered to it again, once" {
+  var village = ann_is_excused()
+  expect village.correct_features("elm", ["step-free"]) == ["ann"]
+  village = Village.load(village.save())
+  expect offer(edit village, "elm", on(3, 3)) == "ann"
+  expect village.decline("elm", "ann", on(3, 3)) == :counted
+  expect village.correct_features("elm", ["step-free"]).is_empty()
+  expect offer(edit village, "elm", on(3, 3)) == "bob"
 }
 
-// The line that mending a wrong listing has to leave. It's that of the true listing, except that a
-// household that was wrongly suspended has its count wiped.
-fn due_line(kind: Str, listed_rightly: Village, listed_wrongly: Village) -> List<Place> {
-  wrong = listed_wrongly.line(kind)
-  listed_rightly.line(kind).map(place => {
-    was_suspended = wrong.any(
-      other => other.household == place.household and other.suspended_until != place.suspended_until
-    )
-    if was_suspended { Place { ..place, refusals: [] } } else { place }
-  })
+test "an offer or a reservation that was made before that correction stands" {
+  var village = ann_is_excused()
+  expect offer(edit village, "elm", on(3, 2)) == "bob"
+  if each(false, true) { village.reserve("elm", "bob", on(3, 2), on(5, 31)) }
+  before = village.open_vacancies()[0]
+  expect village.correct_features("elm", ["step-free"]) == ["ann"]
+  expect village.make_offers(on(3, 3)).is_empty()
+  expect village.open_vacancies()[0].hold() == before.hold()
+  _ = village.decline("elm", "bob", on(3, 3))
+  expect offer(edit village, "elm", on(3, 3)) == "ann"
 }
 
-test "a late correction leaves the lines as a true listing would have" (seed: u32) {
-  var rng = random.new(seed)
-  var listed_rightly = draw_village(edit rng)
-  var corrected = copy listed_rightly
-  truth = draw_features(edit rng)
-
-  listed_rightly.open_vacancy("home", "cottage", truth)
-  _ = carry_on(edit listed_rightly, seed)
-
-  corrected.open_vacancy("home", "cottage", features)
-  _ = carry_on(edit corrected, seed)
-  listed_wrongly = copy corrected
-  for _ in 0..2 {
-    _ = corrected.correct_features("home", truth)
-    for kind in kinds {
-      expect corrected.line(kind) == due_line(kind, listed_rightly, listed_wrongly)
-    }
-  }
+test "a home isn't offered again if it still lacks a need, or the household has left its line" {
+  has_left = each(false, true)
+  var village = if has_left { ann_is_excused() } else { ann_is_excused(["step-free", "pets"]) }
+  if has_left { village.drop_preference("ann", "cottage") }
+  expect village.correct_features("elm", ["step-free"]).is_empty()
+  expect village.open_vacancies()[0].turned_down_by == ["ann"]
+  expect offer(edit village, "elm", on(3, 3)) == "bob"
 }
 
-test "giving refusals back by hand, in any order, leaves the lines as a true listing would have" (
-  seed: u32,
-) {
-  var rng = random.new(seed)
-  var listed_rightly = draw_village(edit rng)
-  var mended = copy listed_rightly
+test "a home isn't offered again to a household whose refusal of it could be given back" {
+  var village = sample()
+  expect declines(edit village, "ann", "elm", on(3, 2)) == :counted
+  village.state_needs("ann", ["step-free"])
 
-  listed_rightly.open_vacancy("home", "cottage", draw_features(edit rng))
-  var excused = carry_on(edit listed_rightly, seed)
-  rng.shuffle(edit excused)
+  var given_back = copy village
+  given_back.give_back_refusal("ann", "cottage", on(3, 2))
+  expect given_back.correct_features("elm", ["step-free"]) == ["ann"]
+  expect offer(edit given_back, "elm", on(3, 3)) == "ann"
 
-  mended.open_vacancy("home", "cottage", features)
-  _ = carry_on(edit mended, seed)
-  mended.withdraw_vacancy("home")
-  listed_wrongly = copy mended
-  mended = Village.load(mended.save())
-  for (household, refused_on) in excused {
-    // It isn't on record if it was a silence that didn't count, or the place has been given up.
-    mended.give_back_refusal(household, "cottage", refused_on) catch :no_such_refusal {}
-    expect mended.give_back_refusal(household, "cottage", refused_on) fails :no_such_refusal
-  }
-
-  for kind in kinds {
-    expect mended.line(kind) == due_line(kind, listed_rightly, listed_wrongly)
-  }
+  expect village.correct_features("elm", ["step-free"]).is_empty()
+  expect offer(edit village, "elm", on(3, 3)) == "bob"
+  expect_ann_first(village, [on(3, 2)])
 }
 
-// Only the days and the order of joining say where each household belongs.
-test "however late preferences are entered, a line is in order once all are given back" (
-  seed: u32,
-) {
-  var rng = random.new(seed)
-  var village =
-    empty_village(Policy { ..usual, reply_days: 0, refusal_limit: 1, penalty: :removal })
-  var joined = List<(Text, Date)>(), removed = List<Text>()
-  for step in 0..40 {
-    match rng.below(4) {
-      0 => {
-        since = max(day(rng.below(3)), village.line("cottage").last()?.since else day(0))
-        join(edit village, "h{step}", since)
-        joined.push(("h{step}", since))
-      }
-      1 if not removed.is_empty() =>
-        village.give_back_refusal(removed.remove(rng.below(removed.size)), "cottage", day(9))
-      else => {
-        for (household, _) in joined {
-          village.set_availability(household, if rng.below(3) == 0 { :paused } else { :ready })
-        }
+test "a correction returns both kinds of household, in the order that they turned the home down" {
+  var village = sample(paused: "ann")
+  for household in ["ann", "bob"] { village.state_needs(household, ["step-free"]) }
+  village.state_needs("cy", ["pets"])
+  expect declines(edit village, "bob", "elm", on(3, 2), ["pets"]) == :excused_unmet_need
+  expect offer(edit village, "elm", on(3, 2)) == "cy"
+  expect village.decline("elm", "cy", on(3, 2)) == :counted
+  village.set_availability("ann", :ready)
+  expect offer(edit village, "elm", on(3, 2)) == "ann"
+  expect village.lapse("elm", "ann", on(3, 17)) == :excused_unmet_need
 
-        village.open_vacancy("home", "cottage", [])
-        if village.make_offers(day(9))[0].offer is some(offer) {
-          expect village.decline("home", offer.household, day(9)) == :removed_from_line
-          removed.push(offer.household)
-        }
-
-        village.withdraw_vacancy("home")
-      }
-    }
-  }
-
-  rng.shuffle(edit removed)
-  for household in removed { village.give_back_refusal(household, "cottage", day(9)) }
-  expect village.line("cottage").map(place => place.household)
-    == joined.sorted_by(((_, since)) => since).map(((household, _)) => household)
+  // The home will suit Cy too, but this correction is what gives her refusal back.
+  village.state_needs("cy", ["step-free"])
+  expect village.correct_features("elm", ["step-free"]) == ["bob", "cy", "ann"]
+  expect village.open_vacancies()[0].turned_down_by == ["cy"]
 }

@@ -1,4 +1,4 @@
-// The dates, the sample village and the steps that all the tests share.
+// The dates, the sample village, the saved lists and the steps that all the tests share.
 
 import random
 import time { Date }
@@ -24,6 +24,15 @@ pub const usual = Policy {
   silence_counts: true,
   skips_unmet_needs: false,
 }
+
+// Lists that earlier releases saved. Never write the .json files again from newer code, since
+// villages have lists like them.
+pub const first_release: [u8] = embed "first-release.json"
+
+// Ann has been removed from the line for turning down c1, which is still open.
+const penalty_file: [u8] = embed "with-a-penalty.json"
+
+pub fn with_a_penalty() -> Text { penalty_file.utf8_lossy().trim() }
 
 pub fn draw_penalty(edit rng: random.Rng, suspension_under: Int) -> Penalty {
   days = rng.below(suspension_under)

@@ -8,7 +8,8 @@ import ./helpers { decide, expect_same_lines, homes, offer_ann_elm, on, open, or
 
 fn two_lines() -> Village { sample(flat: "ann cy", needs_step_free: "ann") }
 
-fn ann_reserves_elm(take village: Village = two_lines()) -> Village {
+fn ann_reserves_elm() -> Village {
+  var village = two_lines()
   offer_ann_elm(edit village, ["step-free"])
   village.reserve("elm", "ann", on(3, 5), on(5, 31))
   village
@@ -116,32 +117,6 @@ test "a reservation ends at no cost if its home is withdrawn, or its household l
 
   village.leave("ann")
   expect decide(edit village, on(3, 6)) == `elm to bob, oak to cy (bob holds_offer("elm"))`
-}
-
-test "backing out is a refusal, and giving it back doesn't restore the reservation" {
-  var village = two_lines()
-  open(edit village, "oak")
-  expect decide(edit village, on(2, 1)) == "oak to ann"
-  expect village.decline("oak", "ann", on(2, 2)) == :counted
-  village.withdraw_vacancy("oak")
-
-  village = ann_reserves_elm(village)
-  expect village.decline("elm", "ann", on(4, 1)) == :moved_to_back
-  expect order(village) == "bob cy ann" and order(village, "flat") == "ann cy"
-  expect decide(edit village, on(4, 1)) == "elm to bob"
-  village.reserve("elm", "bob", on(4, 2), on(6, 30))
-  bobs = village.open_vacancies()[0].reservation
-
-  if each(false, true) {
-    expect village.correct_features("elm", []) == ["ann"]
-  } else {
-    village.give_back_refusal("ann", "cottage", on(4, 1))
-  }
-
-  expect order(village) == "ann bob cy"
-  expect village.line("cottage")[0]
-    == Place { household: "ann", since: on(1, 1, 2020), refusals: [on(2, 2)] }
-  expect homes(village) == "elm reserved by bob" and village.open_vacancies()[0].reservation == bobs
 }
 
 test "a reservation only lapses after its own last day, and the policy says whether that counts" {
