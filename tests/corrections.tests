@@ -151,3 +151,17 @@ test "a correction returns both kinds of household, in the order that they turne
   expect village.correct_features("elm", ["step-free"]) == ["bob", "cy", "ann"]
   expect village.open_vacancies()[0].turned_down_by == ["cy"]
 }
+
+test "once a home's kind is corrected, it's only offered again to a household in its new line" {
+  wants_a_flat = each(true, false)
+  var village = sample(flat: if wants_a_flat { "ann" } else { "" }, needs_step_free: "ann")
+  expect declines(edit village, "ann", "elm", on(3, 2)) == :excused_unmet_need
+  expect village.correct_kind("elm", "flat").is_empty()
+  if wants_a_flat {
+    expect village.correct_features("elm", ["step-free"]) == ["ann"]
+    expect decide(edit village, on(3, 3)) == "elm to ann"
+  } else {
+    expect village.correct_features("elm", ["step-free"]).is_empty()
+    expect decide(edit village, on(3, 3)) == "elm to nobody"
+  }
+}

@@ -103,6 +103,20 @@ test "a home waits behind an offer of another kind, even if the policy skips uns
   expect decide(edit village, on(3, 3)) == "level to ann"
 }
 
+test "a home keeps waiting while its household is offered one unsuitable home after another" {
+  var village = sample(flat: "ann", needs_step_free: "ann")
+  for flat in ["loft", "attic"] { village.open_vacancy(flat, "flat", []) }
+  open(edit village, "elm")
+  expect decide(edit village, on(3, 1))
+    == `loft to ann, attic to nobody (ann holds_offer("loft")), elm waits for ann`
+  expect village.lapse("loft", "ann", on(3, 16)) == :excused_unmet_need
+  expect decide(edit village, on(3, 16))
+    == "loft to nobody (ann turned_down), attic to ann, elm waits for ann"
+  expect village.decline("attic", "ann", on(3, 17)) == :excused_unmet_need
+  expect decide(edit village, on(3, 17))
+    == "loft to nobody (ann turned_down), attic to nobody (ann turned_down), elm to ann"
+}
+
 test "a home waits by today's needs and features, and not by those that the offer lists" {
   var village = sample(needs_step_free: "ann")
   open(edit village, "stairs level")

@@ -3,10 +3,11 @@
 import time { Date }
 import ../line { Place }
 import ../policy { Outcome, Penalty, Policy }
+import ../vacancy { Offer }
 import ../waitlist { Village }
 import ./helpers {
-  ann_refuses, day, decide, declines, describe, join, offer, offer_cottage, on, order, place_of,
-  sample, usual,
+  ann_refuses, day, decide, declines, describe, join, offer, offer_ann_elm, offer_cottage, on,
+  order, place_of, sample, usual,
 }
 
 test "an offer passes down the line, and accepting it leaves every line" {
@@ -161,4 +162,31 @@ test "a household that's moved back keeps its own date if that's later than the 
   expect declines(edit village, "di", "elm", on(3, 2)) == :moved_to_back
   expect order(village) == "ann bob cy ed di flo"
   expect place_of(village, "di")?.since == on(2, 1, 2072)
+}
+
+test "an offer keeps its last day when the policy changes, but the new policy says what it costs" {
+  var village = sample()
+  offer_ann_elm(edit village)
+  village.set_policy(Policy { ..usual, reply_days: 3, silence_counts: false })
+  expect village.lapse("elm", "ann", on(3, 15)) fails :not_overdue
+  if each(false, true) {
+    expect village.lapse("elm", "ann", on(3, 16)) == :excused_silence
+  } else {
+    expect village.decline("elm", "ann", on(3, 16)) == :counted
+  }
+
+  expect village.make_offers(on(3, 16))[0].offer
+    == Offer { household: "bob", made_on: on(3, 16), reply_by: on(3, 19), unmet_needs: [] }
+}
+
+test "a suspension is only in one line, and is forgotten when that preference is dropped" {
+  var village = sample(Policy { ..usual, refusal_limit: 1, penalty: :suspension(90) }, flat: "ann")
+  expect declines(edit village, "ann", "elm", on(3, 2)) == :suspended_until(on(5, 31))
+  village.open_vacancy("loft", "flat", [])
+  expect decide(edit village, on(3, 3)) == "elm to bob (ann turned_down), loft to ann"
+
+  village.drop_preference("ann", "cottage")
+  village.add_preference("ann", "cottage", on(3, 4))
+  expect village.line("cottage").last() == Place { household: "ann", since: on(3, 4), refusals: [] }
+  expect village.give_back_refusal("ann", "cottage", on(3, 2)) fails :no_such_refusal
 }

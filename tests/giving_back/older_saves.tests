@@ -2,9 +2,11 @@
 
 import json
 import ../../line { Place }
-import ../../policy { Outcome }
+import ../../policy { Outcome, Policy }
 import ../../waitlist { Village }
-import ../helpers { first_release, on, order, with_a_penalty }
+import ../helpers {
+  declines, expect_ann_first, first_release, homes, on, order, sample, usual, with_a_penalty,
+}
 
 test "a saved penalty is undone by a later correction" {
   var village = Village.load(with_a_penalty())
@@ -102,4 +104,54 @@ test "a correction returns a household whose name was deleted from those who tur
   var village =
     Village.load(with_a_penalty().replace(`"turned_down_by":["ann"]`, `"turned_down_by":[]`))
   expect village.correct_features("c1", []) == ["ann"]
+}
+
+// From the first release with `shows_order` and `brought_suspension`. Ann was suspended for
+// declining Elm on 2 March, and Bob has reserved it.
+const reservation_file: [u8] = embed "../with-a-reservation.json"
+
+fn with_a_reservation() -> Text { reservation_file.utf8_lossy().trim() }
+
+test "a saved suspension is undone by hand, and a reservation that was made meanwhile stands" {
+  var village = Village.load(reservation_file)
+  expect village.save() == with_a_reservation()
+  before = village.open_vacancies()
+  village.give_back_refusal("ann", "cottage", on(3, 2))
+  expect_ann_first(village, [])
+  expect homes(village) == "elm reserved by bob (ann turned_down)"
+  expect village.open_vacancies() == before
+}
+
+test "a record that was repeated by hand gives back one refusal, and both copies go" {
+  record =
+    with_a_penalty().cut_text(`"open_refusals":[`).1?.trim_suffix("]}") else panic("a record")
+  var village = Village.load(with_a_penalty().replace(record, "{record},{record}"))
+  expect village.correct_features("c1", []) == ["ann"]
+  expect order(village, "flat") == "ann" and not village.save().contains("open_refusals")
+}
+
+test "a record whose day was deleted from the line goes, and undoes nothing" {
+  day_in_line = `"refusals":["2020-01-10"]`
+  expect with_a_penalty().count(day_in_line) == 1
+  var village = Village.load(with_a_penalty().replace(day_in_line, `"refusals":[]`))
+  expect village.give_back_refusal("ann", "flat", on(1, 10, 2020)) fails :no_such_refusal
+  expect village.correct_features("c1", []) == ["ann"]
+  expect village.line("flat").is_empty() and not village.save().contains("open_refusals")
+}
+
+test "wiping a refusal that has no record leaves the record of a later one from that day" {
+  policy = Policy { ..usual, refusal_limit: 3, penalty: :suspension(0) }
+  var village = sample(policy, paused: "bob cy")
+  for home in ["oak", "elm"] { _ = declines(edit village, "ann", home, on(3, 2)) }
+  expect declines(edit village, "ann", "ash", on(3, 1)) == :suspended_until(on(3, 1))
+  expect declines(edit village, "ann", "yew", on(3, 2)) == :counted
+  var tree = json.parse(village.save()).tree()
+  expect tree.remove_at(["open_refusals", "0"]) is not none
+
+  village = Village.load(tree.json())
+  village.give_back_refusal("ann", "cottage", on(3, 1))
+  expect_ann_first(village, [on(3, 2)])
+  expect village.correct_kind("elm", "flat").is_empty()
+  expect village.correct_kind("yew", "flat") == ["ann"]
+  expect_ann_first(village, [])
 }

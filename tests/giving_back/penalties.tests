@@ -5,7 +5,7 @@ import ../../policy { Penalty, Policy }
 import ../../waitlist { Village }
 import ../helpers {
   ann_declines_elm, ann_refuses, day, decide, declines, expect_ann_first, expect_same_lines, join,
-  offer_cottage, on, order, place_of, sample, usual,
+  offer_ann_elm, offer_cottage, on, order, place_of, sample, usual,
 }
 
 test "every kind of penalty is undone" {
@@ -199,4 +199,33 @@ test "a suspension's refusals are wiped even if the office has ended it by editi
   var village = Village.load(saved.replace(suspension, ""))
   village.give_back_refusal("ann", "cottage", on(3, 2))
   expect_ann_first(village, [])
+}
+
+test "a paused household's silence counts, and giving that back leaves it paused" {
+  var village = sample()
+  expect declines(edit village, "ann", "oak", on(2, 2)) == :counted
+  village.withdraw_vacancy("oak")
+  offer_ann_elm(edit village)
+  village.set_availability("ann", :paused)
+  expect village.lapse("elm", "ann", on(3, 16)) == :moved_to_back
+  expect village.line("cottage").last()
+    == Place { household: "ann", since: on(3, 16), refusals: [] }
+
+  village.give_back_refusal("ann", "cottage", on(3, 16))
+  expect_ann_first(village, [on(2, 2)])
+  expect village.household("ann").availability == :paused
+}
+
+// This is the limit that README.md gives. She doesn't return to 3 March.
+test "a household that keeps its present place keeps the date that a later penalty gave it" {
+  policy = Policy { ..usual, refusal_limit: 1, penalty: :removal }
+  var village = sample(policy, paused: "ann bob cy")
+  join(edit village, "di", on(2, 1, 2072))
+  expect declines(edit village, "di", "elm", on(3, 2)) == :removed_from_line
+  village.add_preference("di", "cottage", on(3, 3))
+  village.set_policy(Policy { ..policy, penalty: :back_of_line })
+  expect declines(edit village, "di", "oak", on(4, 1)) == :moved_to_back
+
+  village.give_back_refusal("di", "cottage", on(3, 2))
+  expect place_of(village, "di") == Place { household: "di", since: on(4, 1), refusals: [on(4, 1)] }
 }
