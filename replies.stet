@@ -114,88 +114,6 @@ export fn Village.lapse(
   @pass_on(at, hold, today, is_silent: true)
 }
 
-// Gives back the last refusal that a household made on a day in one line, as a correction would,
-// whether or not that vacancy is still open.
-export fn Village.give_back_refusal(edit self, household: HouseholdId, kind: Kind, refused_on: Date)
-    fails Problem {
-  claim succeeds
-    == (@households.has(household)
-      and (old @lines).get(kind) is some(line)
-      and line.is_on_record(household, refused_on))
-  claim identical(self, Village { ..old self, lines: @lines, refusals: @refusals })
-  claim is_same_except(@lines, old @lines, kind)
-  claim if succeeds and (old @lines).get(kind) is some(before) {
-    @lines[kind].has(household) and @lines[kind].without(household) == before.without(household)
-  }
-
-  // It never leaves the household further down the line, or with a later date.
-  claim if succeeds and (old @lines).get(kind) is some(before) {
-    not @lines[kind].has_moved_down(household, before) and @lines[kind].takes_nothing_from(before)
-  }
-
-  // The day's last refusal loses its record, so that no correction can give it back again. Others
-  // only lose theirs if a suspension is undone.
-  claim every refusal in @refusals { (old @refusals).has(refusal) }
-  claim if succeeds and (old @lines).get(kind) is some(before) {
-    if before.has_suspended(household) {
-      of_others(@refusals, household, kind) == of_others(old @refusals, household, kind)
-    } else {
-      is_without_last_of(household, kind, refused_on, old @refusals, @refusals)
-    }
-  }
-
-  if not @households.has(household) { fail :unknown_household }
-  edit line = @lines.get(kind) else fail :unknown_kind
-  wiped = line.give_back(household, refused_on, later: 0) else fail :no_such_refusal
-  last = @refusals.find_last_where(refusal => refusal.is_on(household, kind, refused_on))
-  if last is some(at) { _ = @refusals.remove(at) }
-  wipe(edit @refusals, household, kind, wiped)
-}
-
-// Removes the records of a household's wiped refusals, so that no correction can give them back.
-fn wipe(edit refusals: List<Refusal>, household: HouseholdId, kind: Kind, wiped: [Wiped]) {
-  claim of_others(refusals, household, kind) == of_others(old refusals, household, kind)
-  claim every refusal in refusals { (old refusals).has(refusal) }
-  claim if wiped.is_empty() { refusals == old refusals }
-
-  for gone in wiped {
-    that_day = List
-      .filled_by(refusals.size, at => at)
-      .filter(at => refusals[at].is_on(household, kind, gone.refused_on))
-
-    // An older save may have no record of it.
-    if 0 <= gone.later < that_day.size {
-      _ = refusals.remove(that_day[that_day.size - 1 - gone.later])
-    }
-  }
-}
-
-fn Refusal.is_on(self, household: HouseholdId, kind: Kind, day: Date) -> Bool {
-  @household == household and @kind == kind and @refused_on == day
-}
-
-// Takes a household off the whole list. If it holds an offer or a reservation, that home is free to
-// be offered again.
-export fn Village.leave(edit self, household: HouseholdId) fails Problem {
-  claim succeeds == (old @households).has(household)
-  claim not @households.has(household)
-  claim if succeeds { @has_only_lost(household, old self) }
-  claim @refusals == (old @refusals).filter(refusal => refusal.household != household)
-  claim @vacancies.size == old @vacancies.size
-  claim every at, before in old @vacancies {
-    @vacancies[at]
-      == if holder_of(before) == household {
-        Vacancy { ..before, offer: none, reservation: none, skipped: [] }
-      } else {
-        before
-      }
-  }
-
-  if not @households.has(household) { fail :unknown_household }
-  if @find_held(household) is some(held) { @vacancies[held].release() }
-  @remove_household(household)
-}
-
 fn Village.pass_on(edit self, at: Int, hold: Hold, today: Date, is_silent: Bool) -> Outcome
     fails Problem {
   proved require 0 <= at < @vacancies.size and @vacancies[at].hold() == hold
@@ -242,15 +160,6 @@ fn Village.pass_on(edit self, at: Int, hold: Hold, today: Date, is_silent: Bool)
   @vacancies[at].turned_down_by.push(hold.household)
   @vacancies[at].release()
   outcome
-}
-
-fn Village.remove_household(edit self, household: HouseholdId) {
-  proved require every vacancy in @vacancies { not vacancy.is_held_by(household) }
-  claim @borrows_nothing(old self)
-
-  for _, edit line in @lines { line.leave(household) }
-  @refusals.retain(refusal => refusal.household != household)
-  _ = @households.swap_remove(household)
 }
 
 // A reply names its household, so one that's repeated or stale can't answer someone else's offer.

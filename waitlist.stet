@@ -2,7 +2,7 @@
 
 must not panic
 
-part fairness, offers, replies, reservations, saving
+part offers, replies, reservations, saving, corrections, refusals, fairness, proofs/refusals
 
 import json { Json }
 import time { Date }
@@ -12,20 +12,6 @@ import ./names { Feature, HouseholdId, Kind, VacancyId }
 import ./policy { Outcome, Policy }
 import ./problem { Problem }
 import ./vacancy { Hold, Offer, Reservation, Skip, SkipReason, Vacancy }
-
-// A refusal that was counted, and hasn't been given back or wiped.
-data Refusal {
-  // This is none once the vacancy has closed. The record stays, to show the order of a day's
-  // refusals.
-  vacancy: VacancyId? = none,
-  kind: Kind,
-  household: HouseholdId,
-  refused_on: Date,
-  // The household's stated needs on that day.
-  needs: List<Feature>,
-  // Whether every later refusal is sure to have a record too, which older saves can't promise.
-  shows_order: Bool = false,
-}
 
 // Only give a default to an optional field, or to one that older saves lack, here or at any depth.
 // A saved list that has lost a field with a default still loads.
@@ -291,6 +277,37 @@ export fn Village.drop_preference(edit self, household: HouseholdId, kind: Kind)
   edit line = @lines.get(kind) else fail :unknown_kind
   line.leave(household)
   @refusals.retain(refusal => refusal.household != household or refusal.kind != kind)
+}
+
+// Takes a household off the whole list. If it holds an offer or a reservation, that home is free to
+// be offered again.
+export fn Village.leave(edit self, household: HouseholdId) fails Problem {
+  claim succeeds == (old @households).has(household)
+  claim not @households.has(household)
+  claim if succeeds { @has_only_lost(household, old self) }
+  claim @refusals == (old @refusals).filter(refusal => refusal.household != household)
+  claim @vacancies.size == old @vacancies.size
+  claim every at, before in old @vacancies {
+    @vacancies[at]
+      == if holder_of(before) == household {
+        Vacancy { ..before, offer: none, reservation: none, skipped: [] }
+      } else {
+        before
+      }
+  }
+
+  if not @households.has(household) { fail :unknown_household }
+  if @find_held(household) is some(held) { @vacancies[held].release() }
+  @remove_household(household)
+}
+
+fn Village.remove_household(edit self, household: HouseholdId) {
+  proved require every vacancy in @vacancies { not vacancy.is_held_by(household) }
+  claim @borrows_nothing(old self)
+
+  for _, edit line in @lines { line.leave(household) }
+  @refusals.retain(refusal => refusal.household != household)
+  _ = @households.swap_remove(household)
 }
 
 // Returns the line for a kind of home, most senior first.
