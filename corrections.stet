@@ -70,7 +70,7 @@ export fn Village.correct_features(
   prove owed == excused
   given_back = owed.map(refusal => refusal.household)
   (refusers, affected) = @review_refusers(at, features, given_back)
-  give_back(owed, edit @refusals, edit @lines[@vacancies[at].kind])
+  give_back_owed(owed, edit @refusals, edit @lines[@vacancies[at].kind])
   @vacancies[at].features = features
   @vacancies[at].turned_down_by = refusers
   affected
@@ -182,7 +182,7 @@ export fn Village.correct_kind(edit self, id: VacancyId, kind: Kind) -> List<Hou
   // Its holder was chosen from the wrong line, and a correction doesn't take a home from anyone.
   if not @vacancies[at].is_free() { fail :vacancy_held }
   owed = @refusals.filter(refusal => refusal.vacancy == id)
-  give_back(owed, edit @refusals, edit @lines[@vacancies[at].kind])
+  give_back_owed(owed, edit @refusals, edit @lines[@vacancies[at].kind])
   @vacancies[at].kind = kind
   owed.map(refusal => refusal.household)
 }
@@ -219,8 +219,5 @@ export fn Village.give_back_refusal(edit self, household: HouseholdId, kind: Kin
 
   if not @households.has(household) { fail :unknown_household }
   edit line = @lines.get(kind) else fail :unknown_kind
-  wiped = line.give_back(household, refused_on, later: 0) else fail :no_such_refusal
-  last = @refusals.find_last_where(refusal => refusal.is_on(household, kind, refused_on))
-  if last is some(at) { _ = @refusals.remove(at) }
-  wipe(edit @refusals, household, kind, wiped)
+  give_back_last(household, kind, refused_on, edit @refusals, edit line)
 }

@@ -7,7 +7,7 @@ part offers, replies, reservations, saving, corrections, refusals, fairness, pro
 import json { Json }
 import time { Date }
 import ./household { Availability, Household }
-import ./line { Line, Place, Wiped, can_give }
+import ./line { Line, Mark, Place, Spot, can_give }
 import ./names { Feature, HouseholdId, Kind, VacancyId }
 import ./policy { Outcome, Policy }
 import ./problem { Problem }
@@ -23,7 +23,7 @@ pub type Village {
   lines: Map<Kind, Line>,
   // The oldest comes first.
   vacancies: List<Vacancy>,
-  // In the order that they were reported. An older save may lack some that its lines have.
+  // In the order that they were reported. refusals.stet says how they go with those in the lines.
   refusals: List<Refusal> = [],
 }
   // A household has at most one home on offer or reserved.

@@ -176,13 +176,14 @@ pub spec fn Line.follows_refusal(
   }
 }
 
-spec fn Line.is_spot_of(self, household: HouseholdId, spot: Spot) -> Bool {
-  match spot {
-    :present(at, which) => 0 <= at < @places.size
+// Whether a mark points to one of a household's refusals.
+pub spec fn Line.is_mark_of(self, household: HouseholdId, mark: Mark) -> Bool {
+  match mark.spot {
+    :present(at) => 0 <= at < @places.size
       and @places[at].household == household
-      and 0 <= which < @places[at].refusals.size
-    :former(at, which) => 0 <= at < @former.size
+      and 0 <= mark.which < @places[at].refusals.size
+    :former(at) => 0 <= at < @former.size
       and @former[at].place.household == household
-      and 0 <= which < @former[at].place.refusals.size
+      and 0 <= mark.which < @former[at].place.refusals.size
   }
 }

@@ -7,82 +7,85 @@ data FormerPlace {
   place: Place,
   // How many of the line's present places would be ahead of it.
   ahead: Int,
-  // Whether the penalty was a suspension. An older save only shows that in the next place.
+  // Whether the penalty was a suspension. Older saves lack this, so ask `ended_in_suspension`.
   brought_suspension: Bool = false,
 }
 
 FormerPlace is Json { omits_defaults = true }
 
-// A refusal that had helped to bring a suspension, which has been undone.
-pub data Wiped {
+// The allowance for older saves, which only show a suspension in the household's next place.
+fn FormerPlace.ended_in_suspension(self, next: read Place?) -> Bool {
+  @brought_suspension or next?.suspended_until is not none
+}
+
+// Where a place is kept: its position among the present places, or among the former ones.
+pub type Spot = present(Int) | former(Int)
+
+// A counted refusal, as a line keeps it. It's only good until the line next changes.
+pub data Mark {
   refused_on: Date,
-  // How many of the household's later refusals of that day still count.
-  later: Int,
+  spot: Spot,
+  // Its position among that place's refusals.
+  which: Int,
 }
 
-// Where a counted refusal is kept: the position of its place, and then its own in that place.
-type Spot = present(Int, Int) | former(Int, Int)
+// Returns a household's counted refusals in the order that they were reported, including those that
+// a penalty has used up.
+pub fn Line.marks(self, household: HouseholdId) -> List<Mark> {
+  claim every day: Date {
+    result.any(mark => mark.refused_on == day) == @is_on_record(household, day)
+  }
 
-// How many counted refusals of this day a household has, with those that a penalty has used up.
-pub fn Line.refusal_count(self, household: HouseholdId, day: Date) -> Int {
-  @find_refusals(household, day).size
-}
+  claim every mark in result { @is_mark_of(household, mark) }
 
-// Finds a household's counted refusals of one day, in the order that they were reported.
-fn Line.find_refusals(self, household: HouseholdId, day: Date) -> List<Spot> {
-  claim result.is_empty() == not @is_on_record(household, day)
-  claim every spot in result { @is_spot_of(household, spot) }
-
-  var spots = List<Spot>()
+  var marks = List<Mark>()
   for at, former in @former {
-    if former.place.household == household {
-      spots += positions_of(day, former.place.refusals).map(which => Spot.former(at, which))
+    invariant every day: Date {
+      marks.any(mark => mark.refused_on == day) == any done in @former[..at] {
+        done.place.household == household and done.place.refusals.has(day)
+      }
     }
+
+    if former.place.household == household { marks += marks_in(former.place, :former(at)) }
   }
 
-  at = @places.find_where(place => place.household == household) else return spots
-  spots + positions_of(day, @places[at].refusals).map(which => Spot.present(at, which))
+  at = @places.find_where(place => place.household == household) else return marks
+  marks + marks_in(@places[at], :present(at))
 }
 
-fn positions_of(day: Date, days: [Date]) -> List<Int> {
-  claim result.is_empty() == not days.has(day)
-  claim every at in result { 0 <= at < days.size }
-
-  List.filled_by(days.size, at => at).filter(at => days[at] == day)
-}
-
-// Takes one refusal off a household's count, which is the one that has `later` more of that day
-// after it. If it helped to bring a penalty, that and every penalty since are undone. Returns the
-// other refusals that this wipes, newest first, or none if it has no refusal of that day.
-pub fn Line.give_back(
-  edit self,
-  household: HouseholdId,
-  refused_on: Date,
-  later: Int,
-) -> List<Wiped>? {
-  proved require later == 0 or 0 < later < @refusal_count(household, refused_on)
-  claim (result is not none) == (old self).is_on_record(household, refused_on)
-  claim if result is some(wiped) {
-    @has(household) and (wiped.is_empty() or (old self).has_suspended(household))
-  } else {
-    self == old self
+fn marks_in(place: Place, spot: Spot) -> List<Mark> {
+  claim every day: Date {
+    result.any(mark => mark.refused_on == day) == place.refusals.has(day)
   }
 
+  claim every mark in result { mark.spot == spot and 0 <= mark.which < place.refusals.size }
+
+  List.filled_by(place.refusals.size, which => Mark {
+    refused_on: place.refusals[which],
+    spot,
+    which,
+  })
+}
+
+// Takes one refusal off a household's count. If it helped to bring a penalty, that and every
+// penalty since are undone. Returns the spots whose marks this wipes, because they brought a
+// suspension.
+pub fn Line.give_back(edit self, household: HouseholdId, mark: Mark) -> List<Spot> {
+  proved require @is_mark_of(household, mark)
+  claim @has(household) and (result.is_empty() or (old self).has_suspended(household))
   claim @without(household) == (old self).without(household)
   claim @borrows_nothing(old self)
   claim @adds_no_refusal_to(old self)
   claim @suspends_nobody_new(old self)
   claim not @has_moved_down(household, old self) and @takes_nothing_from(old self)
 
-  spots = @find_refusals(household, refused_on)
-  if spots.is_empty() { return none }
-  match spots[spots.size - 1 - later] {
-    :present(at, which) => {
-      strike(edit @places[at].refusals, which)
-      List<Wiped>()
+  match mark.spot {
+    :present(at) => {
+      strike(edit @places[at].refusals, mark.which)
+      []
     }
-    :former(undone, which) => {
-      strike(edit @former[undone].place.refusals, which)
+    :former(undone) => {
+      strike(edit @former[undone].place.refusals, mark.which)
       @undo_penalties(undone)
     }
   }
@@ -95,8 +98,8 @@ fn strike(edit refusals: List<Date>, which: Int) {
   refusals.remove(which)
 }
 
-// Returns a household to one of its former places. Returns the refusals that this wipes.
-fn Line.undo_penalties(edit self, undone: Int) -> List<Wiped> {
+// Returns a household to one of its former places. Returns the spots whose marks this wipes.
+fn Line.undo_penalties(edit self, undone: Int) -> List<Spot> {
   proved require 0 <= undone < @former.size
   spec returning = (old @former)[undone].place.household
   claim @has(returning) and @without(returning) == (old self).without(returning)
@@ -121,8 +124,8 @@ fn Line.undo_penalties(edit self, undone: Int) -> List<Wiped> {
 }
 
 // Goes back through a household's places as far as a former one. Returns the refusals that count
-// once those penalties are undone, and the ones that are wiped because they brought a suspension.
-fn Line.recount(self, household: HouseholdId, undone: Int) -> (List<Date>, List<Wiped>) {
+// once those penalties are undone, and the spots of those that are wiped instead.
+fn Line.recount(self, household: HouseholdId, undone: Int) -> (List<Date>, List<Spot>) {
   proved require 0 <= undone < @former.size
   claim result.1.is_empty() or @has_suspended(household)
   claim every day: Date {
@@ -131,14 +134,11 @@ fn Line.recount(self, household: HouseholdId, undone: Int) -> (List<Date>, List<
         + times_in_present(@places, household, day)
   }
 
-  var refusals = List<Date>(), wiped = List<Wiped>(), is_next_suspended = false
-  if @places.find_where(place => place.household == household) is some(at) {
-    refusals = @places[at].refusals
-    is_next_suspended = @places[at].suspended_until is not none
-  }
-
+  var next: read Place? = @places.first_where(place => place.household == household)
+  var refusals: List<Date> = next?.refusals else []
+  var wiped = List<Spot>()
   for at in reverse undone..@former.size {
-    invariant @has_suspended(household) or (wiped.is_empty() and not is_next_suspended)
+    invariant @has_suspended(household) or (wiped.is_empty() and next?.suspended_until is none)
     invariant every day: Date {
       times_on(refusals, day)
         <= times_in_former(@former[at..], household, day)
@@ -147,15 +147,13 @@ fn Line.recount(self, household: HouseholdId, undone: Int) -> (List<Date>, List<
 
     former = @former[at]
     if former.place.household != household { continue }
-    if former.brought_suspension or is_next_suspended {
-      for refused_on in reverse former.place.refusals {
-        wiped.push(Wiped { refused_on, later: refusals.count(day => day == refused_on) })
-      }
+    if former.ended_in_suspension(next) {
+      wiped.push(:former(at))
     } else {
       refusals = former.place.refusals + refusals
     }
 
-    is_next_suspended = former.place.suspended_until is not none
+    next = former.place
   }
 
   (refusals, wiped)
