@@ -76,7 +76,17 @@ pub fn Vacancy.is_free(self) -> Bool {
   @offer is none and @reservation is none
 }
 
+// Returns the terms of the home's reservation, or else of its offer.
 pub fn Vacancy.hold(self) -> Hold? {
+  // Village's claims rely on this to cover both.
+  claim (result is none) == (@offer is none and @reservation is none)
+  claim if result is some(hold) {
+    Hold { household, first_day, last_day, unmet_needs } = hold
+    @reservation
+        == Reservation { household, reserved_on: first_day, complete_by: last_day, unmet_needs }
+      or @offer == Offer { household, made_on: first_day, reply_by: last_day, unmet_needs }
+  }
+
   if @reservation is some(Reservation { household, reserved_on, complete_by, unmet_needs }) {
     return Hold { household, first_day: reserved_on, last_day: complete_by, unmet_needs }
   }

@@ -26,26 +26,47 @@ pub type Village {
   // In the order that they were reported. refusals.stet says how they go with those in the lines.
   refusals: List<Refusal> = [],
 }
+  // Each vacancy has its own id.
+  // allow(slow-guard): a village has few homes empty at once.
+  claim every i in 0..@vacancies.size {
+    every j in 0..i { @vacancies[i].id != @vacancies[j].id }
+  }
+  // Each is of a declared kind, and has only declared features.
+  // allow(slow-guard): a village declares few features.
+  claim every vacancy in @vacancies {
+    @lines.has(vacancy.kind) and every feature in vacancy.features { @features.has(feature) }
+  }
+  // Everyone in a line is registered.
+  claim every _, line in @lines {
+    every place in line.places { @households.has(place.household) }
+  }
+  // No home could meet a need that isn't declared, so it would excuse every refusal.
+  // allow(slow-guard): a village declares few features.
+  claim every _, household in @households {
+    every need in household.needs { @features.has(need) }
+  }
+  // A home has at most one of an offer, a reservation and a wait.
+  claim every vacancy in @vacancies {
+    (vacancy.offer is none or vacancy.reservation is none)
+      and (vacancy.is_free() or vacancy.waiting_for is none)
+  }
   // A household has at most one home on offer or reserved.
   // allow(slow-guard): a village has few homes empty at once.
   claim every i in 0..@vacancies.size {
-    every j in 0..@vacancies.size {
-      if i != j and @vacancies[i].offer is some(offer) {
-        not @vacancies[j].is_held_by(offer.household)
-      }
+    if @vacancies[i].hold() is some(hold) {
+      every j in 0..@vacancies.size { i == j or not @vacancies[j].is_held_by(hold.household) }
     }
   }
+  // The holder of an offer or a reservation is in that line, and hasn't turned the home down.
   // allow(slow-guard): a village has few homes empty at once.
-  claim every i in 0..@vacancies.size {
-    every j in 0..@vacancies.size {
-      if i != j and @vacancies[i].reservation is some(reservation) {
-        not @vacancies[j].is_held_by(reservation.household)
-      }
-    }
-  }
-  // A reserved home is offered to nobody, and waits for nobody.
   claim every vacancy in @vacancies {
-    vacancy.reservation is none or (vacancy.offer is none and vacancy.waiting_for is none)
+    if vacancy.hold() is some(hold) {
+      @lines.get(vacancy.kind) is some(line)
+        and line.has(hold.household)
+        and not vacancy.turned_down_by.has(hold.household)
+        and hold.first_day <= hold.last_day
+        and every need in hold.unmet_needs { @features.has(need) }
+    }
   }
   // No vacancy waits for a household that has reserved a home.
   // allow(slow-guard): a village has few homes empty at once.
@@ -53,49 +74,6 @@ pub type Village {
     if vacancy.reservation is some(reservation) {
       every other in @vacancies { other.waiting_for != reservation.household }
     }
-  }
-  // As with an offer, its holder is in that line and hasn't turned the home down.
-  // allow(slow-guard): a village has few homes empty at once.
-  claim every vacancy in @vacancies {
-    if vacancy.reservation is some(reservation) {
-      @lines.get(vacancy.kind) is some(line)
-        and line.has(reservation.household)
-        and not vacancy.turned_down_by.has(reservation.household)
-        and reservation.reserved_on <= reservation.complete_by
-        and every need in reservation.unmet_needs { @features.has(need) }
-    }
-  }
-  // allow(slow-guard): a village has few homes empty at once.
-  claim every i in 0..@vacancies.size {
-    every j in 0..i { @vacancies[i].id != @vacancies[j].id }
-  }
-  // An offer's holder is in the line for that kind of home.
-  claim every vacancy in @vacancies {
-    @lines.get(vacancy.kind) is some(line)
-      and if vacancy.offer is some(offer) { line.has(offer.household) }
-  }
-  claim every _, line in @lines {
-    every place in line.places { @households.has(place.household) }
-  }
-  // Whoever has turned a vacancy down isn't offered it again.
-  claim every vacancy in @vacancies {
-    if vacancy.offer is some(offer) { not vacancy.turned_down_by.has(offer.household) }
-  }
-  claim every vacancy in @vacancies {
-    if vacancy.offer is some(offer) { offer.made_on <= offer.reply_by }
-  }
-  claim every vacancy in @vacancies { vacancy.offer is none or vacancy.waiting_for is none }
-  // No home could meet a need that isn't declared, so it would excuse every refusal.
-  // allow(slow-guard): a village declares few features.
-  claim every _, household in @households {
-    every need in household.needs { @features.has(need) }
-  }
-  // allow(slow-guard): a village declares few features.
-  claim every vacancy in @vacancies {
-    (every feature in vacancy.features { @features.has(feature) })
-      and if vacancy.offer is some(offer) {
-        every need in offer.unmet_needs { @features.has(need) }
-      }
   }
   // A refusal of an open vacancy only counts while it has every need that the household had stated.
   // allow(slow-guard): a village has few homes empty at once.
