@@ -375,6 +375,24 @@ spec fn Village.has_passed_on(
   }
 }
 
+// Whether this list and outcome are just what's left once a vacancy's holder has turned it down, or
+// stayed silent about it.
+spec fn Village.follows_turning_down(
+  self,
+  before: Village,
+  vacancy: Vacancy,
+  today: Date,
+  outcome: Outcome,
+  is_silent: Bool,
+) -> Bool {
+  holder = holder_of(vacancy) else return false
+  identical(self, Village { ..before, lines: @lines, vacancies: @vacancies, refusals: @refusals })
+    and before.is_fair_refusal(vacancy, holder, @lines)
+    and before.is_due_cost(vacancy, today, outcome, @lines, is_silent)
+    and before.is_true_record(vacancy, today, @refusals, is_silent)
+    and @has_passed_on(vacancy.id, holder, before)
+}
+
 // The rest are harms that no report may do, including one that's added later. Each compares the
 // list with what it was before the report.
 

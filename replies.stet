@@ -41,24 +41,13 @@ export fn Village.decline(
       and (old self).can_pass_on(open, today, is_silent: false)
   }
 
-  claim identical(self, Village {
-    ..old self,
-    lines: @lines,
-    vacancies: @vacancies,
-    refusals: @refusals,
-  })
-
   claim if succeeds {
     every open in old @vacancies {
       if open.id == vacancy {
-        (old self).is_fair_refusal(open, household, @lines)
-          and (old self).is_due_cost(open, today, result, @lines, is_silent: false)
-          and (old self).is_true_record(open, today, @refusals, is_silent: false)
+        @follows_turning_down(old self, open, today, result, is_silent: false)
       }
     }
   }
-
-  claim if succeeds { @has_passed_on(vacancy, household, old self) }
 
   // A home that lacks a need can always be turned down, even once it's reserved.
   claim every open in old @vacancies {
@@ -90,50 +79,29 @@ export fn Village.lapse(
       and (old self).can_pass_on(open, today, is_silent: true)
   }
 
-  claim identical(self, Village {
-    ..old self,
-    lines: @lines,
-    vacancies: @vacancies,
-    refusals: @refusals,
-  })
-
   claim if succeeds {
     every open in old @vacancies {
       if open.id == vacancy {
-        (old self).is_fair_refusal(open, household, @lines)
-          and (old self).is_due_cost(open, today, result, @lines, is_silent: true)
-          and (old self).is_true_record(open, today, @refusals, is_silent: true)
+        @follows_turning_down(old self, open, today, result, is_silent: true)
       }
     }
   }
-
-  claim if succeeds { @has_passed_on(vacancy, household, old self) }
 
   (at, hold) = @find_answered(vacancy, household)
   if today <= hold.last_day { fail :not_overdue }
   @pass_on(at, hold, today, is_silent: true)
 }
 
+// Frees a home that its holder has declined or let lapse, and counts that unless it's excused.
 fn Village.pass_on(edit self, at: Int, hold: Hold, today: Date, is_silent: Bool) -> Outcome
     fails Problem {
   proved require 0 <= at < @vacancies.size and @vacancies[at].hold() == hold
   spec open = (old @vacancies)[at]
   claim succeeds == (old self).can_pass_on(open, today, is_silent)
-  claim identical(self, Village {
-    ..old self,
-    lines: @lines,
-    vacancies: @vacancies,
-    refusals: @refusals,
-  })
-
-  claim if succeeds { (old self).is_fair_refusal(open, hold.household, @lines) }
   claim if succeeds {
-    (old self).is_due_cost(open, today, result, @lines, is_silent)
+    @follows_turning_down(old self, open, today, result, is_silent)
   }
 
-  claim if succeeds { (old self).is_true_record(open, today, @refusals, is_silent) }
-
-  claim if succeeds { @has_passed_on(open.id, hold.household, old self) }
   claim if fails { identical(self, old self) }
   claim @borrows_nothing(old self) and @adds_no_seniority_to(old self)
 
