@@ -42,51 +42,50 @@ export fn Village.correct_features(
     }
   }
 
-  spec excused = (old @refusals).filter(refusal => refusal.is_excused_by(id, features))
-  spec refunded = excused.map(refusal => refusal.household)
   claim if succeeds {
+    owed = (old @refusals).filter(refusal => refusal.is_owed_back(id, features))
+    owed_to = owed.map(refusal => refusal.household)
     every before in old @vacancies {
       if before.id == id {
-        result == (old self).owed_a_letter(before, features, refunded)
-      }
-    }
-  }
-
-  claim if succeeds {
-    every vacancy in old @vacancies {
-      if vacancy.id == id {
-        is_same_except(@lines, old @lines, vacancy.kind)
-          and only_loses(excused, (old @lines)[vacancy.kind], old @refusals, @refusals)
-          and only_gives_back(excused, (old @lines)[vacancy.kind], @lines[vacancy.kind])
+        result == (old self).owed_a_letter(before, features, owed_to)
+          and is_same_except(@lines, old @lines, before.kind)
+          and only_loses(owed, (old @lines)[before.kind], old @refusals, @refusals)
+          and only_gives_back(owed, (old @lines)[before.kind], @lines[before.kind])
       }
     }
   }
 
   @check_features(features)
   at = @find_vacancy(id)
-  owed = @refusals.filter(refusal => refusal.is_owed(id, features))
-
-  // This keeps the proof of the result quick.
-  prove owed == excused
-  given_back = owed.map(refusal => refusal.household)
-  (refusers, affected) = @review_refusers(at, features, given_back)
+  owed = @find_owed(id, features)
+  owed_to = owed.map(refusal => refusal.household)
+  (refusers, affected) = @review_refusers(at, features, owed_to)
   give_back_owed(owed, edit @refusals, edit @lines[@vacancies[at].kind])
   @vacancies[at].features = features
   @vacancies[at].turned_down_by = refusers
   affected
 }
 
+// Returns the refusals of a vacancy that are owed back if it has only these features.
+fn Village.find_owed(self, id: VacancyId, features: [Feature]) -> List<Refusal> {
+  claim result == @refusals.filter(refusal => refusal.is_owed_back(id, features))
+
+  @refusals.filter(
+    refusal => refusal.vacancy == id and not refusal.needs.all(need => features.has(need))
+  )
+}
+
 // Returns who still counts as having turned a home down once it has these features, and whom that
-// correction affects.
+// correction affects. `owed_to` has the households that are owed a refusal back.
 fn Village.review_refusers(
   self,
   at: Int,
   features: [Feature],
-  given_back: [HouseholdId],
+  owed_to: [HouseholdId],
 ) -> (List<HouseholdId>, List<HouseholdId>) {
   proved require 0 <= at < @vacancies.size
   claim result.0 == @refusers_left(@vacancies[at], features)
-  claim result.1 == @owed_a_letter(@vacancies[at], features, given_back)
+  claim result.1 == @owed_a_letter(@vacancies[at], features, owed_to)
 
   refusers = @vacancies[at].turned_down_by
   var left = List<HouseholdId>(), affected = List<HouseholdId>()
@@ -94,16 +93,16 @@ fn Village.review_refusers(
     invariant left
       == refusers[..done].filter(id => not @is_due_another_offer(id, @vacancies[at], features))
     invariant affected == refusers[..done].filter(
-      id => given_back.has(id) or @is_due_another_offer(id, @vacancies[at], features)
+      id => owed_to.has(id) or @is_due_another_offer(id, @vacancies[at], features)
     )
 
     is_suited = @is_newly_suited(household, at, features)
     if not is_suited { left.push(household) }
-    if is_suited or given_back.has(household) { affected.push(household) }
+    if is_suited or owed_to.has(household) { affected.push(household) }
   }
 
   // A save that was mended by hand may have a refusal whose household isn't among the refusers.
-  (left, affected + given_back.filter(household => not refusers.has(household)))
+  (left, affected + owed_to.filter(household => not refusers.has(household)))
 }
 
 // Whether new features would make a home suit a household in its line. One that still has a refusal
@@ -120,10 +119,6 @@ fn Village.is_newly_suited(self, household: HouseholdId, at: Int, features: [Fea
     and not @refusals.any(
       refusal => refusal.vacancy == vacancy.id and refusal.household == household
     )
-}
-
-fn Refusal.is_owed(self, id: VacancyId, features: [Feature]) -> Bool {
-  @vacancy == id and not @needs.all(need => features.has(need))
 }
 
 // Changes a vacancy's kind, so that the next make_offers takes it down that line. Each refusal of
@@ -150,7 +145,6 @@ export fn Village.correct_kind(edit self, id: VacancyId, kind: Kind) -> List<Hou
     }
   }
 
-  spec counted = (old @refusals).filter(refusal => refusal.vacancy == id)
   claim if succeeds {
     every open in old @vacancies {
       if open.id == id and open.kind == kind { result.is_empty() and identical(self, old self) }
@@ -158,12 +152,13 @@ export fn Village.correct_kind(edit self, id: VacancyId, kind: Kind) -> List<Hou
   }
 
   claim if succeeds {
+    owed = (old @refusals).filter(refusal => refusal.vacancy == id)
     every open in old @vacancies {
       if open.id == id and open.kind != kind {
-        result == counted.map(refusal => refusal.household)
-          and only_loses(counted, (old @lines)[open.kind], old @refusals, @refusals)
+        result == owed.map(refusal => refusal.household)
+          and only_loses(owed, (old @lines)[open.kind], old @refusals, @refusals)
           and is_same_except(@lines, old @lines, open.kind)
-          and only_gives_back(counted, (old @lines)[open.kind], @lines[open.kind])
+          and only_gives_back(owed, (old @lines)[open.kind], @lines[open.kind])
       }
     }
   }
@@ -187,8 +182,8 @@ export fn Village.correct_kind(edit self, id: VacancyId, kind: Kind) -> List<Hou
   owed.map(refusal => refusal.household)
 }
 
-// Gives back the last refusal that a household made on a day in one line, as a correction would,
-// whether or not that vacancy is still open.
+// Gives back the last refusal that a household made on a day in one line, whichever home it was
+// of, and whether or not that vacancy is still open.
 export fn Village.give_back_refusal(edit self, household: HouseholdId, kind: Kind, refused_on: Date)
     fails Problem {
   claim succeeds

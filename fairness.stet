@@ -34,9 +34,9 @@ spec fn is_held_on(vacancy: Vacancy, day: Date) -> Bool {
 }
 
 // Whether the last day has passed for a reply to a home's offer, or for completing its sale.
-spec fn is_overdue(vacancy: Vacancy, today: Date) -> Bool {
-  (vacancy.offer is some(offer) and offer.reply_by < today)
-    or (vacancy.reservation is some(reservation) and reservation.complete_by < today)
+spec fn is_overdue(vacancy: Vacancy, day: Date) -> Bool {
+  (vacancy.offer is some(offer) and offer.reply_by < day)
+    or (vacancy.reservation is some(reservation) and reservation.complete_by < day)
 }
 
 // Whether a household may be offered a vacancy, as long as it holds no other home.
@@ -194,10 +194,10 @@ spec fn Village.is_counted(self, vacancy: Vacancy, is_silent: Bool) -> Bool {
 }
 
 // Whether the penalty for turning a vacancy down, if there is one, can be given on this day.
-spec fn Village.can_pass_on(self, vacancy: Vacancy, today: Date, is_silent: Bool) -> Bool {
+spec fn Village.can_pass_on(self, vacancy: Vacancy, replied_on: Date, is_silent: Bool) -> Bool {
   holder = holder_of(vacancy) else return false
   line = @lines.get(vacancy.kind) else return false
-  not @is_counted(vacancy, is_silent) or can_give(line.penalty_due(holder, @policy), today)
+  not @is_counted(vacancy, is_silent) or can_give(line.penalty_due(holder, @policy), replied_on)
 }
 
 // Whether the outcome of turning a vacancy down, and the lines that follow, are what the policy
@@ -205,7 +205,7 @@ spec fn Village.can_pass_on(self, vacancy: Vacancy, today: Date, is_silent: Bool
 spec fn Village.is_due_cost(
   self,
   vacancy: Vacancy,
-  today: Date,
+  replied_on: Date,
   outcome: Outcome,
   lines: Map<Kind, Line>,
   is_silent: Bool,
@@ -223,14 +223,14 @@ spec fn Village.is_due_cost(
   after = lines.get(vacancy.kind) else return false
   penalty = before.penalty_due(holder, @policy)
   is_same_except(lines, @lines, vacancy.kind)
-    and after.follows_refusal(before, holder, penalty, today, outcome)
+    and after.follows_refusal(before, holder, penalty, replied_on, outcome)
 }
 
 // Whether the refusals that follow turning a vacancy down have gained it, just if it counts.
 spec fn Village.is_true_record(
   self,
   vacancy: Vacancy,
-  today: Date,
+  replied_on: Date,
   refusals: [Refusal],
   is_silent: Bool,
 ) -> Bool {
@@ -243,14 +243,15 @@ spec fn Village.is_true_record(
         vacancy: vacancy.id,
         kind: vacancy.kind,
         household: holder,
-        refused_on: today,
+        refused_on: replied_on,
         needs: household.needs,
         shows_order: true,
       },
     ]
 }
 
-spec fn Refusal.is_excused_by(self, id: VacancyId, features: [Feature]) -> Bool {
+// Whether a refusal was of this vacancy, by a household with a need that these features don't meet.
+spec fn Refusal.is_owed_back(self, id: VacancyId, features: [Feature]) -> Bool {
   @vacancy == id and any need in @needs { not features.has(need) }
 }
 
@@ -280,11 +281,11 @@ spec fn Village.owed_a_letter(
   self,
   vacancy: Vacancy,
   features: [Feature],
-  refunded: [HouseholdId],
+  owed_to: [HouseholdId],
 ) -> [HouseholdId] {
   vacancy.turned_down_by.filter(
-    id => refunded.has(id) or @is_due_another_offer(id, vacancy, features)
-  ) + refunded.filter(id => not vacancy.turned_down_by.has(id))
+    id => owed_to.has(id) or @is_due_another_offer(id, vacancy, features)
+  ) + owed_to.filter(id => not vacancy.turned_down_by.has(id))
 }
 
 // The same refusals, once a vacancy has closed and its id is free to be used again.
@@ -381,15 +382,15 @@ spec fn Village.follows_turning_down(
   self,
   before: Village,
   vacancy: Vacancy,
-  today: Date,
+  replied_on: Date,
   outcome: Outcome,
   is_silent: Bool,
 ) -> Bool {
   holder = holder_of(vacancy) else return false
   identical(self, Village { ..before, lines: @lines, vacancies: @vacancies, refusals: @refusals })
     and before.is_fair_refusal(vacancy, holder, @lines)
-    and before.is_due_cost(vacancy, today, outcome, @lines, is_silent)
-    and before.is_true_record(vacancy, today, @refusals, is_silent)
+    and before.is_due_cost(vacancy, replied_on, outcome, @lines, is_silent)
+    and before.is_true_record(vacancy, replied_on, @refusals, is_silent)
     and @has_passed_on(vacancy.id, holder, before)
 }
 

@@ -157,7 +157,7 @@ fn Village.offered(self, vacancy: Vacancy, today: Date, reply_by: Date) -> Vacan
   for place in @lines[vacancy.kind].places {
     household = @households[place.household]
     reason: SkipReason = vacancy.obstacle(place, household, @policy, today) else {
-      held = @find_held(place.household) else {
+      held = @find_home_held_by(place.household) else {
         unmet_needs = household.unmet_needs(vacancy.features)
         offer = Offer { household: place.household, made_on: today, reply_by, unmet_needs }
         return Vacancy { ..vacancy, offer, waiting_for: none, skipped }
@@ -179,7 +179,7 @@ fn Village.offered(self, vacancy: Vacancy, today: Date, reply_by: Date) -> Vacan
 }
 
 // Returns the position of the vacancy that's on offer to a household, or reserved by it.
-fn Village.find_held(self, household: HouseholdId) -> Int? {
+fn Village.find_home_held_by(self, household: HouseholdId) -> Int? {
   @vacancies.find_where(vacancy => vacancy.is_held_by(household))
 }
 

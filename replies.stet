@@ -21,30 +21,30 @@ export fn Village.accept(edit self, vacancy: VacancyId, household: HouseholdId) 
       == once_closed(vacancy, old @refusals).filter(refusal => refusal.household != household)
   }
 
-  (at, _) = @find_answered(vacancy, household)
+  (at, _) = @find_hold(vacancy, household)
   @close_vacancy(at)
   @remove_household(household)
 }
 
 // Reports that a household has turned a home down, or backed out of its reservation. The next call
-// of make_offers passes it on.
+// of make_offers passes it on. The date is the reply's own, which may be long past.
 export fn Village.decline(
   edit self,
   vacancy: VacancyId,
   household: HouseholdId,
-  today: Date,
+  declined_on: Date,
 ) -> Outcome fails Problem {
   claim succeeds == any open in old @vacancies {
     open.id == vacancy
       and holder_of(open) == household
-      and is_held_on(open, today)
-      and (old self).can_pass_on(open, today, is_silent: false)
+      and is_held_on(open, declined_on)
+      and (old self).can_pass_on(open, declined_on, is_silent: false)
   }
 
   claim if succeeds {
     every open in old @vacancies {
       if open.id == vacancy {
-        @follows_turning_down(old self, open, today, result, is_silent: false)
+        @follows_turning_down(old self, open, declined_on, result, is_silent: false)
       }
     }
   }
@@ -53,53 +53,53 @@ export fn Village.decline(
   claim every open in old @vacancies {
     if open.id == vacancy
         and holder_of(open) == household
-        and is_held_on(open, today)
+        and is_held_on(open, declined_on)
         and (old self).is_excused(open) {
       succeeds
     }
   }
 
-  (at, hold) = @find_answered(vacancy, household)
-  if today < hold.first_day { fail :date_out_of_order }
-  @pass_on(at, hold, today, is_silent: false)
+  (at, hold) = @find_hold(vacancy, household)
+  if declined_on < hold.first_day { fail :date_out_of_order }
+  @pass_on(at, hold, declined_on, is_silent: false)
 }
 
 // Ends an offer or a reservation that is past its last day. Until then, a late reply is still
-// taken.
+// taken. The date is the lapse's own, which may be long past.
 export fn Village.lapse(
   edit self,
   vacancy: VacancyId,
   household: HouseholdId,
-  today: Date,
+  lapsed_on: Date,
 ) -> Outcome fails Problem {
   claim succeeds == any open in old @vacancies {
     open.id == vacancy
       and holder_of(open) == household
-      and is_overdue(open, today)
-      and (old self).can_pass_on(open, today, is_silent: true)
+      and is_overdue(open, lapsed_on)
+      and (old self).can_pass_on(open, lapsed_on, is_silent: true)
   }
 
   claim if succeeds {
     every open in old @vacancies {
       if open.id == vacancy {
-        @follows_turning_down(old self, open, today, result, is_silent: true)
+        @follows_turning_down(old self, open, lapsed_on, result, is_silent: true)
       }
     }
   }
 
-  (at, hold) = @find_answered(vacancy, household)
-  if today <= hold.last_day { fail :not_overdue }
-  @pass_on(at, hold, today, is_silent: true)
+  (at, hold) = @find_hold(vacancy, household)
+  if lapsed_on <= hold.last_day { fail :not_overdue }
+  @pass_on(at, hold, lapsed_on, is_silent: true)
 }
 
 // Frees a home that its holder has declined or let lapse, and counts that unless it's excused.
-fn Village.pass_on(edit self, at: Int, hold: Hold, today: Date, is_silent: Bool) -> Outcome
+fn Village.pass_on(edit self, at: Int, hold: Hold, replied_on: Date, is_silent: Bool) -> Outcome
     fails Problem {
   proved require 0 <= at < @vacancies.size and @vacancies[at].hold() == hold
   spec open = (old @vacancies)[at]
-  claim succeeds == (old self).can_pass_on(open, today, is_silent)
+  claim succeeds == (old self).can_pass_on(open, replied_on, is_silent)
   claim if succeeds {
-    @follows_turning_down(old self, open, today, result, is_silent)
+    @follows_turning_down(old self, open, replied_on, result, is_silent)
   }
 
   claim if fails { identical(self, old self) }
@@ -112,12 +112,12 @@ fn Village.pass_on(edit self, at: Int, hold: Hold, today: Date, is_silent: Bool)
   } else if is_silent and not @policy.silence_counts {
     :excused_silence
   } else {
-    cost = @lines[kind].count_refusal(hold.household, @policy, today)
+    cost = @lines[kind].count_refusal(hold.household, @policy, replied_on)
     @refusals.push(Refusal {
       vacancy: @vacancies[at].id,
       kind,
       household: hold.household,
-      refused_on: today,
+      refused_on: replied_on,
       needs: @households[hold.household].needs,
       shows_order: true,
     })
@@ -130,8 +130,9 @@ fn Village.pass_on(edit self, at: Int, hold: Hold, today: Date, is_silent: Bool)
   outcome
 }
 
-// A reply names its household, so one that's repeated or stale can't answer someone else's offer.
-fn Village.find_answered(self, vacancy: VacancyId, household: HouseholdId) -> (Int, Hold)
+// Finds a vacancy that the household holds, with the terms. A reply names its household, so one
+// that's repeated or stale can't answer someone else's offer.
+fn Village.find_hold(self, vacancy: VacancyId, household: HouseholdId) -> (Int, Hold)
     fails Problem {
   at = @find_vacancy(vacancy)
   hold = @vacancies[at].hold() else fail :no_such_offer

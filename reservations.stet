@@ -43,7 +43,7 @@ export fn Village.reserve(
     }
   }
 
-  (at, _) = @find_answered(vacancy, household)
+  (at, _) = @find_hold(vacancy, household)
   offer = @vacancies[at].offer else fail :already_reserved
   if today < offer.made_on { fail :date_out_of_order }
   if complete_by < today { fail :last_day_too_early }

@@ -5,7 +5,9 @@ part of waitlist
 Village is Json {
   is_saved = true
   omits_defaults = true
-  refusals as "open_refusals"  // Older saves have it under this name.
+
+  // Every save uses this name, though the records are of closed vacancies too.
+  refusals as "open_refusals"
 }
 
 Refusal is Json { omits_defaults = true }

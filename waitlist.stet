@@ -247,7 +247,7 @@ export fn Village.drop_preference(edit self, household: HouseholdId, kind: Kind)
   }
 
   if not @households.has(household) { fail :unknown_household }
-  if @find_held(household) is some(held) and @vacancies[held].kind == kind {
+  if @find_home_held_by(household) is some(held) and @vacancies[held].kind == kind {
     if @vacancies[held].reservation is not none { fail :sale_pending }
     fail :reply_needed
   }
@@ -275,7 +275,7 @@ export fn Village.leave(edit self, household: HouseholdId) fails Problem {
   }
 
   if not @households.has(household) { fail :unknown_household }
-  if @find_held(household) is some(held) { @vacancies[held].release() }
+  if @find_home_held_by(household) is some(held) { @vacancies[held].release() }
   @remove_household(household)
 }
 

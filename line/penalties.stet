@@ -3,8 +3,12 @@
 part of line
 
 // Counts a refusal, and applies the penalty if that reaches the limit.
-pub fn Line.count_refusal(edit self, household: HouseholdId, policy: Policy, today: Date) -> Outcome
-    fails Problem {
+pub fn Line.count_refusal(
+  edit self,
+  household: HouseholdId,
+  policy: Policy,
+  refused_on: Date,
+) -> Outcome fails Problem {
   proved require @has(household)
   claim @without(household) == (old self).without(household)
   claim every place in old @places { place.household == household or @has(place.household) }
@@ -18,9 +22,9 @@ pub fn Line.count_refusal(edit self, household: HouseholdId, policy: Policy, tod
 
   claim @borrows_nothing(old self)
   spec penalty = (old self).penalty_due(household, policy)
-  claim succeeds == can_give(penalty, today)
+  claim succeeds == can_give(penalty, refused_on)
   claim if succeeds {
-    @follows_refusal(old self, household, penalty, today, result)
+    @follows_refusal(old self, household, penalty, refused_on, result)
   } else {
     self == old self
   }
@@ -29,22 +33,22 @@ pub fn Line.count_refusal(edit self, household: HouseholdId, policy: Policy, tod
   is_at_limit = @places[at].refusals.size + 1 >= policy.refusal_limit
   match if is_at_limit { policy.penalty } else { :no_penalty } {
     :no_penalty => {
-      @places[at].refusals.push(today)
+      @places[at].refusals.push(refused_on)
       :counted
     }
     :back_of_line => {
-      @remember(at, today)
-      @move_back(at, today)
+      @remember(at, refused_on)
+      @move_back(at, refused_on)
       :moved_to_back
     }
     :removal => {
-      @remember(at, today)
+      @remember(at, refused_on)
       @step_out(household)
       :removed_from_line
     }
     :suspension(days) => {
-      end = today.plus_days(days) else fail :date_out_of_range
-      @remember(at, today, brought_suspension: true)
+      end = refused_on.plus_days(days) else fail :date_out_of_range
+      @remember(at, refused_on, brought_suspension: true)
       @places[at] = Place { ..@places[at], refusals: [], suspended_until: end }
       :suspended_until(end)
     }
@@ -52,27 +56,27 @@ pub fn Line.count_refusal(edit self, household: HouseholdId, policy: Policy, tod
 }
 
 // Moves a household back as far as the day of its refusal, or its own date if that's later.
-fn Line.move_back(edit self, at: Int, today: Date) {
+fn Line.move_back(edit self, at: Int, refused_on: Date) {
   proved require 0 <= at < @places.size
   spec was = (old @places)[at]
   claim @without(was.household) == (old self).without(was.household)
-  claim @is_last_of_day(was.household, max(today, was.since))
+  claim @is_last_of_day(was.household, max(refused_on, was.since))
   claim not @has_moved_up(was.household, old self)
   claim @borrows_nothing(old self)
 
   household = copy @places[at].household
-  since = max(today, @places[at].since)
+  since = max(refused_on, @places[at].since)
   @step_out(household)
   prove @places == (old @places).without(at)
   @enter(household, since)
 }
 
-// Keeps a copy of a place whose refusal today brings a penalty.
-fn Line.remember(edit self, at: Int, today: Date, brought_suspension: Bool = false) {
+// Keeps a copy of a place whose latest refusal brings a penalty.
+fn Line.remember(edit self, at: Int, refused_on: Date, brought_suspension: Bool = false) {
   proved require 0 <= at < @places.size
   claim @places == old @places
 
-  place = Place { ..@places[at], refusals: @places[at].refusals + [today] }
+  place = Place { ..@places[at], refusals: @places[at].refusals + [refused_on] }
   behind = @former.find_where(former => former.place.since == place.since and former.ahead > at)
   @former.insert(behind else @former.size, FormerPlace { place, ahead: at, brought_suspension })
 }

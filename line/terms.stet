@@ -127,8 +127,8 @@ pub spec fn Line.penalty_due(self, household: HouseholdId, policy: Policy) -> Pe
 }
 
 // Whether a penalty that's given on this day ends by the year 9999. Nothing else can stop one.
-pub spec fn can_give(penalty: Penalty, today: Date) -> Bool {
-  if penalty is :suspension(days) { today.plus_days(days) is not none } else { true }
+pub spec fn can_give(penalty: Penalty, refused_on: Date) -> Bool {
+  if penalty is :suspension(days) { refused_on.plus_days(days) is not none } else { true }
 }
 
 // Whether a household has a fresh place with this date, behind everyone with that date or an
@@ -146,7 +146,7 @@ pub spec fn Line.follows_refusal(
   before: Line,
   household: HouseholdId,
   penalty: Penalty,
-  today: Date,
+  refused_on: Date,
   outcome: Outcome,
 ) -> Bool {
   match penalty {
@@ -154,16 +154,20 @@ pub spec fn Line.follows_refusal(
       and @has_standing_of(before)
       and every at, place in before.places {
         @places[at].refusals
-          == if place.household == household { place.refusals + [today] } else { place.refusals }
+          == if place.household == household {
+            place.refusals + [refused_on]
+          } else {
+            place.refusals
+          }
       }
     :back_of_line => outcome is :moved_to_back
       and @without(household) == before.without(household)
       and every was in before.places {
-        if was.household == household { @is_last_of_day(household, max(today, was.since)) }
+        if was.household == household { @is_last_of_day(household, max(refused_on, was.since)) }
       }
     :removal => outcome is :removed_from_line and @places == before.without(household)
     :suspension(days) => outcome is :suspended_until(end)
-      and today.plus_days(days) == end
+      and refused_on.plus_days(days) == end
       and @places.size == before.places.size
       and every at, place in before.places {
         @places[at]

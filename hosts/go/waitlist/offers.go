@@ -154,18 +154,18 @@ func (v *Village) Accept(vacancy, household string) error {
 }
 
 // Decline reports that a household has turned a home down, or backed out of its reservation. The
-// next MakeOffers passes it on.
-func (v *Village) Decline(vacancy, household string, today Date) (Outcome, error) {
+// next MakeOffers passes it on. The date is the reply's own, which may be long past.
+func (v *Village) Decline(vacancy, household string, declinedOn Date) (Outcome, error) {
 	return v.passOn(func(c *call, result *C.waitlist_OutcomeOrProblem) C.waitlist_TryStatus {
-		return C.waitlist_try_Village_decline(c.heap, c.village, c.text(vacancy), c.text(household), c.date(today), result)
+		return C.waitlist_try_Village_decline(c.heap, c.village, c.text(vacancy), c.text(household), c.date(declinedOn), result)
 	})
 }
 
 // Lapse ends an offer that is past its ReplyBy, or a reservation that is past its CompleteBy. Until
-// it's called, a late reply is still taken.
-func (v *Village) Lapse(vacancy, household string, today Date) (Outcome, error) {
+// it's called, a late reply is still taken. The date is the lapse's own, which may be long past.
+func (v *Village) Lapse(vacancy, household string, lapsedOn Date) (Outcome, error) {
 	return v.passOn(func(c *call, result *C.waitlist_OutcomeOrProblem) C.waitlist_TryStatus {
-		return C.waitlist_try_Village_lapse(c.heap, c.village, c.text(vacancy), c.text(household), c.date(today), result)
+		return C.waitlist_try_Village_lapse(c.heap, c.village, c.text(vacancy), c.text(household), c.date(lapsedOn), result)
 	})
 }
 
