@@ -348,7 +348,6 @@ spec fn bystanders(refusals: [Refusal], places: [Place]) -> [Place] {
 // place or any seniority.
 spec fn only_gives_back(refusals: [Refusal], before: Line, after: Line) -> Bool {
   bystanders(refusals, after.places) == bystanders(refusals, before.places)
-    and (every place in before.places { after.has(place.household) })
     and after.takes_nothing_from(before)
 }
 

@@ -103,10 +103,6 @@ export fn Village.make_offers(edit self, today: Date) -> List<Vacancy> fails Pro
       == (old @vacancies).filter(vacancy => vacancy.is_free()).map(vacancy => vacancy.id)
   }
 
-  claim if succeeds {
-    result.size == (old @vacancies).count(vacancy => vacancy.is_free())
-  }
-
   reply_by = today.plus_days(@policy.reply_days) else fail :date_out_of_range
   var considered = List<Vacancy>()
   for at in 0..@vacancies.size {

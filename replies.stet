@@ -113,6 +113,12 @@ fn Village.pass_on(edit self, at: Int, hold: Hold, replied_on: Date, is_silent: 
     :excused_silence
   } else {
     cost = @lines[kind].count_refusal(hold.household, @policy, replied_on)
+
+    // The holders of other homes are still in the line.
+    prove every place in (old @lines)[kind].places {
+      place.household == hold.household or @lines[kind].has(place.household)
+    }
+
     @refusals.push(Refusal {
       vacancy: @vacancies[at].id,
       kind,

@@ -11,7 +11,6 @@ pub fn Line.count_refusal(
 ) -> Outcome fails Problem {
   proved require @has(household)
   claim @without(household) == (old self).without(household)
-  claim every place in old @places { place.household == household or @has(place.household) }
   claim (old self).is_last_chance(household, policy) or @has_standing_of(old self)
   claim not @has_moved_up(household, old self)
   claim every place in @places {
