@@ -45,7 +45,7 @@ fn pair_up(
 
   claim every pair in result {
     if pair.record is some(at) {
-      0 <= at < refusals.size and refusals[at].is_on(household, kind, day)
+      0 <= at < refusals.size and refusals[at].is_of(household, kind, day)
     }
   }
 
