@@ -134,6 +134,7 @@ fn give_back_mark(
   proved require line.is_mark_of(household, mark)
 
   wiped = line.give_back(household, mark)
+  if wiped.is_empty() { return }
   drop_wiped_records(wiped, marks.filter(other => other != mark), household, kind, edit refusals)
 }
 

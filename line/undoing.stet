@@ -46,25 +46,25 @@ pub fn Line.marks(self, household: HouseholdId) -> List<Mark> {
       }
     }
 
-    if former.place.household == household { marks += marks_in(former.place, :former(at)) }
+    if former.place.household == household { add_marks(edit marks, former.place, :former(at)) }
   }
 
-  at = @places.find_where(place => place.household == household) else return marks
-  marks + marks_in(@places[at], :present(at))
+  present = @places.find_where(place => place.household == household)
+  if present is some(at) { add_marks(edit marks, @places[at], :present(at)) }
+  marks
 }
 
-fn marks_in(place: Place, spot: Spot) -> List<Mark> {
+fn add_marks(edit marks: List<Mark>, place: Place, spot: Spot) {
   claim every day: Date {
-    result.any(mark => mark.refused_on == day) == place.refusals.has(day)
+    marks.any(mark => mark.refused_on == day)
+      == ((old marks).any(mark => mark.refused_on == day) or place.refusals.has(day))
   }
 
-  claim every mark in result { mark.spot == spot and 0 <= mark.which < place.refusals.size }
+  claim every mark in marks {
+    (old marks).has(mark) or (mark.spot == spot and 0 <= mark.which < place.refusals.size)
+  }
 
-  List.filled_by(place.refusals.size, which => Mark {
-    refused_on: place.refusals[which],
-    spot,
-    which,
-  })
+  for which, refused_on in place.refusals { marks.push(Mark { refused_on, spot, which }) }
 }
 
 // Takes one refusal off a household's count. If it helped to bring a penalty, that and every
